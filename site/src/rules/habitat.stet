@@ -1,0 +1,121 @@
+// Where prairie chickens can dance, nest and raise their chicks.
+import ./grid { Place, at, distance, within }
+import ./land { Land }
+
+pub const hill_count = 4
+pub const nesting_range = 2
+pub const clutch = 10
+
+pub table Hill | title: Str        | crown: Place {
+  bluestem     | "Bluestem Knob"   | at(2, 2)
+  flint        | "Flint Ridge"     | at(8, 2)
+  coyote       | "Coyote Mound"    | at(2, 6)
+  meadowlark   | "Meadowlark Rise" | at(8, 6)
+}
+
+// A hill is its crown and the six patches round it.
+pub fn hill_at(place: Place) -> Hill? {
+  Hill.all.first_where(hill => distance(hill.crown, place) <= 1)
+}
+
+// Hawks perch in cedars, so the birds shun the patches beside them.
+pub fn is_under_hawks(land: Land, place: Place) -> Bool {
+  within(place, 1).any(other => land[other].terrain == :cedars)
+}
+
+pub fn suits_dancing(land: Land, place: Place) -> Bool {
+  land[place].cover() == :short and not is_under_hawks(land, place)
+}
+
+fn suits_nesting(land: Land, place: Place) -> Bool {
+  land[place].cover() == :tall and not is_under_hawks(land, place)
+}
+
+// `nursery` is the medium grass next door, where the hen takes her chicks.
+pub data Nest { place: Place, nursery: Place? }
+
+pub fn Nest.chicks_raised(self) -> Int {
+  if @nursery is none { 1 } else { 4 }
+}
+
+// A dancing ground, and the nests that hens could make round it, with the best first.
+pub data Ground { stage: Place, sites: List<Nest> }
+
+pub fn Ground.good_sites(self) -> Int { @sites.count(site => site.nursery is not none) }
+
+// Half of the birds are hens. Each takes the best site that's left, if there is one.
+pub fn Ground.nests_of(self, birds: Size) -> List<Nest> { @sites[..min(birds / 2, @sites.size)] }
+
+pub spec fn is_open_grass(land: Land, place: Place, low: Int, high: Int) -> Bool {
+  land[place].terrain == :prairie
+    and low <= land[place].grass <= high
+    and every tree: Place { land[tree].terrain != :cedars or distance(place, tree) > 1 }
+}
+
+pub spec fn is_stage(land: Land, hill: Hill, place: Place) -> Bool {
+  distance(hill.crown, place) <= 1 and is_open_grass(land, place, 0, 6)
+}
+
+spec fn is_nursery(land: Land, nest: Place, place: Place) -> Bool {
+  distance(nest, place) <= 1 and land[place].terrain == :prairie and 7 <= land[place].grass <= 17
+}
+
+pub spec fn is_sound_nest(land: Land, stage: Place, nest: Nest) -> Bool {
+  distance(stage, nest.place) <= 2
+    and is_open_grass(land, nest.place, 18, 30)
+    and match nest.nursery {
+      some(nursery) => is_nursery(land, nest.place, nursery)
+      none => every place: Place { not is_nursery(land, nest.place, place) }
+    }
+}
+
+fn ground_at(land: Land, stage: Place) -> Ground {
+  claim result.stage == stage
+  claim every site in result.sites { is_sound_nest(land, stage, site) }
+
+  var sites = List<Nest>()
+  for place in within(stage, nesting_range) {
+    if not suits_nesting(land, place) { continue }
+    nursery = within(place, 1).first_where(other => land[other].cover() == :medium)
+    sites.push(Nest { place, nursery })
+  }
+
+  sites.sort_by(site => (-site.chicks_raised(), distance(stage, site.place)))
+  Ground { stage, sites }
+}
+
+// The birds dance on whichever of a hill's short patches has the best nesting round it.
+pub fn ground_on(land: Land, hill: Hill) -> Ground? {
+  claim (result is none) == every place: Place { not is_stage(land, hill, place) }
+  claim if result is some(ground) {
+    is_stage(land, hill, ground.stage)
+      and every site in ground.sites { is_sound_nest(land, ground.stage, site) }
+  }
+
+  stages = within(hill.crown, 1).filter(place => suits_dancing(land, place))
+  grounds = stages.map(stage => ground_at(land, stage))
+  grounds.max_by(ground => (ground.good_sites(), ground.sites.size, ground.stage == hill.crown))
+}
+
+pub fn nests_on(land: Land, hill: Hill, birds: Size) -> List<Nest> {
+  claim result.size <= birds / 2
+  claim every nest in result { is_near_a_stage(land, hill, nest) }
+
+  ground = ground_on(land, hill) else return []
+  ground.nests_of(birds)
+}
+
+pub spec fn is_near_a_stage(land: Land, hill: Hill, nest: Nest) -> Bool {
+  any stage: Place {
+    is_stage(land, hill, stage) and is_sound_nest(land, stage, nest)
+  }
+}
+
+// The first of the three habitats that a hill lacks.
+pub type Outlook = no_stage | no_nesting | no_nursery | complete
+
+pub fn outlook(land: Land, hill: Hill) -> Outlook {
+  ground = ground_on(land, hill) else return :no_stage
+  if ground.sites.is_empty() { return :no_nesting }
+  if ground.good_sites() == 0 { :no_nursery } else { :complete }
+}

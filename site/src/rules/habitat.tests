@@ -1,0 +1,55 @@
+import ./helpers { prairie }
+
+// Bluestem Knob's crown is short, and everything else is as tall as `grass`.
+fn with_stage(grass: Int) -> Land {
+  var land = prairie(grass)
+  land[at(2, 2)].grass = 2
+  land
+}
+
+expect hill_at(at(3, 2)) == :bluestem
+expect hill_at(at(4, 2)) is none
+
+test "a hill needs all three heights of grass" {
+  expect outlook(prairie(20), :bluestem) == :no_stage
+  expect outlook(with_stage(12), :bluestem) == :no_nesting
+  var land = with_stage(20)
+  expect outlook(land, :bluestem) == :no_nursery
+  land[at(6, 2)].grass = 12
+  expect outlook(land, :bluestem) == :no_nursery
+  land[at(5, 2)].grass = 12
+  expect outlook(land, :bluestem) == :complete
+}
+
+test "hens nest two patches from the stage, but not three" {
+  var land = with_stage(12)
+  land[at(4, 2)].grass = 18
+  land[at(5, 2)].grass = 18
+  expect nests_on(land, :bluestem, 20).map(nest => nest.place) == [at(4, 2)]
+}
+
+test "birds neither nest nor dance beside cedars" {
+  var land = with_stage(12)
+  land[at(4, 2)].grass = 18
+  land[at(5, 2)].terrain = :cedars
+  expect outlook(land, :bluestem) == :no_nesting
+  land[at(1, 2)].terrain = :cedars
+  expect outlook(land, :bluestem) == :no_stage
+}
+
+test "each hen has a patch of her own, and those beside a nursery go first" {
+  var land = with_stage(20)
+  land[at(5, 2)].grass = 12
+  nests = nests_on(land, :bluestem, 7)
+  expect nests.map(nest => nest.chicks_raised()) == [4, 1, 1]
+  expect nests[0] == Nest { place: at(4, 2), nursery: at(5, 2) }
+  expect Set.of(nests_on(land, :bluestem, 99).map(nest => nest.place)).size == 18
+  expect nests_on(land, :bluestem, 99).size == 18
+}
+
+test "the birds choose the stage that has the best nesting" {
+  var land = with_stage(12)
+  land[at(3, 2)].grass = 2
+  land[at(5, 2)].grass = 18
+  expect ground_on(land, :bluestem)?.stage == at(3, 2)
+}
