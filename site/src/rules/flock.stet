@@ -1,0 +1,180 @@
+// A year in the life of the birds, from one dawn count to the next.
+import ./grid { distance }
+import ./habitat { Hill, Nest, clutch, hill_count }
+import ./land { Land }
+
+const newcomers = 2
+const crowded = 16
+
+// The birds on each hill, in the order of `Hill.all`.
+pub type Counts = [Size; hill_count]
+
+// None stands for the neighbors' land.
+pub data Move { from: Hill?, to: Hill?, birds: Size }
+
+pub data Tally {
+  before: Int,
+  hatched: Int,
+  chicks_lost: Int,
+  winter_lost: Int,
+  moved_in: Int,
+  moved_out: Int,
+  counted: Int,
+}
+
+pub spec fn reconciles(tally: Tally) -> Bool {
+  gained = tally.hatched + tally.moved_in
+  gone = tally.chicks_lost + tally.winter_lost + tally.moved_out
+  tally.counted == tally.before + gained - gone
+}
+
+// What happened on one hill before any birds moved.
+pub data Breeding { nests: List<Nest>, chicks_lost: Size, winter_lost: Size }
+
+pub type Census {
+  pub readonly before: Counts,
+  pub readonly breeding: List<Breeding>,
+  pub readonly moves: List<Move>,
+  pub readonly counted: Counts,
+}
+  claim @breeding.size == hill_count
+  claim every hill: Hill {
+    @counted[Int(hill)]
+      == survivors(@before[Int(hill)], @breeding[Int(hill)])
+        + arrivals(@moves, hill)
+        - departures(@moves, hill)
+  }
+
+spec fn arrivals(moves: [Move], hill: Hill?) -> Int {
+  moves.sum(move => if move.to == hill { Int(move.birds) } else { 0 })
+}
+
+spec fn departures(moves: [Move], hill: Hill?) -> Int {
+  moves.sum(move => if move.from == hill { Int(move.birds) } else { 0 })
+}
+
+fn survivors(birds: Size, breeding: Breeding) -> Int {
+  birds + breeding.nests.size * clutch - breeding.chicks_lost - breeding.winter_lost
+}
+
+// The birds nest in `spring`, and are counted in `next_spring`.
+pub fn live_a_year(before: Counts, spring: Land, next_spring: Land) -> Census {
+  claim result.before == before
+  claim every hill: Hill {
+    every nest in result.breeding[Int(hill)].nests { habitat.is_near_a_stage(spring, hill, nest) }
+  }
+
+  // No bird is counted on a hill that has nowhere to dance.
+  claim every hill: Hill {
+    result.counted[Int(hill)] == 0 or has_stage(next_spring, hill)
+  }
+
+  breeding = Hill.all.map(hill => breed(before[Int(hill)], spring, hill))
+  var flock = Flock([
+    survivors(before[0], breeding[0]), survivors(before[1], breeding[1]),
+    survivors(before[2], breeding[2]), survivors(before[3], breeding[3]),
+  ])
+  flock.settle(next_spring)
+  Census { before, breeding, moves: flock.moves, counted: flock.birds }
+}
+
+fn breed(birds: Size, land: Land, hill: Hill) -> Breeding {
+  nests = habitat.nests_on(land, hill, birds)
+  raised = nests.sum(nest => nest.chicks_raised())
+  chicks_lost = nests.size * clutch - raised
+
+  // Winter takes two birds in five.
+  Breeding { nests, chicks_lost, winter_lost: ((birds + raised) * 2).ceil_div(5) }
+}
+
+pub fn has_stage(land: Land, hill: Hill) -> Bool {
+  claim result == any place: grid.Place { habitat.is_stage(land, hill, place) }
+
+  grid.within(hill.crown, 1).any(place => habitat.suits_dancing(land, place))
+}
+
+// The birds that came through the winter, as they sort themselves among the hills.
+type Flock { wintered: Counts, birds: Counts, moves: List<Move> = [] }
+  claim every hill: Hill {
+    @birds[Int(hill)] == @wintered[Int(hill)] + arrivals(@moves, hill) - departures(@moves, hill)
+  }
+  // A move between two hills neither makes nor loses a bird.
+  claim @birds.sum() == @wintered.sum() + departures(@moves, none) - arrivals(@moves, none)
+
+fn Flock.new(wintered: Counts) -> Flock { Flock { wintered, birds: wintered } }
+
+fn Flock.move(edit self, from: Hill?, to: Hill?, birds: Size) {
+  if birds == 0 { return }
+  if from is some(hill) { @birds[Int(hill)] -= birds }
+  if to is some(hill) { @birds[Int(hill)] += birds }
+  @moves.push(Move { from, to, birds })
+}
+
+fn Flock.settle(edit self, land: Land) {
+  claim @wintered == old @wintered
+  claim every hill: Hill { @birds[Int(hill)] == 0 or has_stage(land, hill) }
+
+  for done, hill in Hill.all {
+    invariant @wintered == old @wintered
+    invariant every other: Hill {
+      Int(other) >= done or @birds[Int(other)] == 0 or has_stage(land, other)
+    }
+
+    if has_stage(land, hill) { @spread_out(land, hill) } else { @abandon(land, hill) }
+  }
+}
+
+// The other hill with a stage that has the fewest birds, or of those the nearest.
+fn Flock.refuge(self, land: Land, home: Hill) -> Hill? {
+  claim if result is some(hill) { hill != home and has_stage(land, hill) }
+
+  open = Hill.all.filter(hill => hill != home and has_stage(land, hill))
+  open.min_by(hill => (@birds[Int(hill)], distance(home.crown, hill.crown)))
+}
+
+// Half of the birds find another of the ranch's hills, if any will do, and the rest leave.
+fn Flock.abandon(edit self, land: Land, hill: Hill) {
+  if @refuge(land, hill) is some(refuge) { @move(hill, refuge, @birds[Int(hill)] / 2) }
+  @move(hill, none, @birds[Int(hill)])
+}
+
+fn Flock.spread_out(edit self, land: Land, hill: Hill) {
+  surplus = @birds[Int(hill)] - crowded
+  if surplus > 0 and @refuge(land, hill) is some(refuge) and @birds[Int(refuge)] < crowded {
+    @move(hill, refuge, surplus / 2)
+  }
+
+  if habitat.outlook(land, hill) == :complete { @move(none, hill, newcomers) }
+}
+
+pub fn Census.tally(self, hill: Hill) -> Tally {
+  claim reconciles(result)
+  claim result.before == @before[Int(hill)] and result.counted == @counted[Int(hill)]
+
+  breeding = @breeding[Int(hill)]
+  Tally {
+    before: @before[Int(hill)],
+    hatched: breeding.nests.size * clutch,
+    chicks_lost: breeding.chicks_lost,
+    winter_lost: breeding.winter_lost,
+    moved_in: @moves.sum(move => if move.to == hill { Int(move.birds) } else { 0 }),
+    moved_out: @moves.sum(move => if move.from == hill { Int(move.birds) } else { 0 }),
+    counted: @counted[Int(hill)],
+  }
+}
+
+pub fn Census.total(self) -> Tally {
+  claim reconciles(result)
+  claim result.before == @before.sum() and result.counted == @counted.sum()
+
+  hills = Hill.all.map(hill => @tally(hill))
+  Tally {
+    before: hills.sum(hill => hill.before),
+    hatched: hills.sum(hill => hill.hatched),
+    chicks_lost: hills.sum(hill => hill.chicks_lost),
+    winter_lost: hills.sum(hill => hill.winter_lost),
+    moved_in: hills.sum(hill => hill.moved_in),
+    moved_out: hills.sum(hill => hill.moved_out),
+    counted: hills.sum(hill => hill.counted),
+  }
+}
