@@ -1,0 +1,65 @@
+// What the weather and the passing years do to the land.
+import random
+
+import ./grid { Direction, place_count }
+import ./habitat
+import ./land { Land, Patch, tallest_grass }
+
+// Fire can kill a cedar until it's this old.
+pub const years_to_a_tree = 3
+const years_to_take_root = 4
+
+pub table Rain | growth: Int {
+  dry          | 8
+  ordinary     | 10
+  wet          | 12
+}
+
+const rain_odds: [Rain; 4] = [:dry, :ordinary, :ordinary, :wet]
+
+// `luck` decides where cedars sprout.
+pub data Weather { wind_from: Direction, rain: Rain, luck: u32 }
+
+// Every ranch's first year is a mild one, to learn in.
+pub fn weather(seed: u32, year: Int) -> Weather {
+  var dice = random.stream(seed, year)
+  luck = u32.wrap(dice.next())
+  if year == 1 { return Weather { wind_from: :west, rain: :ordinary, luck } }
+  Weather { wind_from: Direction.all[dice.below(6)], rain: rain_odds[dice.below(4)], luck }
+}
+
+pub fn grow(edit land: Land, rain: Rain) {
+  for edit patch in land {
+    if patch.terrain == :prairie { patch.grass = min(patch.grass + rain.growth, tallest_grass) }
+  }
+}
+
+// Cedars seed into grass that has gone long unburned, and most readily beside grown trees.
+pub fn after_winter(land: Land, luck: u32) -> Land {
+  var dice = random.new(luck), next = land
+  for place in 0..place_count {
+    odds = if habitat.is_under_hawks(land, place) { 0.2 } else { 0.03 }
+    next[place] = a_year_older(land[place], dice.chance(odds))
+  }
+
+  next
+}
+
+fn a_year_older(patch: Patch, is_seeded: Bool) -> Patch {
+  older = Patch { ..patch, years_unburned: min(patch.years_unburned, 254) + 1 }
+  if patch.terrain != :prairie { return older }
+  match patch.saplings {
+    some(age) if age >= years_to_a_tree - 1 => Patch {
+      ..older,
+      terrain: :cedars,
+      grass: 0,
+      saplings: none,
+    }
+    some(age) => Patch { ..older, saplings: age + 1 }
+    none if is_seeded and older.years_unburned >= years_to_take_root => Patch {
+      ..older,
+      saplings: 0,
+    }
+    none => older
+  }
+}
