@@ -1,0 +1,61 @@
+// What the rancher means to do in a year, and what it costs.
+import ./fire
+import ./grid { Place }
+import ./habitat { Hill }
+import ./herd { Bunches, steers_in_bunch }
+
+pub const cost_of_a_steer = 200
+
+pub table Work | price: Size | burn: fire.Length? {
+  long_burn    | 1500        | :all_day
+  short_burn   | 1000        | :morning
+  clearing     | 1500        | none
+  blind        | 6000        | none
+}
+
+pub data Job { work: Work, place: Place }
+
+// A blind serves its whole hill, so it's filed under the crown.
+pub fn job_at(work: Work, place: Place) -> Job {
+  if work == :blind and habitat.hill_at(place) is some(hill) {
+    return Job { work, place: hill.crown }
+  }
+
+  Job { work, place }
+}
+
+pub data Plan { jobs: List<Job> = [], bunches: Bunches = 0 }
+
+pub fn Plan.steers(self) -> Int { @bunches * steers_in_bunch }
+
+pub fn Plan.builds_blind(self, hill: Hill) -> Bool {
+  @jobs.has(Job { work: :blind, place: hill.crown })
+}
+
+// Calls off a job that's already planned. Otherwise adds it, in place of any fire lit at that spot.
+pub fn Plan.toggle(edit self, job: Job) {
+  claim @jobs.has(job) != old @jobs.has(job)
+
+  was_planned = @jobs.has(job)
+  @jobs.retain(other => other != job and not are_rival_fires(job, other))
+  if not was_planned { @jobs.push(job) }
+}
+
+fn are_rival_fires(job: Job, other: Job) -> Bool {
+  job.place == other.place and job.work.burn is not none and other.work.burn is not none
+}
+
+pub data Costs { burns: Int, clearing: Int, blinds: Int, steers: Int }
+
+pub fn Costs.total(self) -> Int { @burns + @clearing + @blinds + @steers }
+
+pub fn Plan.costs(self) -> Costs {
+  Costs {
+    burns: @spent_on(:long_burn) + @spent_on(:short_burn),
+    clearing: @spent_on(:clearing),
+    blinds: @spent_on(:blind),
+    steers: @steers() * cost_of_a_steer,
+  }
+}
+
+fn Plan.spent_on(self, work: Work) -> Int { @jobs.count(job => job.work == work) * work.price }

@@ -1,0 +1,19 @@
+import ./grid { at }
+
+test "a second fire at the same spot replaces the first, and the same one calls it off" {
+  var plan = Plan {}
+  plan.toggle(job_at(:long_burn, 5))
+  plan.toggle(job_at(:short_burn, 5))
+  expect plan.jobs == [job_at(:short_burn, 5)]
+  plan.toggle(job_at(:short_burn, 5))
+  expect plan.jobs.is_empty()
+}
+
+expect job_at(:blind, at(1, 2)) == job_at(:blind, at(3, 2))
+
+test "each job is charged under its own heading" {
+  jobs = Work.all.map(work => job_at(work, 0)) + [job_at(:clearing, 1)]
+  costs = Plan { jobs, bunches: 7 }.costs()
+  expect costs == Costs { burns: 2500, clearing: 3000, blinds: 6000, steers: 14_000 }
+  expect costs.total() == 25_500
+}

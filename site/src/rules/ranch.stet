@@ -1,0 +1,140 @@
+// The ranch as it stands each spring, and the year that takes it to the next.
+import ./fire { Spread }
+import ./flock { Census, Counts }
+import ./grid { place_count }
+import ./habitat { Hill }
+import ./herd { Meal, months_on_grass }
+import ./land { Land, first_spring }
+import ./plan { Job, Plan }
+import ./seasons { Rain, Weather }
+
+pub const last_year = 10
+pub const land_payment = 14_000
+pub const price_of_a_seat = 100
+pub const visitors_a_bird = 2
+pub const seats_in_a_blind = 40
+
+// The `booked` visitors have yet to come and pay.
+pub data Ranch {
+  seed: u32,
+  year: Int = 1,
+  cash: Int = 40_000,
+  land: Land = first_spring,
+  birds: Counts = [10, 0, 6, 0],
+  blinds: List<Hill> = [],
+  booked: Int = 0,
+}
+
+pub fn Ranch.weather(self) -> Weather { seasons.weather(@seed, @year) }
+pub fn Ranch.is_over(self) -> Bool { @year > last_year or @cash < 0 }
+
+pub type Refusal = no_fuel | no_cedars | not_a_hill | has_blind | too_costly | game_over
+
+pub fn Ranch.objection_to(self, job: Job) -> Refusal? {
+  match job.work {
+    :long_burn | :short_burn => if fire.has_fuel(@land[job.place]) { none } else { :no_fuel }
+    :clearing => if @land[job.place].terrain == :cedars { none } else { :no_cedars }
+    :blind => {
+      hill = Hill.all.first_where(each_hill => each_hill.crown == job.place) else return :not_a_hill
+      if @blinds.has(hill) { :has_blind } else { none }
+    }
+  }
+}
+
+pub fn Ranch.refusal(self, plan: Plan) -> Refusal? {
+  // The rancher never spends money that isn't there.
+  claim result is not none or plan.costs().total() <= @cash
+
+  if @is_over() { return :game_over }
+  if plan.costs().total() > @cash { return :too_costly }
+  plan.jobs.filter_map(job => @objection_to(job)).first()
+}
+
+// The plan's fires are all lit together, and a patch catches from the first that gets to it.
+pub fn Ranch.fires(self, jobs: [Job]) -> Spread {
+  claim result.size == place_count
+  claim every place: grid.Place { result[place] is none or fire.has_fuel(@land[place]) }
+
+  wind_from = @weather().wind_from
+  spreads = jobs.filter_map(job => fire.spread(@land, job.place, try job.work.burn, wind_from))
+  List.filled_by(place_count, place => spreads.filter_map(spread => spread[place]).min())
+}
+
+// `land` is as the cattle left it.
+pub data Month { meals: List<Meal>, land: Land }
+
+// All that happened in a year. `spring` is the land after the burning and the clearing.
+pub data Year {
+  before: Ranch,
+  plan: Plan,
+  rain: Rain,
+  fires: Spread,
+  spring: Land,
+  summer: List<Month>,
+  census: Census,
+  beef_sales: Int,
+  visitor_fees: Int,
+  after: Ranch,
+}
+
+pub fn Year.profit(self) -> Int { @after.cash - @before.cash }
+
+// Works out what a plan leads to in a summer with this much rain.
+pub fn Ranch.project(self, plan: Plan, rain: Rain) -> Year {
+  claim result.census.before == @birds and result.census.counted == result.after.birds
+  claim result.after.cash
+    == @cash - plan.costs().total() + result.beef_sales + result.visitor_fees - land_payment
+
+  // Visitors pay a year after the count that drew them, so nothing in this plan can hurry them.
+  claim result.visitor_fees == @booked * price_of_a_seat
+
+  fires = @fires(plan.jobs)
+  spring = worked(@land, plan, fires)
+  summer = graze_summer(spring, plan.bunches, rain)
+  land = seasons.after_winter(summer[months_on_grass - 1].land, @weather().luck)
+  census = flock.live_a_year(@birds, spring, land)
+  blinds = Hill.all.filter(hill => @blinds.has(hill) or plan.builds_blind(hill))
+
+  // Each pound that the steers have gained sells for a dollar.
+  beef_sales = summer.sum(month => herd.pounds_gained(month.meals))
+  visitor_fees = @booked * price_of_a_seat
+  after = Ranch {
+    seed: @seed,
+    year: @year + 1,
+    cash: @cash - plan.costs().total() + beef_sales + visitor_fees - land_payment,
+    land,
+    birds: census.counted,
+    booked: blinds.sum(hill => bookings(census.counted[Int(hill)])),
+    blinds,
+  }
+
+  Year { before: self, plan, rain, fires, spring, summer, census, beef_sales, visitor_fees, after }
+}
+
+pub fn Ranch.run_year(self, plan: Plan) -> Year {
+  if @refusal(plan) is some(reason) { fail reason }
+  @project(plan, @weather().rain)
+}
+
+pub fn bookings(birds: Size) -> Int { min(birds * visitors_a_bird, seats_in_a_blind) }
+
+fn worked(take land: Land, plan: Plan, fires: Spread) -> Land {
+  fire.scorch(edit land, fires)
+  for job in plan.jobs {
+    if job.work == :clearing { land[job.place].terrain = :prairie }
+  }
+
+  land
+}
+
+// The summer's growth is all there from the start, and the cattle eat into it month by month.
+fn graze_summer(take land: Land, bunches: herd.Bunches, rain: Rain) -> List<Month> {
+  seasons.grow(edit land, rain)
+  var months = List<Month>()
+  for _ in 0..months_on_grass {
+    meals = herd.graze_month(edit land, bunches)
+    months.push(Month { meals, land })
+  }
+
+  months
+}

@@ -1,0 +1,58 @@
+import ./grid { at }
+import ./plan { job_at }
+
+const new_ranch = Ranch { seed: 1 }
+
+// With the first year's west wind, this burns (1, 4) to (3, 4), (1, 3) and (1, 5).
+const small_fire = job_at(:short_burn, at(1, 4))
+
+test "fifty steers eat five burned patches down, and each gains 300 pounds" {
+  year = new_ranch.run_year(Plan { jobs: [small_fire], bunches: 5 })
+  for place in [at(1, 4), at(2, 4), at(3, 4), at(1, 3), at(1, 5)] {
+    expect year.spring[place].grass == 0 and year.after.land[place].grass == 2
+  }
+
+  expect year.beef_sales == 15_000
+  expect year.after.cash == 40_000 - 1000 - 10_000 + 15_000 - 14_000
+}
+
+test "a burn that isn't grazed grows back to medium" {
+  year = new_ranch.run_year(Plan { jobs: [small_fire] })
+  expect year.after.land[at(1, 4)].cover() == :medium
+}
+
+test "in a dry summer the burn runs out a month early" {
+  year = new_ranch.project(Plan { jobs: [small_fire], bunches: 5 }, :dry)
+  expect year.beef_sales == 50 * (75 * 3 + 55)
+}
+
+test "a blind takes bookings at its first count, and is paid for them a year later" {
+  first = new_ranch.run_year(Plan { jobs: [small_fire, job_at(:blind, at(2, 2))], bunches: 5 })
+  expect first.visitor_fees == 0 and first.after.birds[0] > 0
+  expect first.after.run_year(Plan {}).visitor_fees == first.after.birds[0] * 200
+}
+
+expect bookings(19) == 38 and bookings(21) == 40
+
+test "cleared cedars go back to grass" {
+  year = new_ranch.run_year(Plan { jobs: [job_at(:clearing, at(8, 3))] })
+  expect year.after.land[at(8, 3)].cover() == :medium
+}
+
+test "work that makes no sense is refused" {
+  expect new_ranch.run_year(Plan { jobs: [job_at(:long_burn, at(2, 2))] }) fails Refusal.no_fuel
+  expect new_ranch.objection_to(job_at(:clearing, at(0, 0))) == :no_cedars
+  expect new_ranch.objection_to(job_at(:blind, at(0, 0))) == :not_a_hill
+  expect Ranch { seed: 1, blinds: [:flint] }.objection_to(job_at(:blind, at(7, 2))) == :has_blind
+}
+
+test "a plan may take the last dollar, but no more" {
+  expect new_ranch.refusal(Plan { bunches: 20 }) is none
+  expect new_ranch.refusal(Plan { bunches: 21 }) == :too_costly
+}
+
+test "the game ends after ten years, or in debt" {
+  expect not Ranch { seed: 1, year: 10, cash: 0 }.is_over()
+  expect Ranch { seed: 1, year: 11 }.refusal(Plan {}) == :game_over
+  expect Ranch { seed: 1, cash: -1 }.refusal(Plan {}) == :game_over
+}
