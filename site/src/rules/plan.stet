@@ -10,7 +10,7 @@ pub table Work | price: Size | burn: fire.Length? {
   long_burn    | 1500        | :all_day
   short_burn   | 1000        | :morning
   clearing     | 1500        | none
-  blind        | 6000        | none
+  blind        | 5000        | none
 }
 
 pub data Job { work: Work, place: Place }

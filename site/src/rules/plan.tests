@@ -14,6 +14,6 @@ expect job_at(:blind, at(1, 2)) == job_at(:blind, at(3, 2))
 test "each job is charged under its own heading" {
   jobs = Work.all.map(work => job_at(work, 0)) + [job_at(:clearing, 1)]
   costs = Plan { jobs, bunches: 7 }.costs()
-  expect costs == Costs { burns: 2500, clearing: 3000, blinds: 6000, steers: 14_000 }
-  expect costs.total() == 25_500
+  expect costs == Costs { burns: 2500, clearing: 3000, blinds: 5000, steers: 14_000 }
+  expect costs.total() == 24_500
 }

@@ -9,7 +9,7 @@ import ./plan { Job, Plan }
 import ./seasons { Rain, Weather }
 
 pub const last_year = 10
-pub const land_payment = 14_000
+pub const land_payment = 12_000
 pub const price_of_a_seat = 100
 pub const visitors_a_bird = 2
 pub const seats_in_a_blind = 40
@@ -18,7 +18,7 @@ pub const seats_in_a_blind = 40
 pub data Ranch {
   seed: u32,
   year: Int = 1,
-  cash: Int = 40_000,
+  cash: Int = 60_000,
   land: Land = first_spring,
   birds: Counts = [10, 0, 6, 0],
   blinds: List<Hill> = [],

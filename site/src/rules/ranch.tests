@@ -13,7 +13,7 @@ test "fifty steers eat five burned patches down, and each gains 300 pounds" {
   }
 
   expect year.beef_sales == 15_000
-  expect year.after.cash == 40_000 - 1000 - 10_000 + 15_000 - 14_000
+  expect year.after.cash == 60_000 - 1000 - 10_000 + 15_000 - 12_000
 }
 
 test "a burn that isn't grazed grows back to medium" {
@@ -47,8 +47,8 @@ test "work that makes no sense is refused" {
 }
 
 test "a plan may take the last dollar, but no more" {
-  expect new_ranch.refusal(Plan { bunches: 20 }) is none
-  expect new_ranch.refusal(Plan { bunches: 21 }) == :too_costly
+  expect new_ranch.refusal(Plan { bunches: 30 }) is none
+  expect new_ranch.refusal(Plan { bunches: 31 }) == :too_costly
 }
 
 test "the game ends after ten years, or in debt" {
