@@ -1,0 +1,29 @@
+// Steps and questions that the page tests share.
+import test_tabs { BrowserTab, css, open_blank_tab }
+
+import ./rules/grid { at }
+import ./scene/layout { Point, point }
+
+pub fn open_ranch() -> BrowserTab {
+  tab = open_blank_tab()
+  tab.set_frame_rate(4)
+  tab.visit("/")
+  tab
+}
+
+fn on_screen(tab: BrowserTab, spot: Point) -> Point {
+  spot * (tab.bounding_box(css("#map")).width / layout.width)
+}
+
+// Names the color of a patch, from the average of a few of its pixels.
+pub fn shade_of(tab: BrowserTab, column: Int, row: Int) -> Text {
+  middle = on_screen(tab, layout.center(at(column, row)) - point(0.0, 8.0))
+  pixels =
+    [-24.0, -15.0, 15.0, 24.0].map(aside => tab.color_at(css("#map"), middle.x + aside, middle.y))
+  (red, green, blue) =
+    (pixels.sum(it => it.r) / 4, pixels.sum(it => it.g) / 4, pixels.sum(it => it.b) / 4)
+  if green < 90 { return "dark" }
+  if blue > green { return "blue" }
+  if red > green { return "gold" }
+  if red > 145 { "pale green" } else { "green" }
+}
