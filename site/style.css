@@ -1,5 +1,85 @@
 @import "stet/look";
 
-@palette { color: #b4491c; gray: warm }
+@palette { color: #a8431a; gray: warm }
 
-#map { display: block; width: 100%; aspect-ratio: 1000 / 640; }
+:root {
+  --font-heading: "Iowan Old Style", "Palatino Linotype", Palatino, Georgia, serif;
+  --radius: 8px;
+  --paper: #f4ecd9;
+  --sheet: #fffaee;
+  --ink: #33261a;
+  --faded: #6d5c47;
+  --rule: #ddd0b2;
+  --ember: #a8431a;
+  --leaf: #356b30;
+  --background: var(--paper);
+  --foreground: var(--ink);
+  --card: var(--sheet);
+  --popover: var(--sheet);
+  --secondary: #f0e6ce;
+  --muted: #f0e6ce;
+  --accent: #eadfc3;
+  --muted-foreground: var(--faded);
+  --border: var(--rule);
+}
+
+h1, h2, h3, p, dl, dd { margin: 0; }
+h1, h2, h3 { letter-spacing: 0; }
+small, .hint { color: var(--faded); }
+
+/* The width is capped by the window's height, so that the map and what's under it fit on screen. */
+.game {
+  display: grid;
+  grid-template-columns: minmax(0, 1fr) 20.5rem;
+  gap: 0.6rem 1rem;
+  max-width: max(66rem, (100dvh - 15rem) * 1000 / 640 + 23.5rem);
+  margin: 0 auto;
+  padding: 0.6rem 1rem;
+}
+
+/* The top bar */
+.top { grid-column: 1 / -1; display: flex; flex-wrap: wrap; align-items: center; gap: 0.4rem 1.5rem; }
+.top h1 { font-size: 1.7rem; font-style: italic; margin-inline-end: auto; }
+.standing { display: flex; gap: 1.5rem; }
+.standing > div { display: grid; grid-template-columns: auto auto; align-items: baseline; gap: 0 0.4rem; }
+.standing dt { color: var(--faded); font-size: 0.8rem; }
+.standing b { font-size: 1.15rem; font-variant-numeric: tabular-nums; }
+.bar { grid-column: 1 / -1; height: 4px; border-radius: 2px; background: var(--rule); overflow: hidden; }
+.bar > div { height: 100%; background: var(--ember); transition: width 0.6s; }
+.met .bar > div { background: var(--leaf); }
+
+/* The map */
+.field { display: grid; gap: 0.5rem; align-content: start; }
+#map { display: block; width: 100%; aspect-ratio: 1000 / 640; border-radius: 12px; cursor: pointer; }
+
+/* The panel beside it */
+.panel {
+  display: flex;
+  flex-direction: column;
+  gap: 0.8rem;
+  padding: 0.8rem 1rem 1rem;
+  border: 1px solid var(--rule);
+  border-radius: 12px;
+  background: var(--sheet);
+}
+.panel section { display: grid; gap: 0.35rem; }
+.panel header { display: flex; align-items: center; justify-content: space-between; }
+.panel h2 { font-size: 1.15rem; }
+.panel output { font-weight: 700; }
+.hint { font-size: 0.8rem; line-height: 1.35; }
+.tools { display: grid; grid-template-columns: 1fr 1fr; gap: 0.4rem; }
+.tools button { justify-content: start; height: auto; padding: 0.4rem 0.6rem; text-align: start; line-height: 1.2; }
+.tools svg { width: 1.35rem; height: 1.35rem; color: var(--ember); }
+.tools small { display: block; font-weight: 400; }
+.tools [aria-pressed="true"] { border-color: var(--ember); background: #fce6cf; box-shadow: 0 0 0 1px var(--ember); }
+.go { margin-top: auto; min-height: 2.75rem; font-size: 1rem; }
+
+.sums { font-size: 0.87rem; font-variant-numeric: tabular-nums; }
+.sums > div { display: flex; justify-content: space-between; gap: 1rem; }
+.sums > :last-child { margin-top: 0.2rem; padding-top: 0.2rem; border-top: 1px solid var(--rule); font-weight: 700; }
+.sums > :last-child dd { color: var(--leaf); }
+.sums > :last-child dd.loss { color: var(--ember); }
+
+@media (max-width: 60rem) {
+  .game { grid-template-columns: minmax(0, 1fr); padding-inline: 0.5rem; }
+}

@@ -1,8 +1,50 @@
+import widgets/toasts
+
+import ./game
 import ./map { RanchMap }
+import ./planner { Planner }
+import ./rules/ranch { last_year }
+import ./rules/verdict { bird_goal, cash_goal }
+import ./words { dollars }
 
 view Page() {
-  <div class="game">
-    <header class="top"><h1>"The Dancing Ground"</h1></header>
+  <div class="game light">
+    <header class="top">
+      <h1>"The Dancing Ground"</h1>
+      <Standing/>
+    </header>
     <main class="field"><RanchMap/></main>
+    <aside class="panel"><Planner/></aside>
+    <toasts.ToastList/>
+  </div>
+}
+
+view Standing() {
+  live year = min(game.now.year, last_year)
+  live cash = game.now.cash
+  live birds = game.now.birds.sum()
+
+  <dl class="standing">
+    <Gauge label="Year" figure="{@year}" goal="of {last_year}" percent={@year * 100 / last_year}/>
+    <Gauge
+      label="Cash"
+      figure={dollars(@cash)}
+      goal="of {dollars(cash_goal)}"
+      percent={@cash * 100 / cash_goal}
+    />
+    <Gauge
+      label="Birds"
+      figure="{@birds}"
+      goal="of {bird_goal}"
+      percent={@birds * 100 / bird_goal}
+    />
+  </dl>
+}
+
+view Gauge(label: Str, figure: Str, goal: Str, percent: Int) {
+  <div class.met={percent >= 100}>
+    <dt>{label}</dt>
+    <dd><b>{figure}</b>" "<small>{goal}</small></dd>
+    <dd class="bar" aria-hidden="true"><div style.width="{percent.clamp(0, 100)}%"></div></dd>
   </div>
 }

@@ -19,7 +19,7 @@ fn on_screen(tab: BrowserTab, spot: Point) -> Point {
 pub fn shade_of(tab: BrowserTab, column: Int, row: Int) -> Text {
   middle = on_screen(tab, layout.center(at(column, row)) - point(0.0, 8.0))
   pixels =
-    [-24.0, -15.0, 15.0, 24.0].map(aside => tab.color_at(css("#map"), middle.x + aside, middle.y))
+    [-12.0, -4.0, 4.0, 12.0].map(aside => tab.color_at(css("#map"), middle.x + aside, middle.y))
   (red, green, blue) =
     (pixels.sum(it => it.r) / 4, pixels.sum(it => it.g) / 4, pixels.sum(it => it.b) / 4)
   if green < 90 { return "dark" }
@@ -27,3 +27,17 @@ pub fn shade_of(tab: BrowserTab, column: Int, row: Int) -> Text {
   if red > green { return "gold" }
   if red > 145 { "pale green" } else { "green" }
 }
+
+pub fn point_at_patch(tab: BrowserTab, column: Int, row: Int) {
+  spot = on_screen(tab, layout.center(at(column, row)))
+  tab.point_at(css("#map"), spot.x, spot.y)
+}
+
+pub fn click_patch(tab: BrowserTab, column: Int, row: Int) {
+  point_at_patch(tab, column, row)
+  tab.pointer_down()
+  tab.pointer_up()
+}
+
+// The year, the cash and the birds.
+pub fn standing(tab: BrowserTab) -> List<Text> { tab.texts(css(".standing b")) }

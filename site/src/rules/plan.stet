@@ -33,12 +33,12 @@ pub fn Plan.builds_blind(self, hill: Hill) -> Bool {
 }
 
 // Calls off a job that's already planned. Otherwise adds it, in place of any fire lit at that spot.
-pub fn Plan.toggle(edit self, job: Job) {
-  claim @jobs.has(job) != old @jobs.has(job)
+pub fn toggle(edit jobs: List<Job>, job: Job) {
+  claim jobs.has(job) != old jobs.has(job)
 
-  was_planned = @jobs.has(job)
-  @jobs.retain(other => other != job and not are_rival_fires(job, other))
-  if not was_planned { @jobs.push(job) }
+  was_planned = jobs.has(job)
+  jobs.retain(other => other != job and not are_rival_fires(job, other))
+  if not was_planned { jobs.push(job) }
 }
 
 fn are_rival_fires(job: Job, other: Job) -> Bool {

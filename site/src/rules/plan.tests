@@ -1,12 +1,12 @@
 import ./grid { at }
 
 test "a second fire at the same spot replaces the first, and the same one calls it off" {
-  var plan = Plan {}
-  plan.toggle(job_at(:long_burn, 5))
-  plan.toggle(job_at(:short_burn, 5))
-  expect plan.jobs == [job_at(:short_burn, 5)]
-  plan.toggle(job_at(:short_burn, 5))
-  expect plan.jobs.is_empty()
+  var jobs = List<Job>()
+  toggle(edit jobs, job_at(:long_burn, 5))
+  toggle(edit jobs, job_at(:short_burn, 5))
+  expect jobs == [job_at(:short_burn, 5)]
+  toggle(edit jobs, job_at(:short_burn, 5))
+  expect jobs.is_empty()
 }
 
 expect job_at(:blind, at(1, 2)) == job_at(:blind, at(3, 2))

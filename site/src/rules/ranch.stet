@@ -89,7 +89,7 @@ pub fn Ranch.project(self, plan: Plan, rain: Rain) -> Year {
   claim result.visitor_fees == @booked * price_of_a_seat
 
   fires = @fires(plan.jobs)
-  spring = worked(@land, plan, fires)
+  spring = @worked(plan.jobs)
   summer = graze_summer(spring, plan.bunches, rain)
   land = seasons.after_winter(summer[months_on_grass - 1].land, @weather().luck)
   census = flock.live_a_year(@birds, spring, land)
@@ -118,9 +118,11 @@ pub fn Ranch.run_year(self, plan: Plan) -> Year {
 
 pub fn bookings(birds: Size) -> Int { min(birds * visitors_a_bird, seats_in_a_blind) }
 
-fn worked(take land: Land, plan: Plan, fires: Spread) -> Land {
-  fire.scorch(edit land, fires)
-  for job in plan.jobs {
+// The land once the burning and the clearing are done.
+pub fn Ranch.worked(self, jobs: [Job]) -> Land {
+  var land = @land
+  fire.scorch(edit land, @fires(jobs))
+  for job in jobs {
     if job.work == :clearing { land[job.place].terrain = :prairie }
   }
 

@@ -43,7 +43,7 @@ fn trace_points(pen: Pen, points: [(F64, F64)]) {
 }
 
 pub fn trace_hexagon(pen: Pen, center: Point, size: F64 = 1.0) {
-  pen.begin_path()
+  pen.move_to(center.x + corners[0].x * size, center.y + corners[0].y * size)
   for corner in corners {
     pen.line_to(center.x + corner.x * size, center.y + corner.y * size)
   }
@@ -53,6 +53,7 @@ pub fn trace_hexagon(pen: Pen, center: Point, size: F64 = 1.0) {
 
 pub fn hexagon(pen: Pen, color: Str, center: Point, size: F64 = 1.0) {
   pen.fill_style = color
+  pen.begin_path()
   trace_hexagon(pen, center, size: size)
   pen.fill()
 }

@@ -1,0 +1,56 @@
+import test_tabs { css, wait }
+
+import ./helpers { click_patch, open_ranch, shade_of, standing }
+
+with test_tabs
+
+test "a burn is marked on the map, stocked, priced and then run" {
+  tab = open_ranch()
+  tab.click("Small burn")
+  click_patch(tab, 1, 4)
+  wait(1s)
+  expect [3, 4].map(column => shade_of(tab, column, 4)) == ["dark", "gold"]
+  expect tab.is_visible("50 head")
+  expect tab.texts(css(".sums dd"))
+    == ["−$1,000", "−$10,000", "+$15,000", "$0", "−$12,000", "−$8,000"]
+  tab.click("Run the year")
+  expect standing(tab)[..2] == ["2", "$52,000"]
+}
+
+test "a second click calls a burn off, and Undo brings it back" {
+  tab = open_ranch()
+  expect tab.is_disabled("Undo")
+  tab.click("Small burn")
+  click_patch(tab, 1, 4)
+  click_patch(tab, 1, 4)
+  expect tab.is_visible("0 head")
+  tab.click("Undo")
+  expect tab.is_visible("50 head")
+}
+
+test "a herd that's set by hand stays as it is until it's matched again" {
+  tab = open_ranch()
+  tab.click("Small burn")
+  click_patch(tab, 1, 4)
+  click_patch(tab, 6, 2)
+  tab.type("Steers", "30")
+  tab.click("Undo")
+  expect tab.is_visible("30 head") and tab.is_visible("$200 a head. Your burns will feed 50.")
+  tab.click("Match the herd to the burns")
+  expect tab.is_visible("50 head") and tab.value("Steers") == "50"
+}
+
+test "short grass won't burn, and the page says why" {
+  tab = open_ranch()
+  click_patch(tab, 2, 2)
+  expect tab.is_visible("That won’t burn. Fire needs medium or tall grass.")
+  expect tab.texts(css(".sums dd"))[0] == "$0"
+}
+
+test "a plan that costs too much can't be run" {
+  tab = open_ranch()
+  tab.type("Steers", "310")
+  expect tab.is_disabled("Run the year") and tab.has_text(css(".panel"), "costs more than you have")
+  tab.type("Steers", "300")
+  expect not tab.is_disabled("Run the year")
+}
