@@ -147,6 +147,8 @@ fn Flock.spread_out(edit self, land: Land, hill: Hill) {
   if habitat.outlook(land, hill) == :complete { @move(none, hill, newcomers) }
 }
 
+pub fn Census.nests(self) -> List<Nest> { @breeding.flat_map(hill => hill.nests) }
+
 pub fn Census.tally(self, hill: Hill) -> Tally {
   claim reconciles(result)
   claim result.before == @before[Int(hill)] and result.counted == @counted[Int(hill)]

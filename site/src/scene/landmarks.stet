@@ -34,3 +34,11 @@ pub fn homestead(pen: Pen) {
   box(pen, "#4d5560", 12.0, 0.0, 4.0, 9.0)
   box(pen, "#e9b949", 21.0, -1.0, 5.0, 5.0)
 }
+
+pub fn blind(pen: Pen) {
+  oval(pen, shadow, 3.0, 0.0, 19.0, 4.0)
+  box(pen, "#e3d2ab", -14.0, -17.0, 28.0, 17.0)
+  line(pen, "#7d5a35", 1.2, [(-14.0, -17.0), (-14.0, 0.0), (14.0, 0.0), (14.0, -17.0)])
+  box(pen, "#241a12", -10.0, -13.0, 20.0, 5.0)
+  polygon(pen, "#3f5a66", [(-18.0, -16.0), (-14.0, -24.0), (14.0, -24.0), (18.0, -16.0)])
+}

@@ -36,7 +36,7 @@ pub fn outline(pen: Pen, color: Str, width: F64, includes: fn(Place) -> Bool) {
 }
 
 pub fn planned_burn(pen: Pen, fires: Spread) {
-  region(pen, "rgb(58 20 10 / 0.68)", "#ff7a2e", place => fires[place] is not none)
+  region(pen, "rgb(92 66 60 / 0.82)", "#ff7a2e", place => fires[place] is not none)
 }
 
 pub fn possible_burn(pen: Pen, fires: Spread) {

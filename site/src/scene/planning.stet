@@ -1,14 +1,26 @@
 // The map as it looks while a year is being planned.
 import ../rules/fire { Spread }
 import ../rules/grid { Place }
+import ../rules/habitat { Hill, Nest }
 import ../rules/herd
 import ../rules/plan { Job }
 import ../rules/ranch { Year }
 import ./brush { Pen }
+import ./hills
+import ./layout { center, point }
 import ./marks
+import ./wildlife { Lek }
 
 // What a forecast puts on the map. It's worked out once, and drawn in every frame.
-pub data Preview { fires: Spread, jobs: List<Job>, out_of_reach: List<Place> }
+pub data Preview {
+  fires: Spread,
+  jobs: List<Job>,
+  out_of_reach: List<Place>,
+  grazed: Set<Place>,
+  nests: List<Nest>,
+  leks: List<Lek>,
+  blinds: List<Hill>,
+}
 
 pub fn preview(year: Year) -> Preview {
   var out_of_reach = List<Place>()
@@ -16,12 +28,31 @@ pub fn preview(year: Year) -> Preview {
     if not is_reached and year.spring[place].terrain == :prairie { out_of_reach.push(place) }
   }
 
-  Preview { fires: year.fires, jobs: year.plan.jobs, out_of_reach }
+  Preview {
+    fires: year.fires,
+    jobs: year.plan.jobs,
+    out_of_reach,
+    grazed: Set.of(year.summer.flat_map(month => month.meals.map(meal => meal.place))),
+    nests: year.census.nests(),
+    leks: wildlife.leks(year.spring, year.before.birds),
+    blinds: year.after.blinds,
+  }
 }
 
 pub fn Preview.draw(self, pen: Pen, seconds: F64) {
   marks.planned_burn(pen, @fires)
+  hills.rims(pen)
   for place in @out_of_reach { marks.out_of_reach(pen, place) }
 
+  for nest in @nests { wildlife.nest(pen, nest) }
+
+  for place in @grazed {
+    wildlife.steer(pen, place, center(place) + point(-18.0, 4.0), place % 2 == 0, seconds)
+  }
+
+  hills.blinds(pen, @blinds)
+  for lek in @leks { lek.draw(pen, seconds) }
+
+  hills.names(pen)
   for job in @jobs { marks.job(pen, job, seconds) }
 }
