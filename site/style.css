@@ -52,7 +52,26 @@ small, .hint { color: var(--faded); }
 .field { display: grid; gap: 0.5rem; align-content: start; }
 #map { display: block; width: 100%; aspect-ratio: 1000 / 640; border-radius: 12px; cursor: pointer; }
 
-/* The panel beside it */
+.caption { display: flex; flex-wrap: wrap; justify-content: center; align-items: center; gap: 0 1.4rem; min-height: 1.6rem; font-size: 0.87rem; text-align: center; }
+.swatch { display: inline-block; flex: none; width: 1.05em; height: 1.05em; margin-inline-end: 0.4em; vertical-align: -0.17em; clip-path: polygon(50% 0, 100% 25%, 100% 75%, 50% 100%, 0 75%, 0 25%); }
+.swatch-short { background: #b3cc6b; }
+.swatch-medium { background: #4f8a3f; }
+.swatch-tall { background: #c4954b; }
+
+/* The hills' cards */
+.hills { display: grid; grid-template-columns: repeat(4, 1fr); gap: 0.5rem; }
+.hills article { padding: 0.6rem 0.7rem; border: 1px solid var(--rule); border-radius: 12px; background: var(--sheet); }
+.hills .at-risk { border-color: var(--ember); }
+.hills header { display: flex; flex-wrap: wrap; justify-content: space-between; align-items: baseline; gap: 0 0.4rem; }
+.hills h2 { font-size: 1rem; }
+.hills .count { font-size: 0.9rem; white-space: nowrap; }
+.at-risk .count b { color: var(--ember); }
+.hills ul { display: grid; gap: 0.15rem; margin: 0.3rem 0 0; padding: 0; font-size: 0.82rem; }
+.hills li { display: flex; align-items: center; margin: 0; }
+.hills li svg { flex: none; margin-inline-start: auto; color: var(--ember); }
+.hills .met svg { color: var(--leaf); }
+
+/* The panel beside the map */
 .panel {
   display: flex;
   flex-direction: column;
@@ -72,7 +91,9 @@ small, .hint { color: var(--faded); }
 .tools svg { width: 1.35rem; height: 1.35rem; color: var(--ember); }
 .tools small { display: block; font-weight: 400; }
 .tools [aria-pressed="true"] { border-color: var(--ember); background: #fce6cf; box-shadow: 0 0 0 1px var(--ember); }
-.go { margin-top: auto; min-height: 2.75rem; font-size: 1rem; }
+.advice { margin-top: auto; padding: 0.55rem 0.75rem; border-radius: 8px; background: #e9efd3; font-size: 0.87rem; line-height: 1.4; }
+.advice.refused { background: #fbdcc8; }
+.go { min-height: 2.75rem; font-size: 1rem; }
 
 .sums { font-size: 0.87rem; font-variant-numeric: tabular-nums; }
 .sums > div { display: flex; justify-content: space-between; gap: 1rem; }

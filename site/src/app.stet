@@ -1,6 +1,7 @@
 import widgets/toasts
 
 import ./game
+import ./hill_cards { HillCards }
 import ./map { RanchMap }
 import ./planner { Planner }
 import ./rules/ranch { last_year }
@@ -13,7 +14,7 @@ view Page() {
       <h1>"The Dancing Ground"</h1>
       <Standing/>
     </header>
-    <main class="field"><RanchMap/></main>
+    <main class="field"><RanchMap/><HillCards forecast={game.forecast}/></main>
     <aside class="panel"><Planner/></aside>
     <toasts.ToastList/>
   </div>

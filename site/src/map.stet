@@ -2,7 +2,9 @@
 import browser
 
 import ./game
+import ./hill_cards { Swatch }
 import ./rules/grid { Place }
+import ./rules/herd
 import ./rules/plan { job_at }
 import ./scene/brush { Pen }
 import ./scene/land_layer { LandLayer }
@@ -10,10 +12,12 @@ import ./scene/layout
 import ./scene/marks
 import ./scene/planning
 import ./scene/sky
+import ./words
 
 var cursor: Place? = none
 
 live preview = planning.preview(game.forecast)
+live reached = herd.reach(game.forecast.spring)
 live wind_from = game.now.weather().wind_from
 live fire_at_cursor = @cursor.map(place => game.now.fires([job_at(game.tool, place)]))
 
@@ -40,14 +44,49 @@ fn place_under(event: PointerEvent) -> Place? {
   layout.place_at(layout.point(event.x, event.y) * (layout.width / event.width))
 }
 
+fn move_cursor(across: Int, down: Int) {
+  from = @cursor else grid.at(grid.columns / 2, grid.rows / 2)
+  column = (grid.column_of(from) + across).clamp(0, grid.columns - 1)
+  @cursor = grid.at(column, (grid.row_of(from) + down).clamp(0, grid.rows - 1))
+}
+
+fn press(event: KeyEvent) {
+  match event.key {
+    "ArrowLeft" => move_cursor(-1, 0)
+    "ArrowRight" => move_cursor(1, 0)
+    "ArrowUp" => move_cursor(0, -1)
+    "ArrowDown" => move_cursor(0, 1)
+    "Enter" | " " => if @cursor is some(place) { game.use_tool(place) }
+    else => return
+  }
+
+  event.prevent_default()
+}
+
 pub view RanchMap() {
   <canvas
     id="map"
-    role="img"
-    aria-label="The ranch"
+    role="application"
+    tabindex="0"
+    aria-label="The ranch. The arrow keys choose a patch, and Enter uses the tool on it."
+    on.keydown={press(event)}
+    on.blur={@cursor = none}
     on.mount={await animate(element)}
     on.pointermove={@cursor = place_under(event)}
     on.pointerleave={@cursor = none}
     on.click={if place_under(event) is some(place) { game.use_tool(place) }}
   ></canvas>
+  <p class="caption" role="status">
+    if @cursor is some(place) {
+      "{words.patch(game.now.land[place], @reached[place])}"
+    } else {
+      <Legend/>
+    }
+  </p>
+}
+
+view Legend() {
+  <span><Swatch cover={:short}/>"Short grass to dance on"</span>
+  <span><Swatch cover={:tall}/>"Tall grass to nest in"</span>
+  <span><Swatch cover={:medium}/>"Medium grass for chicks"</span>
 }

@@ -1,6 +1,6 @@
-import test_tabs { wait }
+import test_tabs { css, wait }
 
-import ./helpers { open_ranch, shade_of }
+import ./helpers { open_ranch, point_at_patch, shade_of }
 
 with test_tabs
 
@@ -9,4 +9,27 @@ test "each height of grass has a color of its own" {
   wait(1s)
   expect [0, 2, 4, 5].map(column => shade_of(tab, column, 2))
     == ["gold", "pale green", "green", "blue"]
+}
+
+test "pointing at a patch describes it" {
+  tab = open_ranch()
+  point_at_patch(tab, 2, 2)
+  expect tab.is_visible("Short grass, 2 inches, burned last year.")
+  point_at_patch(tab, 9, 1)
+  expect tab.is_visible(
+    "Tall grass, 26 inches, burned 5 years ago. Cattle can’t reach it from water. Its saplings will be trees in 2 years."
+  )
+}
+
+test "a burn can be planned with the keyboard, whose cursor stops at the fence" {
+  tab = open_ranch()
+  tab.click("Small burn")
+  tab.focus(css("#map"))
+  for _ in 0..8 { tab.press("left") }
+
+  tab.press("right")
+  tab.press("enter")
+  expect tab.is_visible("50 head")
+  wait(1s)
+  expect shade_of(tab, 3, 4) == "dark"
 }

@@ -6,13 +6,20 @@ import ./rules/draft
 import ./rules/herd { Bunches, most_bunches, steers_in_bunch }
 import ./rules/plan { Work, cost_of_a_steer }
 import ./rules/ranch { land_payment }
+import ./rules/survey
 import ./words { dollars, signed_dollars }
 
 pub view Planner() {
   <Tools/>
   <Herd/>
   <Budget/>
-  if game.refusal is some(reason) { <p class="alert danger">{words.refusal(reason)}</p> }
+  <p class="advice" role="status" class.refused={game.refusal is not none}>
+    if game.refusal is some(reason) {
+      "{words.refusal(reason)}"
+    } else {
+      "{words.advice(survey.advice(game.forecast))}"
+    }
+  </p>
   <button class="primary go" disabled={game.refusal is not none} on.click={game.run_year()}>
     "Run the year"
   </button>

@@ -1,6 +1,9 @@
 // How the page puts the game's terms into English.
+import ./rules/land { Cover, Patch }
 import ./rules/plan { Work }
 import ./rules/ranch { Refusal }
+import ./rules/seasons { years_to_a_tree }
+import ./rules/survey { Advice }
 
 pub fn dollars(amount: Int) -> Text {
   if amount < 0 { "−${(-amount).with_commas()}" } else { "${amount.with_commas()}" }
@@ -33,4 +36,47 @@ pub table refusal(reason: Refusal) -> Str {
   :has_blind  => "That hill already has a blind."
   :too_costly => "This plan costs more than you have. Buy fewer steers, or call off some work."
   :game_over  => "The game is over."
+}
+
+pub fn advice(given: Advice) -> Text {
+  match given {
+    :light_a_fire => "Start with a burn. Light it so that it runs onto a hill where birds dance, and the steers will keep that grass short."
+    :keep_stage(hill) => "{hill.title} will lose its dancing ground. Burn part of that hill, clear of cedars, and have steers graze it short."
+    :leave_tall_grass(hill) => "The hens at {hill.title} have nowhere to nest. They need tall grass within two patches of the dancing ground."
+    :too_many_steers =>
+      "That’s more steers than the burns will feed. The rest will eat older grass, and gain less."
+    :too_few_steers =>
+      "It takes about 150 steers on fresh burns to cover the land payment. Burn more, and stock it."
+    :grow_a_nursery(hill) => "The chicks at {hill.title} need medium grass beside their nests. Short grass gets there after a summer’s rest."
+    :build_a_blind(hill) => "People would pay to see the birds at {hill.title}. A blind there should pay for itself in three springs."
+    :all_is_well => "That looks sound. Keep some grass tall near each hill, and burn off saplings before they’re trees."
+  }
+}
+
+pub fn patch(it: Patch, is_in_reach: Bool) -> Text {
+  match it.terrain {
+    :prairie => prairie(it, is_in_reach)
+    :cedars => "Cedars. They stop fire and cattle, and birds won’t dance or nest beside them."
+    :water => "Water. Cattle graze as far as three patches from it."
+    :rock => "Bare limestone, which stops fire and cattle."
+    :homestead => "Home."
+  }
+}
+
+fn prairie(it: Patch, is_in_reach: Bool) -> Text {
+  cover = it.cover() else panic("prairie always has cover")
+  burned = if it.years_unburned == 1 { "last year" } else { "{it.years_unburned} years ago" }
+  var text = "{height(cover)} grass, {it.grass} inches, burned {burned}."
+  if not is_in_reach { text += " Cattle can’t reach it from water." }
+  if it.saplings is some(age) {
+    text += " Its saplings will be trees in {(years_to_a_tree - Int(age)).with_noun("year", "years")}."
+  }
+
+  text
+}
+
+pub table height(cover: Cover) -> Str {
+  :short  => "Short"
+  :medium => "Medium"
+  :tall   => "Tall"
 }

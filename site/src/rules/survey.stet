@@ -1,0 +1,71 @@
+// What a year's forecast means for each hill, and what most needs the rancher's attention.
+import ./draft
+import ./flock
+import ./habitat { Hill }
+import ./ranch { Year, last_year }
+
+pub type Stage = missing | will_be_lost | ready
+
+// The nest sites are this spring's, and the stage is next spring's.
+pub data Survey {
+  key hill: Hill,
+  birds: Int,
+  expected: Int,
+  stage: Stage,
+  sites: Int,
+  good_sites: Int,
+  has_blind: Bool,
+}
+
+pub fn surveys(year: Year) -> List<Survey> { Hill.all.map(hill => survey(year, hill)) }
+
+fn survey(year: Year, hill: Hill) -> Survey {
+  ground = habitat.ground_on(year.spring, hill)
+  Survey {
+    hill,
+    birds: year.before.birds[Int(hill)],
+    expected: year.after.birds[Int(hill)],
+    stage: stage_of(ground is not none, flock.has_stage(year.after.land, hill)),
+    sites: ground?.sites.size else 0,
+    good_sites: ground?.good_sites() else 0,
+    has_blind: year.after.blinds.has(hill),
+  }
+}
+
+table stage_of(this_spring: Bool, next_spring: Bool) -> Stage {
+  _     | true  => :ready
+  true  | false => :will_be_lost
+  false | false => :missing
+}
+
+pub type Advice =
+  | light_a_fire
+  | keep_stage(Hill)
+  | leave_tall_grass(Hill)
+  | too_many_steers
+  | too_few_steers
+  | grow_a_nursery(Hill)
+  | build_a_blind(Hill)
+  | all_is_well
+
+// These are rules of thumb, for when the herd covers the land payment and a blind repays its price.
+const steers_to_break_even = 140
+const birds_worth_a_blind = 10
+const years_to_repay_a_blind = 3
+
+pub fn advice(year: Year) -> Advice {
+  if year.fires.all(hour => hour is none) { return :light_a_fire }
+  homes = surveys(year).filter(it => it.birds > 0)
+  if homes.first_where(it => it.stage != :ready) is some(home) { return :keep_stage(home.hill) }
+  if homes.first_where(it => it.sites == 0) is some(home) { return :leave_tall_grass(home.hill) }
+  if year.plan.bunches > draft.bunches_fed(year.before, year.plan.jobs) { return :too_many_steers }
+  if year.profit() < 0 and year.plan.steers() < steers_to_break_even { return :too_few_steers }
+
+  unwatched = homes.first_where(it => it.expected >= birds_worth_a_blind and not it.has_blind)
+  if unwatched is some(home) and year.before.year + years_to_repay_a_blind <= last_year {
+    return :build_a_blind(home.hill)
+  }
+
+  if homes.first_where(it => it.good_sites == 0) is some(home) { return :grow_a_nursery(home.hill) }
+  :all_is_well
+}

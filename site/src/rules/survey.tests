@@ -1,0 +1,25 @@
+import ./draft { Draft }
+import ./grid { at }
+import ./plan { job_at }
+import ./ranch { Ranch }
+
+fn advice_on(draft: Draft, ranch: Ranch = Ranch { seed: 1 }) -> Advice {
+  advice(ranch.project(draft.plan_for(ranch), :ordinary))
+}
+
+const west = job_at(:long_burn, at(2, 4))
+const east = job_at(:long_burn, at(7, 6))
+
+expect advice_on(Draft {}) == :light_a_fire
+expect advice_on(Draft { jobs: [east] }) == :keep_stage(:bluestem)
+expect advice_on(Draft { jobs: [west] }) == :too_few_steers
+expect advice_on(Draft { jobs: [west], bunches: 10 }) == :too_many_steers
+expect advice_on(Draft { jobs: [west, east] }) == :build_a_blind(:bluestem)
+expect advice_on(Draft { jobs: [west, east, job_at(:blind, at(2, 2))] }) == :grow_a_nursery(:coyote)
+
+test "a hill with no tall grass near it is pointed out" {
+  var ranch = Ranch { seed: 1 }
+  for edit patch in ranch.land { patch.grass = min(patch.grass, 12) }
+
+  expect advice_on(Draft { jobs: [west] }, ranch: ranch) == :leave_tall_grass(:bluestem)
+}
