@@ -101,6 +101,12 @@ small, .hint { color: var(--faded); }
 .sums > :last-child dd { color: var(--leaf); }
 .sums > :last-child dd.loss { color: var(--ember); }
 
+.diary { display: grid; gap: 1rem; }
+.diary > div { padding-inline-start: 0.8rem; border-inline-start: 3px solid var(--rule); animation: arrive 0.5s; }
+.diary > :last-child { border-color: var(--ember); }
+.diary dd { font: 1.1rem / 1.35 var(--font-heading); }
+@keyframes arrive { from { opacity: 0; translate: 0 0.5rem; } }
+
 @media (max-width: 60rem) {
   .game { grid-template-columns: minmax(0, 1fr); padding-inline: 0.5rem; }
 }

@@ -1,5 +1,6 @@
 import widgets/toasts
 
+import ./diary { Diary }
 import ./game
 import ./hill_cards { HillCards }
 import ./map { RanchMap }
@@ -14,16 +15,21 @@ view Page() {
       <h1>"The Dancing Ground"</h1>
       <Standing/>
     </header>
-    <main class="field"><RanchMap/><HillCards forecast={game.forecast}/></main>
-    <aside class="panel"><Planner/></aside>
+    <main class="field"><RanchMap/><HillCards forecast={game.shown}/></main>
+    <aside class="panel">
+      match game.phase {
+        :watching(act) => <Diary year={game.shown} act={act}/>
+        :planning => <Planner/>
+      }
+    </aside>
     <toasts.ToastList/>
   </div>
 }
 
 view Standing() {
-  live year = min(game.now.year, last_year)
-  live cash = game.now.cash
-  live birds = game.now.birds.sum()
+  live year = min(game.shown.before.year, last_year)
+  live cash = game.shown.before.cash
+  live birds = game.shown.before.birds.sum()
 
   <dl class="standing">
     <Gauge label="Year" figure="{@year}" goal="of {last_year}" percent={@year * 100 / last_year}/>

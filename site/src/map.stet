@@ -3,6 +3,7 @@ import browser
 
 import ./game
 import ./hill_cards { Swatch }
+import ./motion
 import ./rules/grid { Place }
 import ./rules/herd
 import ./rules/plan { job_at }
@@ -11,10 +12,18 @@ import ./scene/land_layer { LandLayer }
 import ./scene/layout
 import ./scene/marks
 import ./scene/planning
+import ./scene/playback
 import ./scene/sky
+import ./story
 import ./words
 
 var cursor: Place? = none
+
+live land = if game.phase is :watching(act) {
+  story.land_during(game.shown, act)
+} else {
+  game.now.land
+}
 
 live preview = planning.preview(game.forecast)
 live reached = herd.reach(game.forecast.spring)
@@ -24,12 +33,20 @@ live fire_at_cursor = @cursor.map(place => game.now.fires([job_at(game.tool, pla
 fn animate(canvas: HTMLCanvasElement) {
   pen = canvas.get_context("2d") else return
   var layer = LandLayer()
+  var phase = game.phase, phase_began = 0.0
   loop {
     seconds = await Window.next_frame() / 1000.0
+    if game.phase != phase { (phase, phase_began) = (game.phase, seconds) }
+
     brush.fit(pen, layout.width, layout.height)
-    sky.draw(pen, seconds)
-    layer.draw(pen, game.now.land, seconds)
-    draw_plan(pen, seconds)
+    sky.draw(pen, motion.scene_time(seconds))
+    layer.draw(pen, @land, seconds)
+    if phase is :watching(act) {
+      progress = (seconds - phase_began) * 1000.0 / F64(story.duration(act).ms())
+      playback.draw(pen, game.shown, act, min(progress, 1.0), seconds)
+    } else {
+      draw_plan(pen, motion.scene_time(seconds))
+    }
   }
 }
 

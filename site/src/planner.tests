@@ -14,6 +14,7 @@ test "a burn is marked on the map, stocked, priced and then run" {
   expect tab.texts(css(".sums dd"))
     == ["−$1,000", "−$10,000", "+$15,000", "$0", "−$12,000", "−$8,000"]
   tab.click("Run the year")
+  tab.click("Skip to dawn")
   expect standing(tab)[..2] == ["2", "$52,000"]
 }
 

@@ -2,7 +2,7 @@
 import ./rules/land { Cover, Patch }
 import ./rules/plan { Work }
 import ./rules/ranch { Refusal }
-import ./rules/seasons { years_to_a_tree }
+import ./rules/seasons { Rain, years_to_a_tree }
 import ./rules/survey { Advice }
 
 pub fn dollars(amount: Int) -> Text {
@@ -79,4 +79,10 @@ pub table height(cover: Cover) -> Str {
   :short  => "Short"
   :medium => "Medium"
   :tall   => "Tall"
+}
+
+pub table rain(amount: Rain) -> Str {
+  :dry      => "It was dry, and the grass grew less."
+  :ordinary => "The rain was ordinary."
+  :wet      => "It was wet, and the grass grew more."
 }
