@@ -24,7 +24,7 @@
 }
 
 h1, h2, h3, p, dl, dd { margin: 0; }
-h1, h2, h3 { letter-spacing: 0; }
+h1, h2, h3 { font-family: var(--font-heading); letter-spacing: 0; }
 small, .hint { color: var(--faded); }
 
 /* The width is capped by the window's height, so that the map and what's under it fit on screen. */
@@ -106,6 +106,24 @@ small, .hint { color: var(--faded); }
 .diary > :last-child { border-color: var(--ember); }
 .diary dd { font: 1.1rem / 1.35 var(--font-heading); }
 @keyframes arrive { from { opacity: 0; translate: 0 0.5rem; } }
+
+/* Dialogs that open with a picture */
+dialog.scene { width: min(56rem, 100vw - 1rem); max-width: none; max-height: calc(100dvh - 1rem); gap: 0; padding: 0; background: var(--sheet); }
+.scene > * { margin: 0; min-width: 0; }
+.hero { position: relative; }
+canvas.dawn { display: block; width: 100%; aspect-ratio: 1000 / 340; background: #454a80; }
+.hero hgroup { position: absolute; inset: 0.8rem auto auto 1.4rem; text-shadow: 0 1px 8px #2a2550; }
+.hero hgroup > * { margin: 0; color: #fff8ea; }
+.hero h2 { font: italic 700 clamp(1.2rem, 4vw, 2.1rem) / 1.1 var(--font-heading); }
+.scene .body { display: grid; grid-template-columns: minmax(0, 1fr); gap: 0.6rem; padding: 0.7rem 1.4rem 0; }
+.scene [role="tabpanel"] { margin: 0; padding: 0; }
+.scene footer { position: sticky; bottom: 0; z-index: 5; display: flex; align-items: center; justify-content: end; gap: 0.5rem 1rem; padding: 0.8rem 1.4rem; background: var(--sheet); }
+.scene footer p { flex: 1 1 18rem; font-size: 0.9rem; }
+.ledger :is(td, th) { height: auto; padding-block: 0.25rem; }
+.ledger tr > :last-child, .dawn-count tbody tr:last-child > * { font-weight: 700; }
+
+/* Toasts go over the sky, where they hide no button. */
+.toasts { --toasts-inset: 4.5rem auto auto max(1rem, 50% - 16rem); }
 
 @media (max-width: 60rem) {
   .game { grid-template-columns: minmax(0, 1fr); padding-inline: 0.5rem; }

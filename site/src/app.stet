@@ -1,5 +1,7 @@
 import widgets/toasts
+import widgets/tooltips
 
+import ./dawn_count { DawnCount }
 import ./diary { Diary }
 import ./game
 import ./hill_cards { HillCards }
@@ -19,10 +21,14 @@ view Page() {
     <aside class="panel">
       match game.phase {
         :watching(act) => <Diary year={game.shown} act={act}/>
-        :planning => <Planner/>
+        :planning | :counting => <Planner/>
       }
     </aside>
+    if game.phase == :counting and game.years.last() is some(year) {
+      <DawnCount year={year} on.close={game.finish_count()}/>
+    }
     <toasts.ToastList/>
+    <tooltips.Tooltips/>
   </div>
 }
 

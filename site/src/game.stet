@@ -11,7 +11,7 @@ import ./rules/ranch { Ranch, Year }
 import ./story { Act }
 import ./words
 
-pub type Phase = planning | watching(Act)
+pub type Phase = planning | watching(Act) | counting
 
 var seed: u32 = 1
 pub var years: List<Year> = []
@@ -70,10 +70,12 @@ action watch(acts: List<Act>) {
     await sleep(story.duration(act))
   }
 
-  @phase = :planning
+  @phase = :counting
 }
 
 pub fn skip_to_dawn() {
   watch.stop()
-  @phase = :planning
+  @phase = :counting
 }
+
+pub fn finish_count() { @phase = :planning }

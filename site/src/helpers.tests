@@ -41,3 +41,8 @@ pub fn click_patch(tab: BrowserTab, column: Int, row: Int) {
 
 // The year, the cash and the birds.
 pub fn standing(tab: BrowserTab) -> List<Text> { tab.texts(css(".standing b")) }
+
+pub fn run_to_dawn(tab: BrowserTab) {
+  tab.click("Run the year")
+  tab.click("Skip to dawn")
+}

@@ -1,4 +1,6 @@
 // A year in the life of the birds, from one dawn count to the next.
+import fields
+
 import ./grid { distance }
 import ./habitat { Hill, Nest, clutch, hill_count }
 import ./land { Land }
@@ -21,6 +23,8 @@ pub data Tally {
   moved_out: Int,
   counted: Int,
 }
+
+pub Tally is fields.Fields
 
 pub spec fn reconciles(tally: Tally) -> Bool {
   gained = tally.hatched + tally.moved_in

@@ -1,0 +1,80 @@
+// The dawn count, which ends each year.
+import widgets/dialog
+import widgets/tabs
+
+import ./bird_table { BirdRow, BirdTable }
+import ./dawn_view { DawnView }
+import ./rules/flock
+import ./rules/habitat { Hill, Outlook }
+import ./rules/ranch { Ranch, Year, price_of_a_seat }
+import ./scene/dawn { Morning }
+import ./words { dollars }
+
+table finding(outlook: Outlook) -> Str {
+  :no_stage   => "Silence. This hill has no short grass that’s clear of cedars."
+  :no_nesting => "There’s short grass to dance on, but no tall grass near enough to nest in."
+  :no_nursery => "There’s ground to dance and nest on, but no medium grass beside it for chicks."
+  :complete   => "Short, tall and medium grass lie close together here, and that draws birds in."
+}
+
+pub fn busiest_hill(ranch: Ranch) -> Hill {
+  Hill.all.max_by(hill => ranch.birds[Int(hill)]) else :bluestem
+}
+
+pub fn morning_on(ranch: Ranch, hill: Hill) -> Morning {
+  Morning {
+    birds: ranch.birds[Int(hill)],
+    has_stage: flock.has_stage(ranch.land, hill),
+    has_blind: ranch.blinds.has(hill),
+  }
+}
+
+fn takings(year: Year) -> Text {
+  outcome = if year.profit() < 0 { "lost" } else { "cleared" }
+  var text =
+    "The ranch {outcome} {dollars(year.profit().abs())}, with {dollars(year.beef_sales)} from beef"
+      + " and {dollars(year.visitor_fees)} from birdwatchers."
+  booked = year.after.booked
+  if booked > 0 and not year.after.is_over() {
+    text += " This count has booked {booked} seats for next spring, worth {dollars(booked * price_of_a_seat)}."
+  }
+
+  text
+}
+
+pub view DawnCount(year: Year, on.close) {
+  var chosen = busiest_hill(year.after)
+
+  live total = year.census.total()
+  live rows = Hill.all.map(hill => BirdRow { name: hill.title, tally: year.census.tally(hill) })
+    + [BirdRow { name: "Whole ranch", tally: @total }]
+
+  <dialog.Dialog class="scene dawn-count" aria-label="The dawn count" on.close={on.close()}>
+    <div class="hero">
+      <DawnView morning={morning_on(year.after, @chosen)}/>
+      <hgroup>
+        <p>"The dawn count, after year {year.before.year}"</p>
+        <h2>{@total.counted.with_noun("bird", "birds")}" on the ranch"</h2>
+      </hgroup>
+    </div>
+    <div class="body">
+      <tabs.Tabs
+        id="hills"
+        aria-label="Hills"
+        items={Hill.all}
+        selected={@chosen}
+        on.select={@chosen = value}
+      >
+        view label(hill) { "{hill.title}: {year.after.birds[Int(hill)]}" }
+      </tabs.Tabs>
+      <tabs.Panel id="hills">{finding(habitat.outlook(year.after.land, @chosen))}</tabs.Panel>
+      <BirdTable heading="Hill" rows={@rows}/>
+    </div>
+    <footer>
+      <p class="takings">{takings(year)}</p>
+      <button class="primary" autofocus on.click={on.close()}>
+        if year.after.is_over() { "See how you did" } else { "On to year {year.after.year}" }
+      </button>
+    </footer>
+  </dialog.Dialog>
+}

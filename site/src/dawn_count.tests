@@ -1,0 +1,59 @@
+import test_tabs { css, wait }
+
+import ./helpers { click_patch, open_ranch, run_to_dawn, standing }
+
+with test_tabs
+
+test "the count accounts for every bird, and shows each hill" {
+  tab = open_ranch()
+  click_patch(tab, 2, 4)
+  run_to_dawn(tab)
+  expect tab.is_visible("25 birds on the ranch")
+  expect tab.texts(css(".ledger tbody tr > *")).chunks(8).map(row => row.join(" ")) == [
+    "Bluestem Knob 10 50 33 11 2 0 18",
+    "Flint Ridge 0 0 0 0 0 0 0",
+    "Coyote Mound 6 30 27 4 2 0 7",
+    "Meadowlark Rise 0 0 0 0 0 0 0",
+    "Whole ranch 16 80 60 15 4 0 25",
+  ]
+  expect tab.name_of(css("canvas.dawn")) == "18 prairie chickens at sunrise"
+  expect tab.has_text(css("[role=tabpanel]"), "lie close together")
+
+  tab.click("Flint Ridge: 0")
+  expect tab.name_of(css("canvas.dawn")) == "0 prairie chickens at sunrise"
+  expect tab.has_text(css("[role=tabpanel]"), "Silence.")
+}
+
+test "the picture follows the hill that's chosen" {
+  tab = open_ranch()
+  click_patch(tab, 2, 4)
+  run_to_dawn(tab)
+  tab.set_reduced_motion(true)
+  wait(1s)
+
+  // The first cock stands in the middle of the ground.
+  box = tab.bounding_box(css("canvas.dawn"))
+  plumage = tab.color_at(css("canvas.dawn"), box.width / 2.0, box.height * 0.7)
+  tab.click("Flint Ridge: 0")
+  wait(1s)
+  expect tab.color_at(css("canvas.dawn"), box.width / 2.0, box.height * 0.7) != plumage
+}
+
+test "birdwatchers book at one count and pay at the next" {
+  tab = open_ranch()
+  click_patch(tab, 2, 4)
+  tab.click("Build a blind")
+  click_patch(tab, 3, 2)
+  run_to_dawn(tab)
+  expect tab.texts(css(".takings")) == [
+    "The ranch lost $9,500, with $27,000 from beef and $0 from birdwatchers. This count has booked 36 seats for next spring, worth $3,600.",
+  ]
+
+  tab.click("On to year 2")
+  expect tab.texts(css(".sums dd"))[3] == "+$3,600"
+  click_patch(tab, 2, 2)
+  expect tab.is_visible("That hill already has a blind.")
+  run_to_dawn(tab)
+  tab.press("escape")
+  expect standing(tab) == ["3", "$42,100", "0"]
+}
