@@ -111,7 +111,7 @@ small, .hint { color: var(--faded); }
 dialog.scene { width: min(56rem, 100vw - 1rem); max-width: none; max-height: calc(100dvh - 1rem); gap: 0; padding: 0; background: var(--sheet); }
 .scene > * { margin: 0; min-width: 0; }
 .hero { position: relative; }
-canvas.dawn { display: block; width: 100%; aspect-ratio: 1000 / 340; background: #454a80; }
+canvas.dawn { display: block; width: 100%; aspect-ratio: 1000 / 400; background: #454a80; }
 .hero hgroup { position: absolute; inset: 0.8rem auto auto 1.4rem; text-shadow: 0 1px 8px #2a2550; }
 .hero hgroup > * { margin: 0; color: #fff8ea; }
 .hero h2 { font: italic 700 clamp(1.2rem, 4vw, 2.1rem) / 1.1 var(--font-heading); }

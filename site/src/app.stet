@@ -25,7 +25,11 @@ view Page() {
       }
     </aside>
     if game.phase == :counting and game.years.last() is some(year) {
-      <DawnCount year={year} on.close={game.finish_count()}/>
+      <DawnCount
+        year={year}
+        on.close={game.back_to_planning()}
+        on.take_back={game.take_back_year()}
+      />
     }
     <toasts.ToastList/>
     <tooltips.Tooltips/>

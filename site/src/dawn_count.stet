@@ -42,7 +42,7 @@ fn takings(year: Year) -> Text {
   text
 }
 
-pub view DawnCount(year: Year, on.close) {
+pub view DawnCount(year: Year, on.close, on.take_back) {
   var chosen = busiest_hill(year.after)
 
   live total = year.census.total()
@@ -72,6 +72,7 @@ pub view DawnCount(year: Year, on.close) {
     </div>
     <footer>
       <p class="takings">{takings(year)}</p>
+      <button class="ghost" on.click={on.take_back()}>"Take the year back"</button>
       <button class="primary" autofocus on.click={on.close()}>
         if year.after.is_over() { "See how you did" } else { "On to year {year.after.year}" }
       </button>

@@ -33,10 +33,10 @@ test "the picture follows the hill that's chosen" {
 
   // The first cock stands in the middle of the ground.
   box = tab.bounding_box(css("canvas.dawn"))
-  plumage = tab.color_at(css("canvas.dawn"), box.width / 2.0, box.height * 0.7)
+  plumage = tab.color_at(css("canvas.dawn"), box.width / 2.0, box.height * 0.65)
   tab.click("Flint Ridge: 0")
   wait(1s)
-  expect tab.color_at(css("canvas.dawn"), box.width / 2.0, box.height * 0.7) != plumage
+  expect tab.color_at(css("canvas.dawn"), box.width / 2.0, box.height * 0.65) != plumage
 }
 
 test "birdwatchers book at one count and pay at the next" {
@@ -51,6 +51,7 @@ test "birdwatchers book at one count and pay at the next" {
 
   tab.click("On to year 2")
   expect tab.texts(css(".sums dd"))[3] == "+$3,600"
+  tab.click("Build a blind")
   click_patch(tab, 2, 2)
   expect tab.is_visible("That hill already has a blind.")
   run_to_dawn(tab)

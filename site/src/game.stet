@@ -1,4 +1,5 @@
 // The state of the game, and the player's moves.
+import storage
 import extra/undo
 import widgets/toasts
 
@@ -8,23 +9,27 @@ import ./rules/grid { Place }
 import ./rules/herd { Bunches }
 import ./rules/plan { Job, Work, job_at }
 import ./rules/ranch { Ranch, Year }
+import ./rules/saved { Saved }
 import ./story { Act }
 import ./words
 
 pub type Phase = planning | watching(Act) | counting
 
-var seed: u32 = 1
-pub var years: List<Year> = []
-pub var drafted = Draft {}
-pub var history = undo.History<List<Job>>.new()
 pub var phase = Phase.planning
 pub var tool = Work.long_burn
+pub var history = undo.History<List<Job>>.new()
 
+live slot = storage.slot("ranch", Saved {}, on.outside_change: back_to_planning())
+live seed = @slot.value.seed
+live plans = @slot.value.plans
+
+pub live years = saved.replay(@seed, @plans)
 pub live now: Ranch = @years.last()?.after else Ranch { seed: @seed }
+pub live drafted = @slot.value.draft
 pub live planned = @drafted.plan_for(@now)
 pub live refusal = @now.refusal(@planned)
 
-// The summer's rain is the one thing that the player can't know in advance.
+// The player can't know the summer's rain in advance.
 pub live forecast = @now.project(@planned, :ordinary)
 
 // The year that's being watched, or else the one that's being planned.
@@ -40,24 +45,31 @@ pub fn use_tool(place: Place) {
   if @phase != :planning or @now.is_over() { return }
   job = job_at(@tool, place)
   if @now.objection_to(job) is some(objection) {
-    toasts.show(words.refusal(objection))
+    toasts.show(words.refusal(objection), duration: 3s)
     return
   }
 
-  @history.change(edit @drafted.jobs, jobs => plan.toggle(edit jobs, job))
+  var jobs = @drafted.jobs
+  @history.change(edit jobs, it => plan.toggle(edit it, job))
+  save_draft(Draft { ..@drafted, jobs })
+}
+
+pub fn undo_job() {
+  var jobs = @drafted.jobs
+  @history.undo(edit jobs)
+  save_draft(Draft { ..@drafted, jobs })
 }
 
 // With none, the herd follows the burns.
-pub fn set_herd(bunches: Bunches?) { @drafted.bunches = bunches }
+pub fn set_herd(bunches: Bunches?) { save_draft(Draft { ..@drafted, bunches }) }
 
-pub fn undo_job() { @history.undo(edit @drafted.jobs) }
+fn save_draft(take draft: Draft) { @slot.set(Saved { ..@slot.value, draft }) }
 
+// The year is saved before it's shown, so a reload in the middle loses nothing.
 pub fn run_year() {
   if @phase != :planning { return }
   year = @now.run_year(@planned) catch _ { return }
-  @years.push(year)
-  @drafted.jobs.clear()
-  @history.clear()
+  @slot.set(Saved { seed: @seed, plans: @years.map(past => past.plan) + [year.plan] })
   watch(if motion.is_reduced() { [] } else { story.acts(year) })
 }
 
@@ -78,4 +90,21 @@ pub fn skip_to_dawn() {
   @phase = :counting
 }
 
-pub fn finish_count() { @phase = :planning }
+pub fn back_to_planning() {
+  watch.stop()
+  @phase = :planning
+  @tool = :long_burn
+  @history.clear()
+}
+
+// Goes back to the plan of the year that has just been run.
+pub fn take_back_year() {
+  year = @years.last() else return
+  @slot.set(Saved { seed: @seed, plans: @plans[..@years.size - 1], draft: draft.behind(year) })
+  back_to_planning()
+}
+
+pub fn start_over() {
+  @slot.set(Saved { seed: u32(Random.below(1_000_000_000)) })
+  back_to_planning()
+}

@@ -1,4 +1,6 @@
 // What the rancher means to do in a year, and what it costs.
+import json { Json }
+
 import ./fire
 import ./grid { Place }
 import ./habitat { Hill }
@@ -14,6 +16,7 @@ pub table Work | price: Size | burn: fire.Length? {
 }
 
 pub data Job { work: Work, place: Place }
+pub Job is Json
 
 // A blind serves its whole hill, so it's filed under the crown.
 pub fn job_at(work: Work, place: Place) -> Job {
@@ -25,6 +28,7 @@ pub fn job_at(work: Work, place: Place) -> Job {
 }
 
 pub data Plan { jobs: List<Job> = [], bunches: Bunches = 0 }
+pub Plan is Json
 
 pub fn Plan.steers(self) -> Int { @bunches * steers_in_bunch }
 

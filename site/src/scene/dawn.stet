@@ -1,13 +1,13 @@
 // A dancing ground at sunrise, seen from close by, with every bird that's counted there.
 import browser
 
-import ./brush { Pen, box, oval, placed }
+import ./brush { Pen, oval, placed }
 import ./chicken
 import ./landmarks
 import ./layout { Point, noise, point, width }
 import ./sky
 
-pub const height = 340.0
+pub const height = 400.0
 const horizon = 150.0
 
 pub data Morning { birds: Size, has_stage: Bool = true, has_blind: Bool = false }
@@ -74,7 +74,7 @@ fn gathering(count: Size) -> List<Bird> {
     (angle, radius) = (F64(number) * 2.4, (F64(number) / F64(max(count, 9))).sqrt())
     Bird {
       number,
-      at: point(width / 2.0 + 440.0 * radius * angle.cos(), 262.0 + 68.0 * radius * angle.sin()),
+      at: point(width / 2.0 + 440.0 * radius * angle.cos(), 292.0 + 96.0 * radius * angle.sin()),
     }
   })
 
@@ -82,7 +82,7 @@ fn gathering(count: Size) -> List<Bird> {
 }
 
 fn Bird.draw(self, pen: Pen, seconds: F64) {
-  size = (@at.y - horizon) / 135.0
+  size = 0.25 + (@at.y - horizon) / 270.0
   if @number % 2 == 0 {
     pose = chicken.dance(@number, seconds)
     at = @at + point(50.0 * size * pose.drift, 0.0)

@@ -1,0 +1,60 @@
+import test_tabs { css, wait }
+
+import ./helpers { click_patch, open_ranch, run_to_dawn, standing }
+
+with test_tabs
+
+test "a reload keeps a half-made plan, and a year that was still playing" {
+  tab = open_ranch()
+  click_patch(tab, 2, 4)
+  tab.reload()
+  expect tab.is_visible("90 head")
+  tab.click("Run the year")
+  wait(1s)
+  tab.reload()
+  expect standing(tab) == ["2", "$55,500", "25"] and tab.is_visible("0 head")
+}
+
+test "a year can be taken back, with its plan as it was" {
+  tab = open_ranch()
+  click_patch(tab, 7, 6)
+  run_to_dawn(tab)
+  tab.click("Take the year back")
+  expect standing(tab) == ["1", "$60,000", "16"] and tab.is_visible("90 head")
+  click_patch(tab, 2, 4)
+  expect tab.is_visible("180 head")
+
+  tab.type("Steers", "120")
+  run_to_dawn(tab)
+  tab.click("Take the year back")
+  expect tab.is_visible("120 head")
+}
+
+test "a double click runs one year, and Undo can't reach back into it" {
+  tab = open_ranch()
+  click_patch(tab, 2, 4)
+  tab.double_click("Run the year")
+  tab.click("Skip to dawn")
+  tab.click("On to year 2")
+  expect standing(tab)[0] == "2" and tab.is_disabled("Undo")
+}
+
+test "two tabs play the same ranch, even if one moves while the other is watching" {
+  first = open_ranch()
+  second = open_ranch()
+  click_patch(first, 2, 4)
+  first.click("Run the year")
+  wait(1s)
+  expect standing(second)[0] == "2"
+  second.type("Steers", "40")
+  wait(12s)
+  expect first.is_visible("40 head") and first.count(css("dialog")) == 0
+  expect standing(first) == ["2", "$55,500", "25"]
+}
+
+test "a save that can't be read gives a new ranch" {
+  tab = open_ranch()
+  tab.store(:local, "ranch", `{"plans":[{"jobs":[{"work":"long_burn","place":500}]}]}`)
+  tab.reload()
+  expect standing(tab) == ["1", "$60,000", "16"]
+}
