@@ -16,9 +16,9 @@
   --foreground: var(--ink);
   --card: var(--sheet);
   --popover: var(--sheet);
-  --secondary: #f0e6ce;
-  --muted: #f0e6ce;
-  --accent: #eadfc3;
+  --secondary: #f4ecd9;
+  --muted: #f4ecd9;
+  --accent: #f7e7cd;
   --muted-foreground: var(--faded);
   --border: var(--rule);
 }
@@ -50,6 +50,7 @@ small, .hint { color: var(--faded); }
 
 /* The map */
 .field { display: grid; gap: 0.5rem; align-content: start; }
+#ranch { border-radius: 12px; }
 #map { display: block; width: 100%; aspect-ratio: 1000 / 640; border-radius: 12px; cursor: pointer; }
 
 .caption { display: flex; flex-wrap: wrap; justify-content: center; align-items: center; gap: 0 1.4rem; min-height: 1.6rem; font-size: 0.87rem; text-align: center; }

@@ -81,18 +81,23 @@ fn press(event: KeyEvent) {
 }
 
 pub view RanchMap() {
-  <canvas
-    id="map"
+  <div
+    id="ranch"
     role="application"
     tabindex="0"
     aria-label="The ranch. The arrow keys choose a patch, and Enter uses the tool on it."
     on.keydown={press(event)}
     on.blur={@cursor = none}
-    on.mount={await animate(element)}
-    on.pointermove={@cursor = place_under(event)}
-    on.pointerleave={@cursor = none}
-    on.click={if place_under(event) is some(place) { game.use_tool(place) }}
-  ></canvas>
+  >
+    <canvas
+      id="map"
+      role="presentation"
+      on.mount={await animate(element)}
+      on.pointermove={@cursor = place_under(event)}
+      on.pointerleave={@cursor = none}
+      on.click={if place_under(event) is some(place) { game.use_tool(place) }}
+    ></canvas>
+  </div>
   <p class="caption" role="status">
     if @cursor is some(place) {
       "{words.patch(game.now.land[place], @reached[place])}"

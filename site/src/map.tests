@@ -24,7 +24,7 @@ test "pointing at a patch describes it" {
 test "a burn can be planned with the keyboard, whose cursor stops at the fence" {
   tab = open_ranch()
   tab.click("Small burn")
-  tab.focus(css("#map"))
+  tab.focus(css("#ranch"))
   for _ in 0..8 { tab.press("left") }
 
   tab.press("right")

@@ -112,6 +112,9 @@ pub fn Ranch.project(self, plan: Plan, rain: Rain) -> Year {
 }
 
 pub fn Ranch.run_year(self, plan: Plan) -> Year {
+  claim fails or (result.census.before == @birds and result.census.counted == result.after.birds)
+  claim fails or plan.costs().total() <= @cash
+
   if @refusal(plan) is some(reason) { fail reason }
   @project(plan, @weather().rain)
 }

@@ -16,6 +16,8 @@ pub fn replay(seed: u32, plans: [Plan]) -> List<Year> {
 
   var years = List<Year>(), now = Ranch { seed }
   for plan in plans {
+    invariant if years.last() is some(latest) { latest.census.counted == now.birds }
+
     year = now.run_year(plan) catch _ { break }
     now = year.after
     years.push(year)
