@@ -123,6 +123,13 @@ canvas.dawn { display: block; width: 100%; aspect-ratio: 1000 / 400; background:
 .ledger :is(td, th) { height: auto; padding-block: 0.25rem; }
 .ledger tr > :last-child, .dawn-count tbody tr:last-child > * { font-weight: 700; }
 
+.books .body { padding-top: 1.2rem; }
+.books h2 { font-size: 1.5rem; }
+.quilt { display: grid; grid-template-columns: repeat(auto-fill, minmax(9rem, 1fr)); gap: 0.6rem 1rem; }
+.quilt figure { margin: 0; }
+.quilt svg { display: block; width: 100%; }
+.quilt figcaption { display: grid; margin: 0.15rem 0 0; color: var(--ink); font-size: 0.8rem; line-height: 1.25; text-align: center; }
+
 /* Toasts go over the sky, where they hide no button. */
 .toasts { --toasts-inset: 4.5rem auto auto max(1rem, 50% - 16rem); }
 

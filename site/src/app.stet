@@ -1,6 +1,9 @@
+import icons { Icon }
+import widgets/dialog
 import widgets/toasts
 import widgets/tooltips
 
+import ./books { Books }
 import ./dawn_count { DawnCount }
 import ./diary { Diary }
 import ./game
@@ -11,11 +14,32 @@ import ./rules/ranch { last_year }
 import ./rules/verdict { bird_goal, cash_goal }
 import ./words { dollars }
 
+var are_books_open = false
+
+action ask_to_start_over() {
+  skip if running
+
+  @are_books_open = false
+  is_sure = await dialog.confirm(
+    "Give up this ranch?",
+    detail: "You’ll start again in year 1, with different weather.",
+    accept: "Give it up",
+    decline: "Keep playing",
+    is_destructive: true,
+  )
+  if is_sure { game.start_over() }
+}
+
 view Page() {
   <div class="game light">
     <header class="top">
       <h1>"The Dancing Ground"</h1>
       <Standing/>
+      <nav>
+        <button class="ghost" on.click={@are_books_open = true}>
+          <Icon name={icons.book_open}/>"Books"
+        </button>
+      </nav>
     </header>
     <main class="field"><RanchMap/><HillCards forecast={game.shown}/></main>
     <aside class="panel">
@@ -31,6 +55,14 @@ view Page() {
         on.take_back={game.take_back_year()}
       />
     }
+    if @are_books_open {
+      <Books
+        years={game.years}
+        on.close={@are_books_open = false}
+        on.start_over={ask_to_start_over()}
+      />
+    }
+    <dialog.ConfirmDialog/>
     <toasts.ToastList/>
     <tooltips.Tooltips/>
   </div>

@@ -22,5 +22,5 @@ pub view BirdTable(heading: Str, rows: List<BirdRow>) {
     + figures.map(((field, label)) => data_table.column("tally.{field}", label, sortable: false))
   live table = data_table.table(rows, row => row.name, @columns)
 
-  <data_table.Table table={@table} label="Birds" cards={false} class="ledger pin-first"/>
+  <data_table.Table table={@table} label="Bird counts" cards={false} class="ledger pin-first"/>
 }

@@ -1,6 +1,6 @@
 import test_tabs { css, wait }
 
-import ./helpers { click_patch, open_ranch, run_to_dawn, standing }
+import ./helpers { click_patch, ledger, open_ranch, run_to_dawn, standing }
 
 with test_tabs
 
@@ -9,7 +9,7 @@ test "the count accounts for every bird, and shows each hill" {
   click_patch(tab, 2, 4)
   run_to_dawn(tab)
   expect tab.is_visible("25 birds on the ranch")
-  expect tab.texts(css(".ledger tbody tr > *")).chunks(8).map(row => row.join(" ")) == [
+  expect ledger(tab) == [
     "Bluestem Knob 10 50 33 11 2 0 18",
     "Flint Ridge 0 0 0 0 0 0 0",
     "Coyote Mound 6 30 27 4 2 0 7",

@@ -46,3 +46,9 @@ pub fn run_to_dawn(tab: BrowserTab) {
   tab.click("Run the year")
   tab.click("Skip to dawn")
 }
+
+// The rows of the table that's showing.
+pub fn ledger(tab: BrowserTab) -> List<Text> {
+  cells = tab.texts(css(".ledger tbody tr > *"))
+  cells.chunks(tab.count(css(".ledger thead th"))).map(row => row.join(" "))
+}

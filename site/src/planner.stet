@@ -92,7 +92,7 @@ view Budget() {
   <section>
     <header><h2>"Forecast"</h2><small>"with ordinary rain"</small></header>
     <dl class="sums">
-      <Sum label="Burns, clearing, blinds" amount={@costs.steers - @costs.total()}/>
+      <Sum label="Burns, clearing, blinds" amount={-@costs.work()}/>
       <Sum label="Steers" amount={-@costs.steers}/>
       <Sum label="Beef sold" amount={@year.beef_sales}/>
       <Sum label="Birdwatchers" amount={@year.visitor_fees}/>

@@ -51,7 +51,8 @@ fn are_rival_fires(job: Job, other: Job) -> Bool {
 
 pub data Costs { burns: Int, clearing: Int, blinds: Int, steers: Int }
 
-pub fn Costs.total(self) -> Int { @burns + @clearing + @blinds + @steers }
+pub fn Costs.work(self) -> Int { @burns + @clearing + @blinds }
+pub fn Costs.total(self) -> Int { @work() + @steers }
 
 pub fn Plan.costs(self) -> Costs {
   Costs {
