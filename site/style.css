@@ -5,20 +5,20 @@
 :root {
   --font-heading: "Iowan Old Style", "Palatino Linotype", Palatino, Georgia, serif;
   --radius: 8px;
-  --paper: #f4ecd9;
-  --sheet: #fffaee;
-  --ink: #33261a;
-  --faded: #6d5c47;
-  --rule: #ddd0b2;
-  --ember: #a8431a;
-  --leaf: #356b30;
+  --paper: light-dark(#f4ecd9, #191510);
+  --sheet: light-dark(#fffaee, #231d16);
+  --ink: light-dark(#33261a, #f2e9d8);
+  --faded: light-dark(#6d5c47, #b9ab94);
+  --rule: light-dark(#ddd0b2, #443a2c);
+  --ember: light-dark(#a8431a, #f29560);
+  --leaf: light-dark(#356b30, #94cc7c);
   --background: var(--paper);
   --foreground: var(--ink);
   --card: var(--sheet);
   --popover: var(--sheet);
-  --secondary: #f4ecd9;
-  --muted: #f4ecd9;
-  --accent: #f7e7cd;
+  --secondary: light-dark(#f4ecd9, #2e261d);
+  --muted: var(--secondary);
+  --accent: light-dark(#f7e7cd, #33291e);
   --muted-foreground: var(--faded);
   --border: var(--rule);
 }
@@ -91,9 +91,9 @@ small, .hint { color: var(--faded); }
 .tools button { justify-content: start; height: auto; padding: 0.4rem 0.6rem; text-align: start; line-height: 1.2; }
 .tools svg { width: 1.35rem; height: 1.35rem; color: var(--ember); }
 .tools small { display: block; font-weight: 400; }
-.tools [aria-pressed="true"] { border-color: var(--ember); background: #fce6cf; box-shadow: 0 0 0 1px var(--ember); }
-.advice { margin-top: auto; padding: 0.55rem 0.75rem; border-radius: 8px; background: #e9efd3; font-size: 0.87rem; line-height: 1.4; }
-.advice.refused { background: #fbdcc8; }
+.tools [aria-pressed="true"] { border-color: var(--ember); background: light-dark(#fce6cf, #452a18); box-shadow: 0 0 0 1px var(--ember); }
+.advice { margin-top: auto; padding: 0.55rem 0.75rem; border-radius: 8px; background: light-dark(#e9efd3, #2b331d); font-size: 0.87rem; line-height: 1.4; }
+.advice.refused { background: light-dark(#fbdcc8, #4d2614); }
 .go { min-height: 2.75rem; font-size: 1rem; }
 
 .sums { font-size: 0.87rem; font-variant-numeric: tabular-nums; }

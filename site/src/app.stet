@@ -31,7 +31,7 @@ action ask_to_start_over() {
 }
 
 view Page() {
-  <div class="game light">
+  <div class="game">
     <header class="top">
       <h1>"The Dancing Ground"</h1>
       <Standing/>
