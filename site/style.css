@@ -123,6 +123,7 @@ canvas.dawn { display: block; width: 100%; aspect-ratio: 1000 / 400; background:
 .ledger :is(td, th) { height: auto; padding-block: 0.25rem; }
 .ledger tr > :last-child, .dawn-count tbody tr:last-child > * { font-weight: 700; }
 
+.ending { grid-column: 1 / -1; width: min(56rem, 100%); margin: 0 auto; border: 1px solid var(--rule); border-radius: 12px; background: var(--sheet); overflow: clip; }
 .books .body { padding-top: 1.2rem; }
 .books h2 { font-size: 1.5rem; }
 .quilt { display: grid; grid-template-columns: repeat(auto-fill, minmax(9rem, 1fr)); gap: 0.6rem 1rem; }

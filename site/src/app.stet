@@ -6,6 +6,7 @@ import widgets/tooltips
 import ./books { Books }
 import ./dawn_count { DawnCount }
 import ./diary { Diary }
+import ./ending { Ending }
 import ./game
 import ./hill_cards { HillCards }
 import ./map { RanchMap }
@@ -41,13 +42,7 @@ view Page() {
         </button>
       </nav>
     </header>
-    <main class="field"><RanchMap/><HillCards forecast={game.shown}/></main>
-    <aside class="panel">
-      match game.phase {
-        :watching(act) => <Diary year={game.shown} act={act}/>
-        :planning | :counting => <Planner/>
-      }
-    </aside>
+    if game.now.is_over() and game.phase is not :watching(_) { <Ending/> } else { <Board/> }
     if game.phase == :counting and game.years.last() is some(year) {
       <DawnCount
         year={year}
@@ -68,8 +63,18 @@ view Page() {
   </div>
 }
 
+view Board() {
+  <main class="field"><RanchMap/><HillCards forecast={game.shown}/></main>
+  <aside class="panel">
+    match game.phase {
+      :watching(act) => <Diary year={game.shown} act={act}/>
+      :planning | :counting => <Planner/>
+    }
+  </aside>
+}
+
 view Standing() {
-  live year = min(game.shown.before.year, last_year)
+  live year = if game.shown.before.is_over() { game.years.size } else { game.shown.before.year }
   live cash = game.shown.before.cash
   live birds = game.shown.before.birds.sum()
 
