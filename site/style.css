@@ -123,6 +123,13 @@ canvas.dawn { display: block; width: 100%; aspect-ratio: 1000 / 400; background:
 .ledger :is(td, th) { height: auto; padding-block: 0.25rem; }
 .ledger tr > :last-child, .dawn-count tbody tr:last-child > * { font-weight: 700; }
 
+.lead { margin-top: 0.3rem; font: 1.2rem / 1.35 var(--font-heading); }
+.cycle { display: grid; grid-template-columns: repeat(auto-fit, minmax(13rem, 1fr)); gap: 0.6rem; margin: 0; padding: 0; list-style: none; }
+.cycle li { margin: 0; padding: 0.6rem 0.8rem; border-radius: 8px; background: var(--secondary); font-size: 0.87rem; }
+.cycle h3 { font-size: 1.05rem; }
+.fine-print { display: grid; grid-template-columns: auto 1fr; gap: 0.5rem 1rem; margin-block: 0.5rem 1rem; font-size: 0.87rem; }
+.fine-print > * { margin: 0; }
+
 .ending { grid-column: 1 / -1; width: min(56rem, 100%); margin: 0 auto; border: 1px solid var(--rule); border-radius: 12px; background: var(--sheet); overflow: clip; }
 .books .body { padding-top: 1.2rem; }
 .books h2 { font-size: 1.5rem; }
@@ -136,4 +143,19 @@ canvas.dawn { display: block; width: 100%; aspect-ratio: 1000 / 400; background:
 
 @media (max-width: 60rem) {
   .game { grid-template-columns: minmax(0, 1fr); padding-inline: 0.5rem; }
+}
+
+@media (max-width: 44rem) {
+  .top { gap: 0.2rem; }
+  .top h1 { font-size: 1.15rem; }
+  .top nav button { padding-inline: 0.4rem; }
+  .standing { order: 1; width: 100%; justify-content: space-between; gap: 0.5rem; }
+  .standing > div { grid-template-columns: auto; }
+  .caption { min-height: 3.4rem; align-content: center; font-size: 0.78rem; }
+  .hills { grid-template-columns: 1fr 1fr; }
+  .hills article { padding: 0.5rem; }
+  .hills h2, .hills .count { font-size: 0.85rem; }
+  .hero hgroup { inset: 0.3rem auto auto 0.8rem; }
+  .scene .body, .scene footer { padding-inline: 0.8rem; }
+  .scene footer { flex-wrap: wrap; }
 }

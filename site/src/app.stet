@@ -8,13 +8,16 @@ import ./dawn_count { DawnCount }
 import ./diary { Diary }
 import ./ending { Ending }
 import ./game
+import ./guide { Guide }
 import ./hill_cards { HillCards }
+import ./keys
 import ./map { RanchMap }
 import ./planner { Planner }
 import ./rules/ranch { last_year }
 import ./rules/verdict { bird_goal, cash_goal }
 import ./words { dollars }
 
+var is_guide_open = game.is_first_visit
 var are_books_open = false
 
 action ask_to_start_over() {
@@ -32,13 +35,16 @@ action ask_to_start_over() {
 }
 
 view Page() {
-  <div class="game">
+  <div class="game" on.keydown={keys.press(event)}>
     <header class="top">
       <h1>"The Dancing Ground"</h1>
       <Standing/>
       <nav>
         <button class="ghost" on.click={@are_books_open = true}>
           <Icon name={icons.book_open}/>"Books"
+        </button>
+        <button class="ghost" on.click={@is_guide_open = true}>
+          <Icon name={icons.info}/>"Help"
         </button>
       </nav>
     </header>
@@ -57,6 +63,7 @@ view Page() {
         on.start_over={ask_to_start_over()}
       />
     }
+    if @is_guide_open { <Guide on.close={@is_guide_open = false}/> }
     <dialog.ConfirmDialog/>
     <toasts.ToastList/>
     <tooltips.Tooltips/>

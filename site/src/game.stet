@@ -23,8 +23,10 @@ live slot = storage.slot("ranch", Saved {}, on.outside_change: back_to_planning(
 live seed = @slot.value.seed
 live plans = @slot.value.plans
 
+pub live is_first_visit = @slot.found is none
 pub live years = saved.replay(@seed, @plans)
 pub live now: Ranch = @years.last()?.after else Ranch { seed: @seed }
+pub live is_planning = @phase == :planning and not @now.is_over()
 pub live drafted = @slot.value.draft
 pub live planned = @drafted.plan_for(@now)
 pub live refusal = @now.refusal(@planned)
@@ -42,7 +44,7 @@ pub live shown: Year = if @phase is :watching(_) and @years.last() is some(year)
 pub fn pick_tool(work: Work) { @tool = work }
 
 pub fn use_tool(place: Place) {
-  if @phase != :planning or @now.is_over() { return }
+  if not @is_planning { return }
   job = job_at(@tool, place)
   if @now.objection_to(job) is some(objection) {
     toasts.show(words.refusal(objection), duration: 3s)
@@ -67,7 +69,7 @@ fn save_draft(take draft: Draft) { @slot.set(Saved { ..@slot.value, draft }) }
 
 // The year is saved before it's shown, so a reload in the middle loses nothing.
 pub fn run_year() {
-  if @phase != :planning { return }
+  if not @is_planning { return }
   year = @now.run_year(@planned) catch _ { return }
   @slot.set(Saved { seed: @seed, plans: @years.map(past => past.plan) + [year.plan] })
   watch(if motion.is_reduced() { [] } else { story.acts(year) })

@@ -8,6 +8,7 @@ pub fn open_ranch() -> BrowserTab {
   tab = open_blank_tab()
   tab.set_frame_rate(4)
   tab.visit("/")
+  tab.click("To the ranch")
   tab
 }
 

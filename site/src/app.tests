@@ -1,0 +1,45 @@
+import test_tabs { css, open_tab }
+
+import ./helpers { click_patch, open_ranch, run_to_dawn }
+
+with test_tabs
+
+test "the guide greets a new player, but not one who has begun" {
+  tab = open_tab("/")
+  tab.click("To the ranch")
+  click_patch(tab, 2, 4)
+  tab.reload()
+  expect not tab.is_visible("To the ranch")
+  tab.click("Help")
+  expect tab.is_visible("To the ranch")
+}
+
+test "keys pick a tool and undo, but not once the year is running" {
+  tab = open_ranch()
+  tab.press("2")
+  click_patch(tab, 1, 4)
+  click_patch(tab, 6, 2)
+  tab.press("ctrl+z")
+  expect tab.is_visible("50 head")
+  click_patch(tab, 6, 2)
+  tab.click("Run the year")
+  tab.press("ctrl+z")
+  tab.click("Skip to dawn")
+  tab.click("On to year 2")
+  expect tab.texts(css(".sums dd"))[0] == "$0"
+}
+
+test "a year can be played on a phone" {
+  tab = open_ranch()
+  tab.resize(360, 740)
+  click_patch(tab, 2, 4)
+  expect not tab.overflows_horizontally(css("html"))
+  run_to_dawn(tab)
+  expect tab.is_visible("25 birds on the ranch") and not tab.overflows_horizontally(css("dialog"))
+  tab.click("On to year 2")
+}
+
+test "clicking about at random breaks nothing" {
+  set_time_limit(240s)
+  open_ranch().run_random_steps(60)
+}

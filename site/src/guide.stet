@@ -1,0 +1,90 @@
+// The welcome, which is also the help.
+import widgets/dialog
+import widgets/shortcuts
+
+import ./dawn_view { DawnView }
+import ./hill_cards { Swatch }
+import ./keys
+import ./rules/verdict { bird_goal, cash_goal }
+import ./scene/dawn { Morning }
+import ./words { dollars }
+
+pub view Guide(on.close) {
+  <dialog.Dialog class="scene guide" aria-label="How to play" on.close={on.close()}>
+    <div class="hero">
+      <DawnView morning={Morning { birds: 9 }}/>
+      <hgroup>
+        <p>"Ten years on a ranch in the Flint Hills"</p>
+        <h2>"The Dancing Ground"</h2>
+      </hgroup>
+    </div>
+    <div class="body">
+      <p class="lead">
+        "Prairie chickens need three heights of grass, close together. Cattle crowd onto whatever "
+        "burned last. So burn a different piece of each hill every spring, and let the years make a patchwork."
+      </p>
+      <Cycle/>
+      <details>
+        <summary>"The fine print"</summary>
+        <FinePrint/>
+        <shortcuts.Sheet commands={keys.commands}/>
+      </details>
+    </div>
+    <footer>
+      <p>
+        "Finish year 10 with " <b>{dollars(cash_goal)}</b> " and " <b>"{bird_goal} birds"</b> "."
+      </p>
+      <button class="primary" autofocus on.click={on.close()}>"To the ranch"</button>
+    </footer>
+  </dialog.Dialog>
+}
+
+view Cycle() {
+  <ol class="cycle">
+    <li>
+      <h3><Swatch cover={:short}/>"Burned and grazed"</h3>
+      "Short grass on a hill is where the birds dance."
+    </li>
+    <li>
+      <h3><Swatch cover={:medium}/>"Rested one summer"</h3>
+      "Medium grass beside a nest is where chicks grow up."
+    </li>
+    <li>
+      <h3><Swatch cover={:tall}/>"Rested two"</h3>
+      "Tall grass within two patches of the dance is where hens nest."
+    </li>
+  </ol>
+}
+
+view FinePrint() {
+  <dl class="fine-print">
+    <dt>"The map"</dt>
+    <dd>
+      "It shows what your plan will do: what burns, where the steers graze and where the hens nest. "
+      "Pick a job’s patch again with the same tool to call it off. The arrow keys and Enter work too."
+    </dd>
+    <dt>"Fire"</dt>
+    <dd>"It runs with the wind, and stops at short grass, water, rock and cedars."</dd>
+    <dt>"Cattle"</dt>
+    <dd>
+      "A steer costs $200 for the summer. It earns $300 on this spring’s burn, $220 on last year’s and "
+      "$160 on older grass. A struck-out drop marks grass that it can’t walk to from water."
+    </dd>
+    <dt>"Birds"</dt>
+    <dd>
+      "Half are hens, and each needs her own patch to nest in. Of ten chicks, four live if there’s medium "
+      "grass next door, and otherwise one. Winter takes two birds in five. They all leave a hill that has "
+      "nowhere to dance, and two newcomers join one that has all three heights."
+    </dd>
+    <dt>"Cedars"</dt>
+    <dd>
+      "Saplings sprout where there’s been no fire for four years, and are trees in three more. "
+      "Hawks perch in those, so birds won’t dance or nest beside them."
+    </dd>
+    <dt>"Money"</dt>
+    <dd>
+      "Beef pays the same fall. A blind books two $100 seats for each bird counted on its hill, up to 40 "
+      "seats, and they’re paid for a year later. End a year in debt, and the bank takes the ranch."
+    </dd>
+  </dl>
+}
