@@ -32,7 +32,7 @@ small, .hint { color: var(--faded); }
   display: grid;
   grid-template-columns: minmax(0, 1fr) 20.5rem;
   gap: 0.6rem 1rem;
-  max-width: max(66rem, (100dvh - 15rem) * 1000 / 640 + 23.5rem);
+  max-width: max(70rem, (100dvh - 15rem) * 1000 / 640 + 23.5rem);
   margin: 0 auto;
   padding: 0.6rem 1rem;
 }
@@ -61,13 +61,13 @@ small, .hint { color: var(--faded); }
 
 /* The hills' cards */
 .hills { display: grid; grid-template-columns: repeat(4, 1fr); gap: 0.5rem; }
-.hills article { padding: 0.6rem 0.7rem; border: 1px solid var(--rule); border-radius: 12px; background: var(--sheet); }
+.hills article { container-type: inline-size; padding: 0.6rem; border: 1px solid var(--rule); border-radius: 12px; background: var(--sheet); }
 .hills .at-risk { border-color: var(--ember); }
 .hills header { display: flex; flex-wrap: wrap; justify-content: space-between; align-items: baseline; gap: 0 0.4rem; }
-.hills h2 { font-size: 1rem; }
-.hills .count { font-size: 0.9rem; white-space: nowrap; }
+.hills h2 { font-size: clamp(0.75rem, 8.2cqi, 1.1rem); }
+.hills .count { font-size: clamp(0.72rem, 7.4cqi, 1rem); white-space: nowrap; }
 .at-risk .count b { color: var(--ember); }
-.hills ul { display: grid; gap: 0.15rem; margin: 0.3rem 0 0; padding: 0; font-size: 0.82rem; }
+.hills ul { display: grid; gap: 0.15rem; margin: 0.3rem 0 0; padding: 0; font-size: min(0.85rem, 8cqi); }
 .hills li { display: flex; align-items: center; margin: 0; }
 .hills li svg { flex: none; margin-inline-start: auto; color: var(--ember); }
 .hills .met svg { color: var(--leaf); }
@@ -154,7 +154,9 @@ canvas.dawn { display: block; width: 100%; aspect-ratio: 1000 / 400; background:
   .caption { min-height: 3.4rem; align-content: center; font-size: 0.78rem; }
   .hills { grid-template-columns: 1fr 1fr; }
   .hills article { padding: 0.5rem; }
-  .hills h2, .hills .count { font-size: 0.85rem; }
+  .game:has(.diary) .hills { display: none; }
+  .dawn-count [role="tablist"] { display: grid; grid-template-columns: 1fr 1fr; gap: 0; }
+  .ledger :is(td, th) { padding-inline: 0.15rem; font-size: 0.7rem; white-space: normal; }
   .hero hgroup { inset: 0.3rem auto auto 0.8rem; }
   .scene .body, .scene footer { padding-inline: 0.8rem; }
   .scene footer { flex-wrap: wrap; }

@@ -7,8 +7,8 @@ import ./rules/survey { Stage, Survey }
 
 table stage_words(stage: Stage) -> Str {
   :missing      => "Nowhere to dance"
-  :will_be_lost => "Will lose its ground"
-  :ready        => "A ground to dance on"
+  :will_be_lost => "Losing its ground"
+  :ready        => "Room to dance"
 }
 
 pub view HillCards(forecast: Year) {

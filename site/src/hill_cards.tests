@@ -15,7 +15,7 @@ test "the cards warn of a lost dancing ground until a burn saves it" {
   click_patch(tab, 2, 4)
   expect tab.texts(css(".hills .count"))[0] == "10 → 18"
   expect tab.texts(css(".hills li"))[..6] == [
-    "A ground to dance on", "5 nest sites", "4 by chick cover",
+    "Room to dance", "5 nest sites", "4 by chick cover",
     "Nowhere to dance", "0 nest sites", "0 by chick cover",
   ]
   expect tab.count(css(".at-risk")) == 0

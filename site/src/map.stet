@@ -19,6 +19,9 @@ import ./words
 
 var cursor: Place? = none
 
+// A finger leaves the cursor where it tapped, and a fire shown there would look like a planned one.
+var was_tapped = false
+
 live land = if game.phase is :watching(act) {
   story.land_during(game.shown, act)
 } else {
@@ -51,7 +54,7 @@ fn animate(canvas: HTMLCanvasElement) {
 }
 
 fn draw_plan(pen: Pen, seconds: F64) {
-  if @fire_at_cursor is some(fires) { marks.possible_burn(pen, fires) }
+  if not @was_tapped and @fire_at_cursor is some(fires) { marks.possible_burn(pen, fires) }
   @preview.draw(pen, seconds)
   if @cursor is some(place) { marks.cursor(pen, place) }
   marks.wind(pen, @wind_from, seconds)
@@ -59,6 +62,11 @@ fn draw_plan(pen: Pen, seconds: F64) {
 
 fn place_under(event: PointerEvent) -> Place? {
   layout.place_at(layout.point(event.x, event.y) * (layout.width / event.width))
+}
+
+fn point(event: PointerEvent) {
+  @cursor = place_under(event)
+  @was_tapped = event.touch
 }
 
 fn move_cursor(across: Int, down: Int) {
@@ -93,8 +101,9 @@ pub view RanchMap() {
       id="map"
       role="presentation"
       on.mount={await animate(element)}
-      on.pointermove={@cursor = place_under(event)}
-      on.pointerleave={@cursor = none}
+      on.pointerenter={point(event)}
+      on.pointermove={point(event)}
+      on.pointerleave={if not event.touch { @cursor = none }}
       on.click={if place_under(event) is some(place) { game.use_tool(place) }}
     ></canvas>
   </div>

@@ -33,3 +33,22 @@ test "a burn can be planned with the keyboard, whose cursor stops at the fence" 
   wait(1s)
   expect shade_of(tab, 3, 4) == "dark"
 }
+
+test "a fire is shown before it's planned, until the pointer leaves" {
+  tab = open_ranch()
+  wait(1s)
+  expect shade_of(tab, 7, 4) == "green"
+  point_at_patch(tab, 6, 4)
+  wait(1s)
+  expect shade_of(tab, 7, 4) != "green" and tab.is_visible("0 head")
+  tab.hover("Help")
+  wait(1s)
+  expect shade_of(tab, 7, 4) == "green"
+}
+
+test "a tap describes its patch, since a finger can't hover" {
+  tab = open_ranch()
+  tab.tap(css("#map"))
+  expect tab.is_visible("Tall grass, 22 inches, burned 3 years ago.")
+    and not tab.is_disabled("Undo")
+}

@@ -23,6 +23,8 @@ const dancing_spots = [
 
 // There's only room to draw one cock for every four birds.
 pub fn Lek.draw(self, pen: Pen, seconds: F64) {
+  if @birds == 0 { return }
+  oval(pen, "rgb(255 246 205 / 0.7)", center(@stage).x, center(@stage).y + 2.0, 37.0, 24.0)
   for index, spot in dancing_spots[..min(@birds.ceil_div(4), dancing_spots.size)] {
     pose = chicken.dance(@stage + index, seconds)
     at = center(@stage) + spot + point(7.0 * pose.drift, 0.0)
