@@ -39,6 +39,7 @@ table stage_of(this_spring: Bool, next_spring: Bool) -> Stage {
 }
 
 pub type Advice =
+  | blind_too_late
   | light_a_fire
   | keep_stage(Hill)
   | leave_tall_grass(Hill)
@@ -54,6 +55,7 @@ const birds_worth_a_blind = 10
 const years_to_repay_a_blind = 3
 
 pub fn advice(year: Year) -> Advice {
+  if year.before.year == last_year and year.plan.costs().blinds > 0 { return :blind_too_late }
   if year.fires.all(hour => hour is none) { return :light_a_fire }
   homes = surveys(year).filter(it => it.birds > 0)
   if homes.first_where(it => it.stage != :ready) is some(home) { return :keep_stage(home.hill) }

@@ -23,3 +23,8 @@ test "a hill with no tall grass near it is pointed out" {
 
   expect advice_on(Draft { jobs: [west] }, ranch: ranch) == :leave_tall_grass(:bluestem)
 }
+
+test "a blind in the last year is warned against" {
+  draft = Draft { jobs: [west, job_at(:blind, at(2, 2))] }
+  expect advice_on(draft, ranch: Ranch { seed: 1, year: 10 }) == :blind_too_late
+}
