@@ -1,4 +1,4 @@
-import test_tabs { css, open_tab }
+import test_tabs { css, open_tab, wait }
 
 import ./helpers { click_patch, open_ranch, run_to_dawn }
 
@@ -42,4 +42,17 @@ test "a year can be played on a phone" {
 test "clicking about at random breaks nothing" {
   set_time_limit(240s)
   open_ranch().run_random_steps(60)
+}
+
+test "the sound is off until it's asked for, and then stays on for the next count" {
+  tab = open_ranch()
+  click_patch(tab, 2, 4)
+  tab.click("Help")
+  expect tab.attribute("Listen", "aria-pressed") == "false"
+  tab.click("Listen")
+  tab.click("To the ranch")
+  run_to_dawn(tab)
+  tab.click("Flint Ridge: 0")
+  wait(3s)
+  expect tab.attribute("Listen", "aria-pressed") == "true"
 }

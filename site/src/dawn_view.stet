@@ -1,6 +1,7 @@
 // The canvas that shows a dancing ground from close by.
 import browser
 
+import ./booming { ListenButton }
 import ./motion
 import ./scene/brush
 import ./scene/dawn { Morning }
@@ -26,4 +27,5 @@ pub view DawnView(morning: Morning) {
     aria-label="{morning.birds.with_noun("prairie chicken", "prairie chickens")} at sunrise"
     on.mount={await animate(element)}
   ></canvas>
+  <ListenButton birds={morning.birds}/>
 }
