@@ -40,7 +40,11 @@ view Page() {
       <h1>"The Dancing Ground"</h1>
       <Standing/>
       <nav>
-        <button class="ghost" on.click={@are_books_open = true}>
+        <button
+          class="ghost"
+          disabled={game.phase is :watching(_)}
+          on.click={@are_books_open = true}
+        >
           <Icon name={icons.book_open}/>"Books"
         </button>
         <button class="ghost" on.click={@is_guide_open = true}>

@@ -49,7 +49,7 @@ pub view DawnCount(year: Year, on.close, on.take_back) {
   live rows = Hill.all.map(hill => BirdRow { name: hill.title, tally: year.census.tally(hill) })
     + [BirdRow { name: "Whole ranch", tally: @total }]
 
-  <dialog.Dialog class="scene dawn-count" aria-label="The dawn count" on.close={on.close()}>
+  <dialog.AlertDialog class="scene dawn-count" aria-label="The dawn count" on.close={on.close()}>
     <div class="hero">
       <DawnView morning={morning_on(year.after, @chosen)}/>
       <hgroup>
@@ -77,5 +77,5 @@ pub view DawnCount(year: Year, on.close, on.take_back) {
         if year.after.is_over() { "See how you did" } else { "On to year {year.after.year}" }
       </button>
     </footer>
-  </dialog.Dialog>
+  </dialog.AlertDialog>
 }

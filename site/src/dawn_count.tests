@@ -58,3 +58,11 @@ test "birdwatchers book at one count and pay at the next" {
   tab.press("escape")
   expect standing(tab) == ["3", "$42,100", "0"]
 }
+
+test "a double click on Skip doesn't dismiss the count" {
+  tab = open_ranch()
+  tab.click("Run the year")
+  expect tab.is_disabled("Books")
+  tab.double_click("Skip to dawn")
+  expect tab.is_visible("0 birds on the ranch")
+}

@@ -108,7 +108,7 @@ pub view RanchMap() {
     ></canvas>
   </div>
   <p class="caption" role="status">
-    if @cursor is some(place) {
+    if game.is_planning and @cursor is some(place) {
       "{words.patch(game.now.land[place], @reached[place])}"
     } else {
       <Legend/>

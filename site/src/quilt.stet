@@ -1,4 +1,4 @@
-// A small map of each spring so far, so that the patchwork can be seen ageing.
+// A small map of each spring so far, so that the patchwork can be seen aging.
 import ./rules/grid { Place }
 import ./rules/land { Patch }
 import ./rules/ranch { Ranch }
