@@ -87,9 +87,20 @@ pub fn Ranch.project(self, plan: Plan, rain: Rain) -> Year {
 
   // Visitors pay a year after the count that drew them, so nothing in this plan can hurry them.
   claim result.visitor_fees == @booked * price_of_a_seat
+  claim every hill: Hill {
+    every nest in result.census.breeding[Int(hill)].nests {
+      habitat.is_near_a_stage(result.spring, hill, nest)
+    }
+  }
+
+  // No hen nests on ground that has just been burned.
+  claim every hill: Hill {
+    every nest in result.census.breeding[Int(hill)].nests { result.fires[nest.place] is none }
+  }
 
   fires = @fires(plan.jobs)
   spring = @worked(plan.jobs)
+  prove every place: grid.Place { fires[place] is none or spring[place].grass == 0 }
   summer = graze_summer(spring, plan.bunches, rain)
   land = seasons.after_winter(summer[months_on_grass - 1].land, @weather().luck)
   census = flock.live_a_year(@birds, spring, land)
@@ -123,10 +134,18 @@ pub fn bookings(birds: Size) -> Int { min(birds * visitors_a_bird, seats_in_a_bl
 
 // The land once the burning and the clearing are done.
 pub fn Ranch.worked(self, jobs: [Job]) -> Land {
+  claim every place: grid.Place { @fires(jobs)[place] is none or result[place].grass == 0 }
+
+  // Whatever is planned, the homestead, the water and the short grass come to no harm.
+  claim every place: grid.Place {
+    result[place] == @land[place] or fire.has_fuel(@land[place]) or @land[place].terrain == :cedars
+  }
+
   var land = @land
   fire.scorch(edit land, @fires(jobs))
-  for job in jobs {
-    if job.work == :clearing { land[job.place].terrain = :prairie }
+  for place in 0..place_count {
+    is_cleared = land[place].terrain == :cedars and jobs.has(Job { work: :clearing, place })
+    if is_cleared { land[place].terrain = :prairie }
   }
 
   land

@@ -56,3 +56,31 @@ test "the game ends after ten years, or in debt" {
   expect Ranch { seed: 1, year: 11 }.refusal(Plan {}) == :game_over
   expect Ranch { seed: 1, cash: -1 }.refusal(Plan {}) == :game_over
 }
+
+fn expect_rules_kept(year: Year) {
+  reached = herd.reach(year.spring)
+  for place, patch in year.spring {
+    expect (patch.years_unburned == 0) == (year.fires[place] is not none)
+    if patch.terrain != :prairie or year.after.land[place].terrain != :prairie { continue }
+
+    // Every inch of grass that grew was either eaten or is still standing.
+    meals = year.summer.sum(month => month.meals.count(meal => meal.place == place))
+    expect year.after.land[place].grass == min(patch.grass + year.rain.growth, 30) - 2 * meals
+    expect meals == 0 or reached[place]
+  }
+
+  for hill in Hill.all {
+    expect year.before.birds[Int(hill)] == 0 or flock.has_stage(year.spring, hill)
+  }
+}
+
+test "any run of allowed plans keeps the rules" (seed: u32, plans: [Plan; 4]) {
+  set_time_limit(120s)
+  var ranch = Ranch { seed, cash: 10_000_000 }
+  for wished in plans {
+    jobs = wished.jobs.filter(job => ranch.objection_to(job) is none)
+    year = ranch.run_year(Plan { jobs, bunches: wished.bunches })
+    expect_rules_kept(year)
+    ranch = year.after
+  }
+}
