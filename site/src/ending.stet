@@ -39,13 +39,8 @@ pub view Ending() {
     <div class="body"><Quilt springs={game.years.map(year => year.after)}/></div>
     <footer>
       <p>{moral(@outcome)}</p>
-      // A double click that closes the last count can land here, and mustn't undo the game.
-      <button class="ghost" on.click={if event.click_count < 2 { game.take_back_year() }}>
-        "Take the year back"
-      </button>
-      <button class="primary" on.click={if event.click_count < 2 { game.start_over() }}>
-        "Play again"
-      </button>
+      <button class="ghost" on.click={game.take_back_year()}>"Take the year back"</button>
+      <button class="primary" on.click={game.start_over()}>"Play again"</button>
     </footer>
   </main>
 }
