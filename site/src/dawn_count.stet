@@ -34,6 +34,7 @@ fn takings(year: Year) -> Text {
   var text =
     "The ranch {outcome} {dollars(year.profit().abs())}, with {dollars(year.beef_sales)} from beef"
       + " and {dollars(year.visitor_fees)} from birdwatchers."
+  if year.rain != :ordinary { text = "{words.rain(year.rain)} {text}" }
   booked = year.after.booked
   if booked > 0 and not year.after.is_over() {
     text += " This count has booked {booked} seats for next spring, worth {dollars(booked * price_of_a_seat)}."

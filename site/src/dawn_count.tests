@@ -22,6 +22,10 @@ test "the count accounts for every bird, and shows each hill" {
   tab.click("Flint Ridge: 0")
   expect tab.name_of(css("canvas.dawn")) == "0 prairie chickens at sunrise"
   expect tab.has_text(css("[role=tabpanel]"), "Silence.")
+
+  // Coyote Mound had no medium grass at nesting time, but it has some by the count.
+  tab.click("Coyote Mound: 7")
+  expect tab.has_text(css("[role=tabpanel]"), "lie close together")
 }
 
 test "the picture follows the hill that's chosen" {

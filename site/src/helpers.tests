@@ -12,7 +12,7 @@ pub fn open_ranch() -> BrowserTab {
   tab
 }
 
-fn on_screen(tab: BrowserTab, spot: Point) -> Point {
+pub fn on_screen(tab: BrowserTab, spot: Point) -> Point {
   spot * (tab.bounding_box(css("#map")).width / layout.width)
 }
 

@@ -52,3 +52,10 @@ test "a tap describes its patch, since a finger can't hover" {
   expect tab.is_visible("Tall grass, 22 inches, burned 3 years ago.")
     and not tab.is_disabled("Undo")
 }
+
+test "in a west wind, the arrow's head is at its east end" {
+  tab = open_ranch()
+  wait(1s)
+  spots = [37.0, 51.0].map(x => helpers.on_screen(tab, layout.point(x, 40.0)))
+  expect spots.map(spot => tab.color_at(css("#map"), spot.x, spot.y).r < 128) == [false, true]
+}

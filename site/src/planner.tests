@@ -55,3 +55,17 @@ test "a plan that costs too much can't be run" {
   tab.type("Steers", "300")
   expect not tab.is_disabled("Run the year")
 }
+
+test "the forecast is for ordinary rain, even when the summer will be dry" {
+  tab = open_ranch()
+  tab.store(:local, "ranch", `{"seed":1,"plans":[{},{},{},{}]}`)
+  tab.reload()
+  tab.click("Small burn")
+  click_patch(tab, 3, 4)
+  expect tab.is_visible("50 head") and tab.texts(css(".sums dd"))[2] == "+$15,000"
+
+  // The burn lasts three months at 75 pounds, and the fourth is on old grass at 40.
+  helpers.run_to_dawn(tab)
+  expect tab.has_text(css(".takings"), "$13,250 from beef")
+  expect tab.has_text(css(".takings"), "It was dry")
+}
