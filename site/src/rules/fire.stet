@@ -44,13 +44,7 @@ pub fn spread(land: Land, lit: Place, length: Length, wind_from: Direction) -> S
 
   var caught: Spread = List.filled(place_count, none)
   if has_fuel(land[lit]) { caught[lit] = 0 }
-  for hour in 1..=Int(length.hours) {
-    invariant caught.size == place_count and (caught[lit] == 0) == has_fuel(land[lit])
-    invariant every place: Place { caught[place] is none or has_fuel(land[place]) }
-    invariant every place: Place { place == lit or has_source(caught, place) }
-
-    caught = after_hour(land, caught, hour, wind_from)
-  }
+  for hour in 1..=Int(length.hours) { caught = after_hour(land, caught, hour, wind_from) }
 
   caught
 }

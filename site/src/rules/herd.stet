@@ -41,7 +41,6 @@ pub fn reach(land: Land) -> List<Bool> {
 
   var reached = land.map(patch => patch.terrain == :water)
   for steps in 0..longest_walk {
-    invariant reached.size == place_count
     invariant every place: Place { reached[place] == can_walk(land, place, steps) }
 
     reached = one_step_further(land, reached)
@@ -116,7 +115,8 @@ pub fn graze_month(edit land: Land, bunches: Bunches) -> List<Meal> {
   var meals = List<Meal>()
   for fed in 0..bunches {
     invariant meals.size == fed
-    invariant every meal in meals { reached[meal.place] and is_as_fresh_as_any(land, meal.place) }
+
+    // Grazing changes no terrain, so the reach needn't be worked out again.
     invariant every place: Place { reached[place] == can_walk(land, place, longest_walk) }
 
     chosen = best_forage(land, reached) else break

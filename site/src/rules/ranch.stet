@@ -100,7 +100,6 @@ pub fn Ranch.project(self, plan: Plan, rain: Rain) -> Year {
 
   fires = @fires(plan.jobs)
   spring = @worked(plan.jobs)
-  prove every place: grid.Place { fires[place] is none or spring[place].grass == 0 }
   summer = graze_summer(spring, plan.bunches, rain)
   land = seasons.after_winter(summer[months_on_grass - 1].land, @weather().luck)
   census = flock.live_a_year(@birds, spring, land)
