@@ -162,3 +162,8 @@ canvas.dawn { display: block; width: 100%; aspect-ratio: 1000 / 400; background:
   .scene .body, .scene footer { padding-inline: 0.8rem; }
   .scene footer { flex-wrap: wrap; }
 }
+
+/* A narrower picture is a shorter one, which leaves room for the whole count on a small laptop. */
+@media (max-height: 45rem) {
+  dialog.scene { width: min(50rem, 100vw - 1rem); }
+}
