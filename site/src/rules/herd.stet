@@ -18,6 +18,9 @@ pub table Forage | pounds: Int {
 }
 
 pub fn forage_of(patch: Patch) -> Forage {
+  claim (result == :fresh) == (patch.years_unburned == 0)
+  claim (result == :last_years) == (patch.years_unburned == 1)
+
   match patch.years_unburned {
     0 => :fresh
     1 => :last_years
@@ -102,8 +105,48 @@ fn best_forage(land: Land, reached: [Bool]) -> Place? {
 // Where one bunch spent a month, and what it found there.
 pub data Meal { place: Place, forage: Forage }
 
+// Each meal takes two inches from its own patch.
+spec fn grass_left(land: Land, eaten: [Meal], place: Place) -> Int {
+  land[place].grass - 2 * eaten.count(meal => meal.place == place)
+}
+
+spec fn is_still_on_offer(land: Land, eaten: [Meal], place: Place) -> Bool {
+  is_on_offer(land, place) and grass_left(land, eaten, place) >= 4
+}
+
+// Of what the earlier meals have left in reach, this is the freshest grass, and of that the
+// tallest.
+spec fn is_best_left(land: Land, eaten: [Meal], place: Place) -> Bool {
+  is_still_on_offer(land, eaten, place) and every other: Place {
+    if is_still_on_offer(land, eaten, other) {
+      land[place].years_unburned < land[other].years_unburned
+        or (land[place].years_unburned == land[other].years_unburned
+          and grass_left(land, eaten, place) >= grass_left(land, eaten, other))
+    }
+  }
+}
+
+// The cattle's whole rule, for a month that takes the land from `before` to `after`.
+pub spec fn is_grazed(before: Land, bunches: Int, meals: [Meal], after: Land) -> Bool {
+  all_chose_best = every turn, meal in meals {
+    is_best_left(before, meals[..turn], meal.place) and meal.forage == forage_of(before[meal.place])
+  }
+
+  only_meals_are_gone = every place: Place {
+    after[place] == Patch { ..before[place], grass: after[place].grass }
+      and after[place].grass == grass_left(before, meals, place)
+  }
+
+  is_eaten_bare = every place: Place { not is_on_offer(after, place) }
+
+  all_chose_best
+    and only_meals_are_gone
+    and (meals.size == bunches or (meals.size < bunches and is_eaten_bare))
+}
+
 // The bunches choose one after another. One that finds nothing to eat has no meal in the result.
 pub fn graze_month(edit land: Land, bunches: Bunches) -> List<Meal> {
+  claim is_grazed(old land, bunches, result, land)
   claim result.size <= bunches
   claim result.size == bunches or every place: Place { not is_on_offer(land, place) }
   claim every meal in result { can_walk(land, meal.place, longest_walk) }
@@ -115,6 +158,12 @@ pub fn graze_month(edit land: Land, bunches: Bunches) -> List<Meal> {
   var meals = List<Meal>()
   for fed in 0..bunches {
     invariant meals.size == fed
+    invariant every place: Place {
+      land[place] == Patch { ..old land[place], grass: land[place].grass }
+        and land[place].grass == grass_left(old land, meals, place)
+    }
+
+    invariant every turn, meal in meals { is_best_left(old land, meals[..turn], meal.place) }
 
     // Grazing changes no terrain, so the reach needn't be worked out again.
     invariant every place: Place { reached[place] == can_walk(land, place, longest_walk) }

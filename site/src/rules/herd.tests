@@ -34,3 +34,21 @@ test "on bare ground, cattle gain nothing" {
   expect graze_month(edit land, 5).is_empty()
   expect land == round_a_pond(2)
 }
+
+test "of two fresh burns, cattle take whichever is taller at the time" {
+  var land = round_a_pond(30)
+  land[at(3, 4)] = Patch { grass: 9, years_unburned: 0 }
+  land[at(4, 4)] = Patch { grass: 12, years_unburned: 0 }
+  meals = graze_month(edit land, 4)
+  expect meals.map(meal => meal.place) == [at(4, 4), at(4, 4), at(3, 4), at(4, 4)]
+}
+
+test "four inches make one meal and three make none, and grazing changes only the grass" {
+  var land = round_a_pond(3)
+  land[at(3, 4)] = Patch { grass: 4, years_unburned: 255, saplings: 1 }
+  expect graze_month(edit land, 2) == [Meal { place: at(3, 4), forage: :rank }]
+
+  var expected = round_a_pond(3)
+  expected[at(3, 4)] = Patch { grass: 2, years_unburned: 255, saplings: 1 }
+  expect land == expected
+}
