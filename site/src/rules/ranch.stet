@@ -63,24 +63,27 @@ pub fn Ranch.fires(self, jobs: [Job]) -> Spread {
 // `land` is as the cattle left it.
 pub data Month { meals: List<Meal>, land: Land }
 
-// All that happened in a year. `spring` is the land after the burning and the clearing.
-pub data Year {
-  before: Ranch,
-  plan: Plan,
-  rain: Rain,
-  fires: Spread,
-  spring: Land,
-  summer: List<Month>,
-  census: Census,
-  beef_sales: Int,
-  visitor_fees: Int,
-  after: Ranch,
+// All that happened in a year. `spring` is the land after the burning and the clearing. No other
+// file can make or change a Year, so its claims hold whether it was forecast, run or replayed.
+pub type Year {
+  pub readonly before: Ranch,
+  pub readonly plan: Plan,
+  pub readonly rain: Rain,
+  pub readonly fires: Spread,
+  pub readonly spring: Land,
+  pub readonly summer: List<Month>,
+  pub readonly census: Census,
+  pub readonly beef_sales: Int,
+  pub readonly visitor_fees: Int,
+  pub readonly after: Ranch,
 }
+  claim is_summer(@spring, @plan.bunches, @rain, @summer)
 
 pub fn Year.profit(self) -> Int { @after.cash - @before.cash }
 
 // Works out what a plan leads to in a summer with this much rain.
 pub fn Ranch.project(self, plan: Plan, rain: Rain) -> Year {
+  claim result.before == self and result.plan == plan and result.rain == rain
   claim result.census.before == @birds and result.census.counted == result.after.birds
   claim result.after.cash
     == @cash - plan.costs().total() + result.beef_sales + result.visitor_fees - land_payment
@@ -122,6 +125,7 @@ pub fn Ranch.project(self, plan: Plan, rain: Rain) -> Year {
 }
 
 pub fn Ranch.run_year(self, plan: Plan) -> Year {
+  claim fails or (result.before == self and result.plan == plan and result.rain == @weather().rain)
   claim fails or (result.census.before == @birds and result.census.counted == result.after.birds)
   claim fails or plan.costs().total() <= @cash
 
@@ -150,11 +154,34 @@ pub fn Ranch.worked(self, jobs: [Job]) -> Land {
   land
 }
 
+// The cattle keep their rule in each of four months, on the land that the month before left them.
+spec fn is_summer(spring: Land, bunches: Int, rain: Rain, months: [Month]) -> Bool {
+  if months.size != 4 { return false }
+  starts_from_spring = any grown: Land {
+    seasons.has_grown(spring, rain, grown)
+      and herd.is_grazed(grown, bunches, months[0].meals, months[0].land)
+  }
+
+  starts_from_spring and every at in 1..4 {
+    herd.is_grazed(months[at - 1].land, bunches, months[at].meals, months[at].land)
+  }
+}
+
 // The summer's growth is all there from the start, and the cattle eat into it month by month.
 fn graze_summer(take land: Land, bunches: herd.Bunches, rain: Rain) -> List<Month> {
+  claim is_summer(old land, bunches, rain, result)
+
   seasons.grow(edit land, rain)
   var months = List<Month>()
-  for _ in 0..months_on_grass {
+  spec grown = land
+  for month in 0..months_on_grass {
+    invariant months.size == month
+    invariant land == if month == 0 { grown } else { months[month - 1].land }
+    invariant month == 0 or herd.is_grazed(grown, bunches, months[0].meals, months[0].land)
+    invariant every at in 1..month {
+      herd.is_grazed(months[at - 1].land, bunches, months[at].meals, months[at].land)
+    }
+
     meals = herd.graze_month(edit land, bunches)
     months.push(Month { meals, land })
   }

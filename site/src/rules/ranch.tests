@@ -26,6 +26,21 @@ test "in a dry summer the burn runs out a month early" {
   expect year.beef_sales == 50 * (75 * 3 + 55)
 }
 
+test "cattle graze this spring's burn through a gap cleared the same spring" {
+  var ranch = Ranch { seed: 1, land: [land.Patch { terrain: :rock }; place_count] }
+  ranch.land[at(0, 4)] = land.Patch { terrain: :water }
+  ranch.land[at(1, 4)] = land.Patch { terrain: :cedars }
+  ranch.land[at(2, 4)] = land.Patch { grass: 20 }
+  burn = job_at(:short_burn, at(2, 4))
+  expect ranch.run_year(Plan { jobs: [burn], bunches: 3 }).beef_sales == 0
+
+  // Each patch grows four meals, so the herd runs short in the third month.
+  year = ranch.run_year(Plan { jobs: [burn, job_at(:clearing, at(1, 4))], bunches: 3 })
+  columns = year.summer.map(month => month.meals.map(meal => grid.column_of(meal.place)))
+  expect columns == [[2, 2, 2], [2, 1, 1], [1, 1], []]
+  expect year.beef_sales == 4 * 750 + 4 * 400
+}
+
 test "a blind takes bookings at its first count, and is paid for them a year later" {
   first = new_ranch.run_year(Plan { jobs: [small_fire, job_at(:blind, at(2, 2))], bunches: 5 })
   expect first.visitor_fees == 0 and first.after.birds[0] > 0

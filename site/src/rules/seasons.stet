@@ -1,7 +1,7 @@
 // What the weather and the passing years do to the land.
 import random
 
-import ./grid { Direction, place_count }
+import ./grid { Direction, Place, place_count }
 import ./habitat
 import ./land { Land, Patch, tallest_grass }
 
@@ -28,7 +28,17 @@ pub fn weather(seed: u32, year: Int) -> Weather {
   Weather { wind_from: Direction.all[dice.below(6)], rain: rain_odds[dice.below(4)], luck }
 }
 
+// Only the prairie's grass grows.
+pub spec fn has_grown(before: Land, rain: Rain, after: Land) -> Bool {
+  every place: Place {
+    growth = if before[place].terrain == :prairie { rain.growth } else { 0 }
+    after[place] == Patch { ..before[place], grass: min(before[place].grass + growth, 30) }
+  }
+}
+
 pub fn grow(edit land: Land, rain: Rain) {
+  claim has_grown(old land, rain, land)
+
   for edit patch in land {
     if patch.terrain == :prairie { patch.grass = min(patch.grass + rain.growth, tallest_grass) }
   }
