@@ -42,6 +42,14 @@ pub fn distance(from: Place, to: Place) -> Int {
   max(max(across.abs(), down.abs()), (across + down).abs())
 }
 
+pub proof fn no_detour_is_shorter(from: Place) {
+  claim every via: Place {
+    every to: Place {
+      distance(from, to) <= distance(from, via) + distance(to, via)
+    }
+  }
+}
+
 // Returns none at the edge of the ranch.
 pub fn step(from: Place, direction: Direction) -> Place? {
   claim if result is some(to) { distance(from, to) == 1 }

@@ -1,10 +1,10 @@
 // The ranch as it stands each spring, and the year that takes it to the next.
 import ./fire { Spread }
 import ./flock { Census, Counts }
-import ./grid { place_count }
+import ./grid { Place, place_count }
 import ./habitat { Hill }
 import ./herd { Meal, months_on_grass }
-import ./land { Land, first_spring }
+import ./land { Land, Patch, first_spring }
 import ./plan { Job, Plan }
 import ./seasons { Rain, Weather }
 
@@ -50,14 +50,60 @@ pub fn Ranch.refusal(self, plan: Plan) -> Refusal? {
   plan.jobs.filter_map(job => @objection_to(job)).first()
 }
 
+spec fn is_lit(jobs: [Job], place: Place) -> Bool {
+  jobs.has(Job { work: :long_burn, place }) or jobs.has(Job { work: :short_burn, place })
+}
+
+// Fire starts in just the fuel that's lit, and goes on only to fuel beside what caught earlier.
+spec fn is_burning(land: Land, jobs: [Job], fires: [Int?]) -> Bool {
+  fires.size == place_count and every place: Place {
+    if not fire.has_fuel(land[place]) {
+      fires[place] is none
+    } else if is_lit(jobs, place) {
+      fires[place] == 0
+    } else {
+      fire.has_source(fires, place)
+    }
+  }
+}
+
+// Whatever the wind, a big burn gets three patches from where it's lit at most, and a small one
+// two.
+spec fn is_near_a_fire(land: Land, jobs: [Job], place: Place) -> Bool {
+  any job in jobs {
+    fire.has_fuel(land[job.place]) and match job.work {
+      :long_burn => grid.distance(job.place, place) <= 3
+      :short_burn => grid.distance(job.place, place) <= 2
+      :clearing | :blind => false
+    }
+  }
+}
+
 // The plan's fires are all lit together, and a patch catches from the first that gets to it.
 pub fn Ranch.fires(self, jobs: [Job]) -> Spread {
-  claim result.size == place_count
-  claim every place: grid.Place { result[place] is none or fire.has_fuel(@land[place]) }
+  claim is_burning(@land, jobs, result)
+  claim every place: Place { result[place] is none or is_near_a_fire(@land, jobs, place) }
 
   wind_from = @weather().wind_from
   spreads = jobs.filter_map(job => fire.spread(@land, job.place, try job.work.burn, wind_from))
-  List.filled_by(place_count, place => spreads.filter_map(spread => spread[place]).min())
+  prove every spread in spreads {
+    spread.size == place_count and every place: Place {
+      if spread[place] is some(hour) {
+        hour >= 0
+          and fire.has_fuel(@land[place])
+          and is_near_a_fire(@land, jobs, place)
+          and (is_lit(jobs, place) or fire.has_source(spread, place))
+      }
+    }
+  }
+
+  prove every job in jobs {
+    if job.work.burn is not none and fire.has_fuel(@land[job.place]) {
+      any spread in spreads { spread[job.place] == 0 }
+    }
+  }
+
+  fire.together(spreads)
 }
 
 // `land` is as the cattle left it.
@@ -77,6 +123,11 @@ pub type Year {
   pub readonly visitor_fees: Int,
   pub readonly after: Ranch,
 }
+  claim is_burning(@before.land, @plan.jobs, @fires)
+  // No fire starts by itself, or runs away across the ranch.
+  claim every place: Place {
+    @fires[place] is none or is_near_a_fire(@before.land, @plan.jobs, place)
+  }
   claim is_summer(@spring, @plan.bunches, @rain, @summer)
 
 pub fn Year.profit(self) -> Int { @after.cash - @before.cash }
@@ -137,10 +188,10 @@ pub fn bookings(birds: Size) -> Int { min(birds * visitors_a_bird, seats_in_a_bl
 
 // The land once the burning and the clearing are done.
 pub fn Ranch.worked(self, jobs: [Job]) -> Land {
-  claim every place: grid.Place { @fires(jobs)[place] is none or result[place].grass == 0 }
+  claim every place: Place { @fires(jobs)[place] is none or result[place].grass == 0 }
 
   // Whatever is planned, the homestead, the water and the short grass come to no harm.
-  claim every place: grid.Place {
+  claim every place: Place {
     result[place] == @land[place] or fire.has_fuel(@land[place]) or @land[place].terrain == :cedars
   }
 

@@ -1,5 +1,7 @@
 import ./grid { at }
+import ./land { Patch }
 import ./plan { job_at }
+import ./helpers
 
 const new_ranch = Ranch { seed: 1 }
 
@@ -16,6 +18,20 @@ test "fifty steers eat five burned patches down, and each gains 300 pounds" {
   expect year.after.cash == 60_000 - 1000 - 10_000 + 15_000 - 12_000
 }
 
+test "two fires that meet each keep the patches that they get to first" {
+  ranch = Ranch { seed: 1, land: helpers.prairie(20) }
+  jobs = [job_at(:long_burn, at(1, 4)), job_at(:short_burn, at(3, 4))]
+  expect ranch.fires(jobs)[at(0, 4)..at(7, 4)] == [6, 0, 2, 0, 2, 4, none]
+  expect ranch.fires(jobs.reversed()) == ranch.fires(jobs)
+}
+
+test "a year's fire runs before that year's wind" {
+  ranch = Ranch { seed: each(1, 2, 3), year: each(2, 3), land: helpers.prairie(20) }
+  year = ranch.run_year(Plan { jobs: [job_at(:long_burn, at(5, 4))] })
+  first_caught = year.fires.find(2) else panic("the fire didn't spread")
+  expect grid.step(first_caught, ranch.weather().wind_from) == at(5, 4)
+}
+
 test "a burn that isn't grazed grows back to medium" {
   year = new_ranch.run_year(Plan { jobs: [small_fire] })
   expect year.after.land[at(1, 4)].cover() == :medium
@@ -27,10 +43,10 @@ test "in a dry summer the burn runs out a month early" {
 }
 
 test "cattle graze this spring's burn through a gap cleared the same spring" {
-  var ranch = Ranch { seed: 1, land: [land.Patch { terrain: :rock }; place_count] }
-  ranch.land[at(0, 4)] = land.Patch { terrain: :water }
-  ranch.land[at(1, 4)] = land.Patch { terrain: :cedars }
-  ranch.land[at(2, 4)] = land.Patch { grass: 20 }
+  var ranch = Ranch { seed: 1, land: [Patch { terrain: :rock }; place_count] }
+  ranch.land[at(0, 4)] = Patch { terrain: :water }
+  ranch.land[at(1, 4)] = Patch { terrain: :cedars }
+  ranch.land[at(2, 4)] = Patch { grass: 20 }
   burn = job_at(:short_burn, at(2, 4))
   expect ranch.run_year(Plan { jobs: [burn], bunches: 3 }).beef_sales == 0
 
