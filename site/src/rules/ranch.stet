@@ -128,6 +128,7 @@ pub type Year {
   claim every place: Place {
     @fires[place] is none or is_near_a_fire(@before.land, @plan.jobs, place)
   }
+  claim is_worked(@before.land, @plan.jobs, @fires, @spring)
   claim is_summer(@spring, @plan.bunches, @rain, @summer)
 
 pub fn Year.profit(self) -> Int { @after.cash - @before.cash }
@@ -186,8 +187,22 @@ pub fn Ranch.run_year(self, plan: Plan) -> Year {
 
 pub fn bookings(birds: Size) -> Int { min(birds * visitors_a_bird, seats_in_a_blind) }
 
+// What burned is bare and has no saplings, cleared cedars are prairie, and the rest is untouched.
+spec fn is_worked(land: Land, jobs: [Job], fires: [Int?], spring: Land) -> Bool {
+  every place: Place {
+    if fires[place] is not none {
+      spring[place] == Patch { terrain: :prairie, grass: 0, years_unburned: 0, saplings: none }
+    } else if land[place].terrain == :cedars and jobs.has(Job { work: :clearing, place }) {
+      spring[place] == Patch { ..land[place], terrain: :prairie }
+    } else {
+      spring[place] == land[place]
+    }
+  }
+}
+
 // The land once the burning and the clearing are done.
 pub fn Ranch.worked(self, jobs: [Job]) -> Land {
+  claim is_worked(@land, jobs, @fires(jobs), result)
   claim every place: Place { @fires(jobs)[place] is none or result[place].grass == 0 }
 
   // Whatever is planned, the homestead, the water and the short grass come to no harm.

@@ -70,6 +70,19 @@ test "cleared cedars go back to grass" {
   expect year.after.land[at(8, 3)].cover() == :medium
 }
 
+test "a spring's work kills saplings and fells the chosen cedars, and touches nothing else" {
+  var ranch = Ranch { seed: 1, land: helpers.prairie(3) }
+  ranch.land[at(1, 4)] = Patch { grass: 20, years_unburned: 6, saplings: 2 }
+  ranch.land[at(2, 4)] = Patch { terrain: :cedars }
+  ranch.land[at(3, 4)] = Patch { grass: 20, years_unburned: 6, saplings: 2 }
+  ranch.land[at(4, 4)] = Patch { terrain: :cedars }
+
+  var expected = copy ranch.land
+  expected[at(1, 4)] = Patch { years_unburned: 0 }
+  expected[at(2, 4)] = Patch {}
+  expect ranch.worked([job_at(:clearing, at(2, 4)), job_at(:long_burn, at(1, 4))]) == expected
+}
+
 test "work that makes no sense is refused" {
   expect new_ranch.run_year(Plan { jobs: [job_at(:long_burn, at(2, 2))] }) fails Refusal.no_fuel
   expect new_ranch.objection_to(job_at(:clearing, at(0, 0))) == :no_cedars
