@@ -130,6 +130,12 @@ pub type Year {
   }
   claim is_worked(@before.land, @plan.jobs, @fires, @spring)
   claim is_summer(@spring, @plan.bunches, @rain, @summer)
+  claim seasons.has_wintered(@summer[months_on_grass - 1].land, @after.land)
+  // Whatever is planned, the water, the rock and the homestead are still there when the year ends.
+  claim every place: Place {
+    @before.land[place].terrain is :prairie | :cedars
+      or @after.land[place].terrain == @before.land[place].terrain
+  }
 
 pub fn Year.profit(self) -> Int { @after.cash - @before.cash }
 

@@ -3,7 +3,7 @@ import random
 
 import ./grid { Direction, Place, place_count }
 import ./habitat
-import ./land { Land, Patch, tallest_grass }
+import ./land { Land, Patch, Terrain, tallest_grass }
 
 // Fire can kill a cedar until it's this old.
 pub const years_to_a_tree = 3
@@ -44,8 +44,21 @@ pub fn grow(edit land: Land, rain: Rain) {
   }
 }
 
+// Every burn gets a year older, and the grass stands as it was unless its saplings become trees.
+pub spec fn has_wintered(fall: Land, spring: Land) -> Bool {
+  every place: Place {
+    (was, now) = (fall[place], spring[place])
+    is_overgrown = was.terrain == :prairie and was.saplings is some(age) and age >= 2
+    now.years_unburned == min(Int(was.years_unburned) + 1, 255)
+      and now.terrain == (if is_overgrown { Terrain.cedars } else { was.terrain })
+      and now.grass == (if is_overgrown { 0 } else { was.grass })
+  }
+}
+
 // Cedars seed into grass that has gone long unburned, and most readily beside grown trees.
 pub fn after_winter(land: Land, luck: u32) -> Land {
+  claim has_wintered(land, result)
+
   var dice = random.new(luck), next = land
   for place in 0..place_count {
     odds = if habitat.is_under_hawks(land, place) { 0.2 } else { 0.03 }
