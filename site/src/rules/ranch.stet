@@ -136,28 +136,29 @@ pub type Year {
     @before.land[place].terrain is :prairie | :cedars
       or @after.land[place].terrain == @before.land[place].terrain
   }
+  claim @census.before == @before.birds and @census.counted == @after.birds
+  claim every hill: Hill {
+    every nest in @census.breeding[Int(hill)].nests { habitat.is_near_a_stage(@spring, hill, nest) }
+  }
+  // No hen nests on ground that has just been burned.
+  claim every hill: Hill {
+    every nest in @census.breeding[Int(hill)].nests { @fires[nest.place] is none }
+  }
+  // The birds that are counted have somewhere to dance, on the land that the year ends with.
+  claim every hill: Hill {
+    @after.birds[Int(hill)] == 0 or any stage: Place { habitat.is_stage(@after.land, hill, stage) }
+  }
 
 pub fn Year.profit(self) -> Int { @after.cash - @before.cash }
 
 // Works out what a plan leads to in a summer with this much rain.
 pub fn Ranch.project(self, plan: Plan, rain: Rain) -> Year {
   claim result.before == self and result.plan == plan and result.rain == rain
-  claim result.census.before == @birds and result.census.counted == result.after.birds
   claim result.after.cash
     == @cash - plan.costs().total() + result.beef_sales + result.visitor_fees - land_payment
 
   // Visitors pay a year after the count that drew them, so nothing in this plan can hurry them.
   claim result.visitor_fees == @booked * price_of_a_seat
-  claim every hill: Hill {
-    every nest in result.census.breeding[Int(hill)].nests {
-      habitat.is_near_a_stage(result.spring, hill, nest)
-    }
-  }
-
-  // No hen nests on ground that has just been burned.
-  claim every hill: Hill {
-    every nest in result.census.breeding[Int(hill)].nests { result.fires[nest.place] is none }
-  }
 
   fires = @fires(plan.jobs)
   spring = @worked(plan.jobs)
@@ -184,7 +185,6 @@ pub fn Ranch.project(self, plan: Plan, rain: Rain) -> Year {
 
 pub fn Ranch.run_year(self, plan: Plan) -> Year {
   claim fails or (result.before == self and result.plan == plan and result.rain == @weather().rain)
-  claim fails or (result.census.before == @birds and result.census.counted == result.after.birds)
   claim fails or plan.costs().total() <= @cash
 
   if @refusal(plan) is some(reason) { fail reason }

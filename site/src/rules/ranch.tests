@@ -57,6 +57,17 @@ test "cattle graze this spring's burn through a gap cleared the same spring" {
   expect year.beef_sales == 4 * 750 + 4 * 400
 }
 
+test "birds leave a stage when a sapling beside it becomes a tree over the winter" {
+  var ranch = Ranch { seed: 1, land: helpers.prairie(3), birds: [10, 0, 0, 0] }
+  ranch.land[at(1, 2)] = Patch { terrain: :water }
+  ranch.land[at(2, 2)] = Patch { grass: 20 }
+  burn_the_crown = Plan { jobs: [job_at(:short_burn, at(2, 2))], bunches: 1 }
+  ranch.land[at(3, 2)].saplings = 1
+  expect ranch.run_year(burn_the_crown).after.birds == [6, 0, 0, 0]
+  ranch.land[at(3, 2)].saplings = 2
+  expect ranch.run_year(burn_the_crown).after.birds == [0, 0, 0, 0]
+}
+
 test "a blind takes bookings at its first count, and is paid for them a year later" {
   first = new_ranch.run_year(Plan { jobs: [small_fire, job_at(:blind, at(2, 2))], bunches: 5 })
   expect first.visitor_fees == 0 and first.after.birds[0] > 0
