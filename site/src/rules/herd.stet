@@ -187,6 +187,12 @@ proof fn only_terrain_limits_a_walk(before: Land, after: Land, steps: Int) {
   if steps > 0 { only_terrain_limits_a_walk(before, after, steps - 1) }
 }
 
+pub spec fn gain_from(meals: [Meal]) -> Int {
+  steers_in_bunch * meals.sum(meal => meal.forage.pounds)
+}
+
 pub fn pounds_gained(meals: [Meal]) -> Int {
+  claim result == gain_from(meals)
+
   meals.sum(meal => meal.forage.pounds) * steers_in_bunch
 }

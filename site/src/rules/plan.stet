@@ -54,7 +54,14 @@ pub data Costs { burns: Int, clearing: Int, blinds: Int, steers: Int }
 pub fn Costs.work(self) -> Int { @burns + @clearing + @blinds }
 pub fn Costs.total(self) -> Int { @work() + @steers }
 
+// Every job and every steer is paid for once.
+pub spec fn price_of(plan: Plan) -> Int {
+  plan.jobs.sum(job => Int(job.work.price)) + plan.bunches * steers_in_bunch * cost_of_a_steer
+}
+
 pub fn Plan.costs(self) -> Costs {
+  claim result.burns + result.clearing + result.blinds + result.steers == price_of(self)
+
   Costs {
     burns: @spent_on(:long_burn) + @spent_on(:short_burn),
     clearing: @spent_on(:clearing),

@@ -5,7 +5,7 @@ import ./grid { Place, place_count }
 import ./habitat { Hill }
 import ./herd { Meal, months_on_grass }
 import ./land { Land, Patch, first_spring }
-import ./plan { Job, Plan }
+import ./plan { Job, Plan, price_of }
 import ./seasons { Rain, Weather }
 
 pub const last_year = 10
@@ -148,17 +148,27 @@ pub type Year {
   claim every hill: Hill {
     @after.birds[Int(hill)] == 0 or any stage: Place { habitat.is_stage(@after.land, hill, stage) }
   }
+  claim @after.cash == @before.cash - price_of(@plan) + @beef_sales + @visitor_fees - land_payment
+  claim @beef_sales == @summer.sum(month => herd.gain_from(month.meals))
+  // Visitors pay a year after the count that drew them, so nothing in this plan can hurry them.
+  claim @visitor_fees == @before.booked * price_of_a_seat
+  // No blind is lost, or had without paying.
+  claim every hill: Hill {
+    @after.blinds.has(hill)
+      == (@before.blinds.has(hill) or @plan.jobs.has(Job { work: :blind, place: hill.crown }))
+  }
+  claim @after.booked == Hill.all.sum(hill => seats_booked(@after, hill))
+  claim @after.seed == @before.seed and @after.year == @before.year + 1
+
+spec fn seats_booked(ranch: Ranch, hill: Hill) -> Int {
+  if ranch.blinds.has(hill) { min(2 * ranch.birds[Int(hill)], 40) } else { 0 }
+}
 
 pub fn Year.profit(self) -> Int { @after.cash - @before.cash }
 
 // Works out what a plan leads to in a summer with this much rain.
 pub fn Ranch.project(self, plan: Plan, rain: Rain) -> Year {
   claim result.before == self and result.plan == plan and result.rain == rain
-  claim result.after.cash
-    == @cash - plan.costs().total() + result.beef_sales + result.visitor_fees - land_payment
-
-  // Visitors pay a year after the count that drew them, so nothing in this plan can hurry them.
-  claim result.visitor_fees == @booked * price_of_a_seat
 
   fires = @fires(plan.jobs)
   spring = @worked(plan.jobs)

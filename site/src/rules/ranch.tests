@@ -74,6 +74,13 @@ test "a blind takes bookings at its first count, and is paid for them a year lat
   expect first.after.run_year(Plan {}).visitor_fees == first.after.birds[0] * 200
 }
 
+test "a blind that a saved plan lists twice is paid for twice, but books its seats once" {
+  blind = job_at(:blind, at(2, 2))
+  once = new_ranch.run_year(Plan { jobs: [small_fire, blind], bunches: 5 }).after
+  twice = new_ranch.run_year(Plan { jobs: [blind, small_fire, blind], bunches: 5 }).after
+  expect once.booked > 0 and twice == Ranch { ..once, cash: once.cash - 5000 }
+}
+
 expect bookings(19) == 38 and bookings(21) == 40
 
 test "cleared cedars go back to grass" {
