@@ -41,7 +41,20 @@ pub fn Ranch.objection_to(self, job: Job) -> Refusal? {
   }
 }
 
+// The game is still on, the ranch can pay, and each job has something to work on.
+pub spec fn is_allowed(ranch: Ranch, plan: Plan) -> Bool {
+  ranch.year <= 10 and price_of(plan) <= ranch.cash and every job in plan.jobs {
+    match job.work {
+      :long_burn | :short_burn => fire.has_fuel(ranch.land[job.place])
+      :clearing => ranch.land[job.place].terrain == :cedars
+      :blind => any hill: Hill { hill.crown == job.place and not ranch.blinds.has(hill) }
+    }
+  }
+}
+
 pub fn Ranch.refusal(self, plan: Plan) -> Refusal? {
+  claim (result is none) == is_allowed(self, plan)
+
   // The rancher never spends money that isn't there.
   claim result is not none or plan.costs().total() <= @cash
 
@@ -194,6 +207,7 @@ pub fn Ranch.project(self, plan: Plan, rain: Rain) -> Year {
 }
 
 pub fn Ranch.run_year(self, plan: Plan) -> Year {
+  claim succeeds == is_allowed(self, plan)
   claim fails or (result.before == self and result.plan == plan and result.rain == @weather().rain)
   claim fails or plan.costs().total() <= @cash
 

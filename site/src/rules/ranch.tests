@@ -108,6 +108,11 @@ test "work that makes no sense is refused" {
   expect Ranch { seed: 1, blinds: [:flint] }.objection_to(job_at(:blind, at(7, 2))) == :has_blind
 }
 
+test "a plan is refused if any of its jobs is, and not only the first" {
+  jobs = [small_fire, job_at(:clearing, at(0, 0))]
+  expect new_ranch.run_year(Plan { jobs }) fails Refusal.no_cedars
+}
+
 test "a plan may take the last dollar, but no more" {
   expect new_ranch.refusal(Plan { bunches: 30 }) is none
   expect new_ranch.refusal(Plan { bunches: 31 }) == :too_costly
