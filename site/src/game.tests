@@ -58,3 +58,13 @@ test "a save that can't be read gives a new ranch" {
   tab.reload()
   expect standing(tab) == ["1", "$60,000", "16"]
 }
+
+test "a save with a plan that isn't allowed plays on from the year before it" {
+  tab = open_ranch()
+  tab.store(:local, "ranch", `{"seed":1,"plans":[{},{"bunches":40},{}]}`)
+  tab.reload()
+  expect standing(tab) == ["2", "$48,000", "0"]
+  run_to_dawn(tab)
+  tab.reload()
+  expect standing(tab) == ["3", "$36,000", "0"]
+}

@@ -5,18 +5,39 @@ import json { Json }
 import ./draft { Draft }
 import ./plan { Plan }
 import ./ranch { Ranch, Year }
+import ./seasons
 
 pub data Saved { seed: u32 = 1, plans: List<Plan> = [], draft: Draft = Draft {} }
 pub Saved is Json
 
+spec fn ranch_after(seed: u32, years: [Year]) -> Ranch {
+  if years.last() is some(latest) { latest.after } else { Ranch { seed } }
+}
+
 // Stops at the first plan that isn't allowed.
 pub fn replay(seed: u32, plans: [Plan]) -> List<Year> {
+  claim result.size <= min(plans.size, 10)
+  claim result.size == plans.size
+    or not ranch.is_allowed(ranch_after(seed, result), plans[result.size])
+
+  // The whole ranch is handed on: its cash, land, birds, blinds and bookings.
+  claim result.is_empty() or result[0].before == Ranch { seed }
+  claim every at in 1..result.size { result[at].before == result[at - 1].after }
+
+  // Each year has the plan that was saved for it, and its own weather.
+  claim every at, year in result {
+    year.plan == plans[at]
+      and ranch.is_allowed(year.before, year.plan)
+      and year.rain == seasons.weather(seed, at + 1).rain
+  }
+
   // Each count starts from the one before it.
   claim every at in 1..result.size { result[at].census.before == result[at - 1].census.counted }
 
   var years = List<Year>(), now = Ranch { seed }
-  for plan in plans {
-    invariant if years.last() is some(latest) { latest.census.counted == now.birds }
+  for done, plan in plans {
+    invariant years.size == done and done <= 10 and now.year == done + 1 and now.seed == seed
+    invariant now == ranch_after(seed, years)
 
     year = now.run_year(plan) catch _ { break }
     now = year.after

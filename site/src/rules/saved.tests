@@ -1,0 +1,23 @@
+import ./grid { at }
+import ./plan { job_at }
+
+const blind = job_at(:blind, at(2, 2))
+
+const first_plan = Plan {
+  jobs: [job_at(:long_burn, at(2, 4)), job_at(:clearing, at(8, 3)), blind],
+  bunches: 9,
+}
+
+expect replay(1, []).is_empty()
+
+test "a replayed year starts with the last one's cash, land, blinds and bookings" {
+  second = replay(1, [first_plan, Plan {}])[1]
+  expect (second.before.cash, second.before.booked) == (49_000, 36)
+  expect second.before.blinds == [:bluestem] and second.before.land[at(8, 3)].terrain == :prairie
+  expect second.after.cash == 49_000 + 3600 - 12_000
+}
+
+test "a replay stops at a job that an earlier year has already done" {
+  again = first_plan.jobs[each(0..3)]
+  expect replay(1, [first_plan, Plan { jobs: [again] }, Plan {}]).size == 1
+}
