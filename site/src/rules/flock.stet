@@ -65,6 +65,10 @@ fn survivors(birds: Size, breeding: Breeding) -> Int {
 pub fn live_a_year(before: Counts, spring: Land, next_spring: Land) -> Census {
   claim result.before == before
   claim every hill: Hill {
+    habitat.is_nesting(spring, hill, before[Int(hill)] / 2, result.breeding[Int(hill)].nests)
+  }
+
+  claim every hill: Hill {
     every nest in result.breeding[Int(hill)].nests { habitat.is_near_a_stage(spring, hill, nest) }
   }
 

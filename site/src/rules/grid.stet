@@ -63,6 +63,9 @@ pub fn step(from: Place, direction: Direction) -> Place? {
 // Every place that's at most `radius` steps away, including the center.
 pub fn within(center: Place, radius: u8) -> List<Place> {
   claim every place: Place { result.has(place) == (distance(center, place) <= radius) }
+  claim every later in 0..result.size {
+    every earlier in 0..later { result[earlier] < result[later] }
+  }
 
   first = max(row_of(center) - radius, 0) * columns
   end = min(row_of(center) + radius + 1, rows) * columns

@@ -69,9 +69,24 @@ pub spec fn is_sound_nest(land: Land, stage: Place, nest: Nest) -> Bool {
     }
 }
 
+// Each nest is sound, and has a patch to itself.
+spec fn are_sound_nests(land: Land, stage: Place, nests: [Nest]) -> Bool {
+  every later, nest in nests {
+    is_sound_nest(land, stage, nest)
+      and every earlier in 0..later { nests[earlier].place != nest.place }
+  }
+}
+
+spec fn is_vacant(land: Land, stage: Place, nests: [Nest], place: Place) -> Bool {
+  distance(stage, place) <= 2
+    and is_open_grass(land, place, 18, 30)
+    and every nest in nests { nest.place != place }
+}
+
 fn ground_at(land: Land, stage: Place) -> Ground {
   claim result.stage == stage
-  claim every site in result.sites { is_sound_nest(land, stage, site) }
+  claim are_sound_nests(land, stage, result.sites)
+  claim every place: Place { not is_vacant(land, stage, result.sites, place) }
 
   var sites = List<Nest>()
   for place in within(stage, nesting_range) {
@@ -89,7 +104,8 @@ pub fn ground_on(land: Land, hill: Hill) -> Ground? {
   claim (result is none) == every place: Place { not is_stage(land, hill, place) }
   claim if result is some(ground) {
     is_stage(land, hill, ground.stage)
-      and every site in ground.sites { is_sound_nest(land, ground.stage, site) }
+      and are_sound_nests(land, ground.stage, ground.sites)
+      and every place: Place { not is_vacant(land, ground.stage, ground.sites, place) }
   }
 
   stages = within(hill.crown, 1).filter(place => suits_dancing(land, place))
@@ -97,7 +113,18 @@ pub fn ground_on(land: Land, hill: Hill) -> Ground? {
   grounds.max_by(ground => (ground.good_sites(), ground.sites.size, ground.stage == hill.crown))
 }
 
+// A hill's hens all nest round one stage, and one goes without only if every site there is taken.
+pub spec fn is_nesting(land: Land, hill: Hill, hens: Int, nests: [Nest]) -> Bool {
+  if every place: Place { not is_stage(land, hill, place) } { return nests.is_empty() }
+  nests.size <= hens and any stage: Place {
+    is_stage(land, hill, stage)
+      and are_sound_nests(land, stage, nests)
+      and (nests.size == hens or every place: Place { not is_vacant(land, stage, nests, place) })
+  }
+}
+
 pub fn nests_on(land: Land, hill: Hill, birds: Size) -> List<Nest> {
+  claim is_nesting(land, hill, birds / 2, result)
   claim result.size <= birds / 2
   claim every nest in result { is_near_a_stage(land, hill, nest) }
 

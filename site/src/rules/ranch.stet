@@ -153,6 +153,14 @@ pub type Year {
   claim every hill: Hill {
     every nest in @census.breeding[Int(hill)].nests { habitat.is_near_a_stage(@spring, hill, nest) }
   }
+  claim every hill: Hill {
+    habitat.is_nesting(
+      @spring,
+      hill,
+      @before.birds[Int(hill)] / 2,
+      @census.breeding[Int(hill)].nests,
+    )
+  }
   // No hen nests on ground that has just been burned.
   claim every hill: Hill {
     every nest in @census.breeding[Int(hill)].nests { @fires[nest.place] is none }
