@@ -42,6 +42,11 @@ pub type Census {
   pub readonly counted: Counts,
 }
   claim @breeding.size == hill_count
+  // No hill loses more chicks than hatched there, or more birds than it had.
+  claim every hill: Hill {
+    bred = @breeding[Int(hill)]
+    bred.chicks_lost <= bred.nests.size * clutch and survivors(@before[Int(hill)], bred) >= 0
+  }
   claim every hill: Hill {
     @counted[Int(hill)]
       == survivors(@before[Int(hill)], @breeding[Int(hill)])
@@ -161,6 +166,11 @@ pub fn Census.tally(self, hill: Hill) -> Tally {
   claim reconciles(result)
   claim result.before == @before[Int(hill)] and result.counted == @counted[Int(hill)]
 
+  // Each bird is under the right heading, which the sum alone doesn't say.
+  claim result.hatched == @breeding[Int(hill)].nests.size * clutch
+  claim result.chicks_lost == @breeding[Int(hill)].chicks_lost
+  claim result.moved_in == arrivals(@moves, hill) and result.moved_out == departures(@moves, hill)
+
   breeding = @breeding[Int(hill)]
   Tally {
     before: @before[Int(hill)],
@@ -176,6 +186,10 @@ pub fn Census.tally(self, hill: Hill) -> Tally {
 pub fn Census.total(self) -> Tally {
   claim reconciles(result)
   claim result.before == @before.sum() and result.counted == @counted.sum()
+  claim result.hatched == Hill.all.sum(hill => @breeding[Int(hill)].nests.size * clutch)
+  claim result.chicks_lost == Hill.all.sum(hill => Int(@breeding[Int(hill)].chicks_lost))
+  claim result.moved_in == Hill.all.sum(hill => arrivals(@moves, hill))
+  claim result.moved_out == Hill.all.sum(hill => departures(@moves, hill))
 
   hills = Hill.all.map(hill => @tally(hill))
   Tally {
