@@ -42,6 +42,20 @@ pub fn distance(from: Place, to: Place) -> Int {
   max(max(across.abs(), down.abs()), (across + down).abs())
 }
 
+// Whether two hexagons share a side, going by their rows and columns alone.
+spec fn are_touching(one: Place, other: Place) -> Bool {
+  rows_apart = (one / columns - other / columns).abs()
+  halves_apart =
+    (2 * (one % columns - other % columns) + one / columns % 2 - other / columns % 2).abs()
+  (rows_apart == 0 and halves_apart == 2) or (rows_apart == 1 and halves_apart == 1)
+}
+
+// The rules' claims measure with `distance`, as their code does, so a slip there would fool both.
+pub proof fn distance_counts_steps(from: Place, to: Place) {
+  claim (distance(from, to) == 0) == (from == to)
+  claim (distance(from, to) == 1) == are_touching(from, to)
+}
+
 pub proof fn no_detour_is_shorter(from: Place) {
   claim every via: Place {
     every to: Place {

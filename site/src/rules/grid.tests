@@ -13,3 +13,12 @@ test "the six steps lead to exactly the places next door" (place: Place) {
   stepped = Direction.all.filter_map(direction => step(place, direction))
   expect stepped.sorted() == within(place, 1).filter(other => other != place)
 }
+
+test "between any two places, some step gets one nearer" {
+  for from in 0..place_count {
+    next_door = Direction.all.filter_map(direction => step(from, direction))
+    for to in 0..place_count {
+      expect to == from or next_door.any(next => distance(next, to) == distance(from, to) - 1)
+    }
+  }
+}
