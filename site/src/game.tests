@@ -68,3 +68,16 @@ test "a save with a plan that isn't allowed plays on from the year before it" {
   tab.reload()
   expect standing(tab) == ["3", "$36,000", "0"]
 }
+
+// Seed 2's second summer is dry, and the default seed's is ordinary.
+test "a ranch keeps its own weather through planning, running and taking a year back" {
+  tab = open_ranch()
+  tab.store(:local, "ranch", `{"seed":2,"plans":[{}]}`)
+  tab.reload()
+  tab.type("Steers", "10")
+  for _ in 0..2 {
+    run_to_dawn(tab)
+    expect tab.has_text(css(".takings"), "It was dry")
+    tab.click("Take the year back")
+  }
+}

@@ -28,6 +28,8 @@ pub fn Draft.plan_for(self, ranch: Ranch) -> Plan {
 
 // A draft that gives the same plan as this year had.
 pub fn behind(year: Year) -> Draft {
+  claim result.plan_for(year.before) == year.plan
+
   matched = Draft { jobs: year.plan.jobs }
   if matched.plan_for(year.before) == year.plan { return matched }
   Draft { ..matched, bunches: year.plan.bunches }
