@@ -69,6 +69,16 @@ test "a save with a plan that isn't allowed plays on from the year before it" {
   expect standing(tab) == ["3", "$36,000", "0"]
 }
 
+// Place 24 is the short grass on the crown of Bluestem Knob, which won't burn.
+test "a saved job that isn't allowed can still be called off" {
+  tab = open_ranch()
+  tab.store(:local, "ranch", `{"seed":1,"draft":{"jobs":[{"work":"long_burn","place":24}]}}`)
+  tab.reload()
+  expect tab.is_disabled("Run the year")
+  click_patch(tab, 2, 2)
+  expect not tab.is_disabled("Run the year")
+}
+
 // Seed 2's second summer is dry, and the default seed's is ordinary.
 test "a ranch keeps its own weather through planning, running and taking a year back" {
   tab = open_ranch()
