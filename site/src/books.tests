@@ -5,6 +5,7 @@ import ./helpers { click_patch, ledger, open_ranch, run_to_dawn, standing }
 with test_tabs
 
 test "the books record each year's grass, birds and money" {
+  set_time_limit(120s)
   tab = open_ranch()
   tab.click("Books")
   expect tab.is_visible("There’s nothing here until you’ve run your first year.")

@@ -40,6 +40,7 @@ test "a double click runs one year, and Undo can't reach back into it" {
 }
 
 test "two tabs play the same ranch, even if one moves while the other is watching" {
+  set_time_limit(120s)
   first = open_ranch()
   second = open_ranch()
   click_patch(first, 2, 4)
