@@ -187,6 +187,20 @@ proof fn only_terrain_limits_a_walk(before: Land, after: Land, steps: Int) {
   if steps > 0 { only_terrain_limits_a_walk(before, after, steps - 1) }
 }
 
+pub spec fn is_near_water(land: Land, place: Place, steps: Int) -> Bool {
+  any water: Place {
+    land[water].terrain == :water and grid.distance(water, place) <= steps
+  }
+}
+
+pub proof fn walks_start_at_water(land: Land, steps: Size) {
+  claim every place: Place {
+    not can_walk(land, place, steps) or is_near_water(land, place, steps)
+  }
+
+  if steps > 0 { walks_start_at_water(land, steps - 1) }
+}
+
 pub spec fn gain_from(meals: [Meal]) -> Int {
   steers_in_bunch * meals.sum(meal => meal.forage.pounds)
 }

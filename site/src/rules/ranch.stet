@@ -143,6 +143,11 @@ pub type Year {
   }
   claim is_worked(@before.land, @plan.jobs, @fires, @spring)
   claim is_summer(@spring, @plan.bunches, @rain, @summer)
+  // The playback walks each bunch out from water nearby, and then on from last month's meal.
+  claim every meal in @summer[0].meals {
+    herd.is_near_water(@spring, meal.place, herd.longest_walk)
+  }
+  claim every at in 1..months_on_grass { @summer[at].meals.size <= @summer[at - 1].meals.size }
   claim seasons.has_wintered(@summer[months_on_grass - 1].land, @after.land)
   // Whatever is planned, the water, the rock and the homestead are still there when the year ends.
   claim every place: Place {
@@ -277,10 +282,16 @@ spec fn is_summer(spring: Land, bunches: Int, rain: Rain, months: [Month]) -> Bo
 // The summer's growth is all there from the start, and the cattle eat into it month by month.
 fn graze_summer(take land: Land, bunches: herd.Bunches, rain: Rain) -> List<Month> {
   claim is_summer(old land, bunches, rain, result)
+  claim every meal in result[0].meals {
+    herd.is_near_water(old land, meal.place, herd.longest_walk)
+  }
+
+  claim every at in 1..months_on_grass { result[at].meals.size <= result[at - 1].meals.size }
 
   seasons.grow(edit land, rain)
   var months = List<Month>()
   spec grown = land
+  proof herd.walks_start_at_water(grown, herd.longest_walk)
   for month in 0..months_on_grass {
     invariant months.size == month
     invariant land == if month == 0 { grown } else { months[month - 1].land }
