@@ -141,19 +141,21 @@ pub type Year {
   claim every place: Place {
     @fires[place] is none or is_near_a_fire(@before.land, @plan.jobs, place)
   }
+  // The land goes through the spring's work, the summer and the winter, and nothing else alters it.
   claim is_worked(@before.land, @plan.jobs, @fires, @spring)
   claim is_summer(@spring, @plan.bunches, @rain, @summer)
+  claim seasons.has_wintered(@summer[months_on_grass - 1].land, @after.land)
   // The playback walks each bunch out from water nearby, and then on from last month's meal.
   claim every meal in @summer[0].meals {
     herd.is_near_water(@spring, meal.place, herd.longest_walk)
   }
   claim every at in 1..months_on_grass { @summer[at].meals.size <= @summer[at - 1].meals.size }
-  claim seasons.has_wintered(@summer[months_on_grass - 1].land, @after.land)
   // Whatever is planned, the water, the rock and the homestead are still there when the year ends.
   claim every place: Place {
     @before.land[place].terrain is :prairie | :cedars
       or @after.land[place].terrain == @before.land[place].terrain
   }
+  // The census is of this ranch's birds, which nest on the land as the spring's work left it.
   claim @census.before == @before.birds and @census.counted == @after.birds
   claim every hill: Hill {
     every nest in @census.breeding[Int(hill)].nests { habitat.is_near_a_stage(@spring, hill, nest) }
@@ -174,6 +176,7 @@ pub type Year {
   claim every hill: Hill {
     @after.birds[Int(hill)] == 0 or any stage: Place { habitat.is_stage(@after.land, hill, stage) }
   }
+  // The money adds up, and the beef that's sold is what the summer's meals put on.
   claim @after.cash == @before.cash - price_of(@plan) + @beef_sales + @visitor_fees - land_payment
   claim @beef_sales == @summer.sum(month => herd.gain_from(month.meals))
   // Visitors pay a year after the count that drew them, so nothing in this plan can hurry them.
