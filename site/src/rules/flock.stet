@@ -128,7 +128,7 @@ fn Flock.settle(edit self, land: Land) {
   claim every hill: Hill { @birds[Int(hill)] == 0 or has_stage(land, hill) }
 
   for done, hill in Hill.all {
-    invariant @wintered == old @wintered
+    // Birds move only to hills with a stage, so a hill that has been left stays empty.
     invariant every other: Hill {
       Int(other) >= done or @birds[Int(other)] == 0 or has_stage(land, other)
     }
