@@ -53,6 +53,14 @@ test "two tabs play the same ranch, even if one moves while the other is watchin
   expect standing(first) == ["2", "$55,500", "25"]
 }
 
+test "a tab that slept through three years in another doesn't erase them" {
+  tab = open_ranch()
+  tab.store(:local, "ranch", `{"seed":1,"plans":[{},{},{}]}`, is_heard: false)
+  click_patch(tab, 2, 4)
+  tab.reload()
+  expect standing(tab) == ["4", "$24,000", "0"]
+}
+
 test "a save that can't be read gives a new ranch" {
   tab = open_ranch()
   tab.store(:local, "ranch", `{"plans":[{"jobs":[{"work":"long_burn","place":500}]}]}`)
