@@ -1,3 +1,4 @@
+import json
 import test_tabs { css, wait }
 
 import ./helpers { click_patch, open_ranch, run_to_dawn, standing }
@@ -59,6 +60,42 @@ test "a tab that slept through three years in another doesn't erase them" {
   click_patch(tab, 2, 4)
   tab.reload()
   expect standing(tab) == ["4", "$24,000", "0"]
+}
+
+type Move = use_a_tool | undo | set_the_herd | run_the_year | take_it_back | start_over
+
+test "no move replaces a game that its tab hasn't seen, and the tab catches up" {
+  set_time_limit(120s)
+  move = each(Move.all)
+  tab = open_ranch()
+  click_patch(tab, 2, 4)
+  if move == :take_it_back { run_to_dawn(tab) }
+
+  elsewhere = `{"seed":2,"plans":[{},{},{}],"draft":{"bunches":4}}`
+  tab.store(:local, "ranch", elsewhere, is_heard: false)
+  match move {
+    :use_a_tool => click_patch(tab, 7, 6)
+    :undo => tab.click("Undo")
+    :set_the_herd => tab.click("Match the herd to the burns")
+    :run_the_year => tab.click("Run the year")
+    :take_it_back => tab.click("Take the year back")
+    :start_over => for button in ["Books", "Start over", "Give it up"] { tab.click(button) }
+  }
+
+  stored = tab.stored(:local, "ranch") else panic("the save is gone")
+  expect json.decode<Saved>(stored) == json.decode<Saved>(elsewhere)
+  expect standing(tab) == ["4", "$24,000", "0"] and tab.is_visible("40 head")
+  expect tab.count(css("dialog")) == 0 and tab.is_disabled("Undo")
+}
+
+test "the game plays on when the browser has no room to save it" {
+  tab = open_ranch()
+  tab.type("Steers", "90")
+  tab.set_storage_full(true)
+  click_patch(tab, 2, 4)
+  run_to_dawn(tab)
+  expect standing(tab) == ["2", "$55,500", "25"]
+  expect tab.has_text(css("body"), "couldn't be saved")
 }
 
 test "a save that can't be read gives a new ranch" {
