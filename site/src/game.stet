@@ -65,13 +65,24 @@ pub fn undo_job() {
 // With none, the herd follows the burns.
 pub fn set_herd(bunches: Bunches?) { save_draft(Draft { ..@drafted, bunches }) }
 
-fn save_draft(take draft: Draft) { @slot.set(Saved { ..@slot.value, draft }) }
+// This tab may not have heard of another's moves. If so, it catches up and drops its own move,
+// which was made on a game that has gone, and this returns false.
+fn save(next: Saved) -> ignorable Bool {
+  seen = @slot.value
+  @slot.change(newest => {
+    if newest != seen { return false }
+    newest = next
+    true
+  })
+}
+
+fn save_draft(take draft: Draft) { save(Saved { ..@slot.value, draft }) }
 
 // The year is saved before it's shown, so a reload in the middle loses nothing.
 pub fn run_year() {
   if not @is_planning { return }
   year = @now.run_year(@planned) catch _ { return }
-  @slot.set(Saved { seed: @seed, plans: @years.map(past => past.plan) + [year.plan] })
+  if not save(Saved { seed: @seed, plans: @years.map(past => past.plan) + [year.plan] }) { return }
   watch(if motion.is_reduced() { [] } else { story.acts(year) })
 }
 
@@ -102,11 +113,11 @@ pub fn back_to_planning() {
 // Goes back to the plan of the year that has just been run.
 pub fn take_back_year() {
   year = @years.last() else return
-  @slot.set(Saved { seed: @seed, plans: @plans[..@years.size - 1], draft: draft.behind(year) })
+  save(Saved { seed: @seed, plans: @plans[..@years.size - 1], draft: draft.behind(year) })
   back_to_planning()
 }
 
 pub fn start_over() {
-  @slot.set(Saved { seed: u32(Random.below(1_000_000_000)) })
+  save(Saved { seed: u32(Random.below(1_000_000_000)) })
   back_to_planning()
 }
