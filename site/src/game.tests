@@ -125,6 +125,16 @@ test "a saved job that isn't allowed can still be called off" {
   expect not tab.is_disabled("Run the year")
 }
 
+// Place 25 is on the slope of Bluestem Knob, and a blind belongs on the crown.
+test "a saved blind on a hill's slope doesn't hold up the year" {
+  tab = open_ranch()
+  tab.store(:local, "ranch", `{"seed":1,"draft":{"jobs":[{"work":"blind","place":25}]}}`)
+  tab.reload()
+  tab.click("Build a blind")
+  click_patch(tab, 3, 2)
+  expect not tab.is_disabled("Run the year")
+}
+
 // Seed 2's second summer is dry, and the default seed's is ordinary.
 test "a ranch keeps its own weather through planning, running and taking a year back" {
   tab = open_ranch()
