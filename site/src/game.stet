@@ -27,7 +27,7 @@ pub live is_first_visit = @slot.found is none
 pub live years = saved.replay(@seed, @plans)
 pub live now: Ranch = @years.last()?.after else Ranch { seed: @seed }
 pub live is_planning = @phase == :planning and not @now.is_over()
-pub live drafted = @slot.value.draft
+pub live drafted = @slot.value.draft_on(@now)
 pub live planned = @drafted.plan_for(@now)
 pub live refusal = @now.refusal(@planned)
 

@@ -3,12 +3,28 @@
 import json { Json }
 
 import ./draft { Draft }
+import ./herd { Bunches }
 import ./plan { Plan }
 import ./ranch { Ranch, Year }
 import ./seasons
 
 pub data Saved { seed: u32 = 1, plans: List<Plan> = [], draft: Draft = Draft {} }
 pub Saved is Json
+
+// The draft that the player goes on with.
+pub fn Saved.draft_on(self, ranch: Ranch) -> Draft {
+  // Whatever was saved, only its cost or the end of the game can hold up the year.
+  claim every bunches: Bunches {
+    ranch.refusal(Plan { jobs: result.jobs, bunches }) is none | some(:too_costly | :game_over)
+  }
+
+  // Nothing that could be done is lost, and nothing is added.
+  claim every job in @draft.jobs { ranch.objection_to(job) is not none or result.jobs.has(job) }
+  claim every job in result.jobs { @draft.jobs.has(job) }
+  claim result.bunches == @draft.bunches
+
+  @draft
+}
 
 spec fn ranch_after(seed: u32, years: [Year]) -> Ranch {
   if years.last() is some(latest) { latest.after } else { Ranch { seed } }
