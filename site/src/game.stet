@@ -46,7 +46,7 @@ pub fn pick_tool(work: Work) { @tool = work }
 pub fn use_tool(place: Place) {
   if not @is_planning { return }
   job = job_at(@tool, place)
-  if not @drafted.jobs.has(job) and @now.objection_to(job) is some(objection) {
+  if @now.objection_to(job) is some(objection) {
     toasts.show(words.refusal(objection), duration: 3s)
     return
   }

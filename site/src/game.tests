@@ -116,11 +116,15 @@ test "a save with a plan that isn't allowed plays on from the year before it" {
 }
 
 // Place 24 is the short grass on the crown of Bluestem Knob, which won't burn.
-test "a saved job that isn't allowed can still be called off" {
+test "a saved job that isn't allowed is called off, and the others are kept" {
   tab = open_ranch()
-  tab.store(:local, "ranch", `{"seed":1,"draft":{"jobs":[{"work":"long_burn","place":24}]}}`)
+  tab.store(
+    :local,
+    "ranch",
+    `{"draft":{"jobs":[{"work":"long_burn","place":24},{"work":"short_burn","place":45}]}}`,
+  )
   tab.reload()
-  expect tab.is_disabled("Run the year")
+  expect not tab.is_disabled("Run the year") and tab.texts(css(".sums dd"))[0] == "−$1,000"
   click_patch(tab, 2, 2)
   expect not tab.is_disabled("Run the year")
 }

@@ -11,7 +11,7 @@ import ./seasons
 pub data Saved { seed: u32 = 1, plans: List<Plan> = [], draft: Draft = Draft {} }
 pub Saved is Json
 
-// The draft that the player goes on with.
+// The draft without any job that can't be done, since the map may not show one to call off.
 pub fn Saved.draft_on(self, ranch: Ranch) -> Draft {
   // Whatever was saved, only its cost or the end of the game can hold up the year.
   claim every bunches: Bunches {
@@ -23,7 +23,7 @@ pub fn Saved.draft_on(self, ranch: Ranch) -> Draft {
   claim every job in result.jobs { @draft.jobs.has(job) }
   claim result.bunches == @draft.bunches
 
-  @draft
+  Draft { ..@draft, jobs: @draft.jobs.filter(job => ranch.objection_to(job) is none) }
 }
 
 spec fn ranch_after(seed: u32, years: [Year]) -> Ranch {
