@@ -28,3 +28,9 @@ test "a blind in the last year is warned against" {
   draft = Draft { jobs: [west, job_at(:blind, at(2, 2))] }
   expect advice_on(draft, ranch: Ranch { seed: 1, year: 10 }) == :blind_too_late
 }
+
+test "a blind in year 9 is warned against, since one spring's $4,000 can't repay $5,000" {
+  draft = Draft { jobs: [west, east, job_at(:blind, at(2, 2))] }
+  expect advice_on(draft, ranch: Ranch { seed: 1, year: 9 }) == :blind_too_late
+  expect advice_on(draft, ranch: Ranch { seed: 1, year: 8 }) != :blind_too_late
+}
