@@ -2,7 +2,8 @@
 import ./draft
 import ./flock
 import ./habitat { Hill }
-import ./ranch { Year, last_year }
+import ./plan { Work }
+import ./ranch { Year, last_year, price_of_a_seat, seats_in_a_blind }
 
 pub type Stage = missing | will_be_lost | ready
 
@@ -55,6 +56,11 @@ const birds_worth_a_blind = 10
 const years_to_repay_a_blind = 3
 
 pub fn advice(year: Year) -> Advice {
+  // A new blind is warned against just when it would lose money, even with every seat taken.
+  spec most_takings = (last_year - year.before.year) * seats_in_a_blind * price_of_a_seat
+  claim (result == :blind_too_late)
+    == (most_takings < Work.blind.price and any job in year.plan.jobs { job.work == :blind })
+
   if year.before.year == last_year and year.plan.costs().blinds > 0 { return :blind_too_late }
   if year.fires.all(hour => hour is none) { return :light_a_fire }
   homes = surveys(year).filter(it => it.birds > 0)
