@@ -61,7 +61,7 @@ pub fn advice(year: Year) -> Advice {
   claim (result == :blind_too_late)
     == (most_takings < Work.blind.price and any job in year.plan.jobs { job.work == :blind })
 
-  if year.before.year == last_year and year.plan.costs().blinds > 0 { return :blind_too_late }
+  if year.before.year >= last_year - 1 and year.plan.costs().blinds > 0 { return :blind_too_late }
   if year.fires.all(hour => hour is none) { return :light_a_fire }
   homes = surveys(year).filter(it => it.birds > 0)
   if homes.first_where(it => it.stage != :ready) is some(home) { return :keep_stage(home.hill) }
