@@ -34,3 +34,10 @@ test "a blind in year 9 is warned against, since one spring's $4,000 can't repay
   expect advice_on(draft, ranch: Ranch { seed: 1, year: 9 }) == :blind_too_late
   expect advice_on(draft, ranch: Ranch { seed: 1, year: 8 }) != :blind_too_late
 }
+
+test "once the birds have gone, a plan that brings none back isn't called sound" {
+  empty = Ranch { seed: 1 }.run_year(plan.Plan {}).after
+  draft = Draft { jobs: [job_at(:long_burn, at(6, 4)), job_at(:long_burn, at(3, 8))] }
+  expect empty.project(draft.plan_for(empty), :ordinary).after.birds.sum() == 0
+  expect advice_on(draft, ranch: empty) != :all_is_well
+}
