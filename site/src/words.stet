@@ -40,8 +40,7 @@ pub table refusal(reason: Refusal) -> Str {
 
 pub fn advice(given: Advice) -> Text {
   match given {
-    :blind_too_late =>
-      "There aren’t enough springs left for a new blind’s visitors to pay for it."
+    :blind_too_late => "There aren’t enough springs left for a new blind’s visitors to pay for it."
     :light_a_fire => "Start with a burn. Light it so that it runs onto a hill where birds dance, and the steers will keep that grass short."
     :keep_stage(hill) => "{hill.title} will lose its dancing ground. Burn part of that hill, clear of cedars, and have steers graze it short."
     :leave_tall_grass(hill) => "The hens at {hill.title} have nowhere to nest. They need tall grass within two patches of the dancing ground."

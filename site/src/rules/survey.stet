@@ -61,6 +61,12 @@ pub fn advice(year: Year) -> Advice {
   claim (result == :blind_too_late)
     == (most_takings < Work.blind.price and any job in year.plan.jobs { job.work == :blind })
 
+  // No plan is called sound if it leaves no birds, or drives them off a hill.
+  claim result != :all_is_well or year.after.birds.sum() > 0
+  claim result != :all_is_well or every hill: Hill {
+    year.before.birds[Int(hill)] == 0 or flock.has_stage(year.after.land, hill)
+  }
+
   if year.before.year >= last_year - 1 and year.plan.costs().blinds > 0 { return :blind_too_late }
   if year.fires.all(hour => hour is none) { return :light_a_fire }
   homes = surveys(year).filter(it => it.birds > 0)
