@@ -50,6 +50,7 @@ pub fn advice(given: Advice) -> Text {
       "It takes about 150 steers on fresh burns to cover the land payment. Burn more, and stock it."
     :grow_a_nursery(hill) => "The chicks at {hill.title} need medium grass beside their nests. Short grass gets there after a summer’s rest."
     :build_a_blind(hill) => "People would pay to see the birds at {hill.title}. A blind there should pay for itself in three springs."
+    :bring_birds_back => "The next count will find no birds. Newcomers settle on a hill that has short, tall and medium grass close together."
     :all_is_well => "That looks sound. Keep some grass tall near each hill, and burn off saplings before they’re trees."
   }
 }

@@ -48,6 +48,7 @@ pub type Advice =
   | too_few_steers
   | grow_a_nursery(Hill)
   | build_a_blind(Hill)
+  | bring_birds_back
   | all_is_well
 
 // These are rules of thumb, for when the herd covers the land payment and a blind repays its price.
@@ -81,5 +82,5 @@ pub fn advice(year: Year) -> Advice {
   }
 
   if homes.first_where(it => it.good_sites == 0) is some(home) { return :grow_a_nursery(home.hill) }
-  :all_is_well
+  if year.after.birds.sum() == 0 { :bring_birds_back } else { :all_is_well }
 }

@@ -39,5 +39,5 @@ test "once the birds have gone, a plan that brings none back isn't called sound"
   empty = Ranch { seed: 1 }.run_year(plan.Plan {}).after
   draft = Draft { jobs: [job_at(:long_burn, at(6, 4)), job_at(:long_burn, at(3, 8))] }
   expect empty.project(draft.plan_for(empty), :ordinary).after.birds.sum() == 0
-  expect advice_on(draft, ranch: empty) != :all_is_well
+  expect advice_on(draft, ranch: empty) == :bring_birds_back
 }
