@@ -1,6 +1,11 @@
-import test_tabs { css }
+import json
+import test_tabs { BrowserTab, css }
 
 import ./helpers { click_patch, open_ranch }
+import ./rules/draft { Draft }
+import ./rules/grid { at }
+import ./rules/plan { Plan, job_at }
+import ./rules/saved { Saved }
 
 with test_tabs
 
@@ -19,4 +24,27 @@ test "the cards warn of a lost dancing ground until a burn saves it" {
     "Nowhere to dance", "0 nest sites", "0 by chick cover",
   ]
   expect tab.count(css(".at-risk")) == 0
+}
+
+// Opens year 2 with so few steers on Bluestem Knob's burn that the rain decides if it stays short.
+fn open_understocked(seed: u32) -> BrowserTab {
+  tab = open_ranch()
+  saved = Saved {
+    seed,
+    plans: [Plan { jobs: [job_at(:long_burn, at(2, 4))], bunches: 9 }],
+    draft: Draft { jobs: [job_at(:long_burn, at(3, 2))], bunches: 2 },
+  }
+
+  tab.store(:local, "ranch", json.encode(saved))
+  tab.reload()
+  tab
+}
+
+// Seed 2's second summer is dry.
+test "the cards don't give away a dry summer's count" {
+  tab = open_understocked(2)
+  tab.click("Run the year")
+  expect tab.texts(css(".hills .count"))[0] == "18 → 0"
+  tab.click("Skip to dawn")
+  expect tab.is_visible("Bluestem Knob: 21")
 }
