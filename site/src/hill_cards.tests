@@ -1,11 +1,12 @@
 import json
-import test_tabs { BrowserTab, css }
+import test_tabs { BrowserTab, css, wait }
 
 import ./helpers { click_patch, open_ranch }
 import ./rules/draft { Draft }
 import ./rules/grid { at }
 import ./rules/plan { Plan, job_at }
 import ./rules/saved { Saved }
+import ./rules/seasons { Rain }
 
 with test_tabs
 
@@ -47,4 +48,20 @@ test "the cards don't give away a dry summer's count" {
   expect tab.texts(css(".hills .count"))[0] == "18 → 0"
   tab.click("Skip to dawn")
   expect tab.is_visible("Bluestem Knob: 21")
+}
+
+test "whatever the rain, the top bar and the cards stay as they were until dawn" {
+  set_time_limit(120s)
+  rain = each(Rain.all)
+  var seed: u32 = 1
+  while seasons.weather(seed, 2).rain != rain { seed += 1 }
+
+  tab = open_understocked(seed)
+  figures = css(".standing, .hills")
+  planned = tab.texts(figures)
+  tab.click("Run the year")
+  while tab.count(css(".dawn-count")) == 0 {
+    expect tab.texts(figures) == planned
+    wait(700ms)
+  }
 }
