@@ -75,7 +75,7 @@ view Page() {
 }
 
 view Board() {
-  <main class="field"><RanchMap/><HillCards forecast={game.shown}/></main>
+  <main class="field"><RanchMap/><HillCards forecast={game.forecast}/></main>
   <aside class="panel">
     match game.phase {
       :watching(act) => <Diary year={game.shown} act={act}/>

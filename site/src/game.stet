@@ -31,15 +31,16 @@ pub live drafted = @slot.value.draft_on(@now)
 pub live planned = @drafted.plan_for(@now)
 pub live refusal = @now.refusal(@planned)
 
-// The player can't know the summer's rain in advance.
-pub live forecast = @now.project(@planned, :ordinary)
+live watched: Year? = if @phase is :watching(_) { @years.last() } else { none }
+
+// The player can't know the summer's rain in advance, and a year's forecast stands until its count.
+pub live forecast = match @watched {
+  some(year) => year.before.project(year.plan, :ordinary)
+  none => @now.project(@planned, :ordinary)
+}
 
 // The year that's being watched, or else the one that's being planned.
-pub live shown: Year = if @phase is :watching(_) and @years.last() is some(year) {
-  year
-} else {
-  @forecast
-}
+pub live shown: Year = @watched else @forecast
 
 pub fn pick_tool(work: Work) { @tool = work }
 
