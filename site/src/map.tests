@@ -53,6 +53,16 @@ test "a tap describes its patch, since a finger can't hover" {
     and not tab.is_disabled("Undo")
 }
 
+test "after a tap, the arrow keys still show a fire before it's planned" {
+  tab = open_ranch()
+  tab.tap(css("#map"))
+  tab.press("ctrl+z")
+  for key in ["right", "down"] { tab.press(key) }
+
+  wait(1s)
+  expect shade_of(tab, 7, 4) != "green" and tab.is_visible("0 head")
+}
+
 test "in a west wind, the arrow's head is at its east end" {
   tab = open_ranch()
   wait(1s)
