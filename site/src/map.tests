@@ -1,4 +1,4 @@
-import test_tabs { css, wait }
+import test_tabs { BrowserTab, css, wait }
 
 import ./helpers { open_ranch, point_at_patch, shade_of }
 
@@ -61,6 +61,33 @@ test "after a tap, the arrow keys still show a fire before it's planned" {
 
   wait(1s)
   expect shade_of(tab, 7, 4) != "green" and tab.is_visible("0 head")
+}
+
+type Pointer = mouse | finger | keys
+
+// Leaves the cursor at (6, 4), with nothing planned.
+fn Pointer.aim(self, tab: BrowserTab) {
+  match self {
+    :mouse => for column in [7, 6] { point_at_patch(tab, column, 4) }
+    :keys => for key in ["left", "right"] { tab.press_in(css("#ranch"), key) }
+    :finger => {
+      spot = helpers.on_screen(tab, layout.center(grid.at(6, 4)))
+      tab.finger_down(css("#map"), spot.x, spot.y)
+      tab.finger_up()
+      tab.press("ctrl+z")
+    }
+  }
+}
+
+test "only the latest way of pointing decides whether a fire is shown" {
+  set_time_limit(120s)
+  (earlier, latest) = (each(Pointer.mouse, Pointer.finger), each(Pointer.all))
+  tab = open_ranch()
+  earlier.aim(tab)
+  wait(1s)
+  latest.aim(tab)
+  wait(1s)
+  expect (shade_of(tab, 7, 4) != "green") == (latest != :finger) and tab.is_visible("0 head")
 }
 
 test "in a west wind, the arrow's head is at its east end" {
