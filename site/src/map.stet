@@ -73,6 +73,7 @@ fn move_cursor(across: Int, down: Int) {
   from = @cursor else grid.at(grid.columns / 2, grid.rows / 2)
   column = (grid.column_of(from) + across).clamp(0, grid.columns - 1)
   @cursor = grid.at(column, (grid.row_of(from) + down).clamp(0, grid.rows - 1))
+  @was_tapped = false
 }
 
 fn press(event: KeyEvent) {
