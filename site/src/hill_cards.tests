@@ -27,6 +27,13 @@ test "the cards warn of a lost dancing ground until a burn saves it" {
   expect tab.count(css(".at-risk")) == 0
 }
 
+test "the keyboard can find out what a card's two figures mean" {
+  tab = open_ranch()
+  tab.press_in(css("#ranch"), "tab")
+  wait(1s)
+  expect tab.is_visible("Birds now, and at the next count if the rain is ordinary")
+}
+
 // Opens year 2 with so few steers on Bluestem Knob's burn that the rain decides if it stays short.
 fn open_understocked(seed: u32) -> BrowserTab {
   tab = open_ranch()
