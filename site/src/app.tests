@@ -29,6 +29,16 @@ test "keys pick a tool and undo, but not once the year is running" {
   expect tab.texts(css(".sums dd"))[0] == "$0"
 }
 
+test "on each screen, whatever has a tooltip can take the focus" {
+  set_time_limit(120s)
+  out_of_reach = css(`[data-tip]:not(button, input, [href], [tabindex="0"])`)
+  tab = open_ranch()
+  for button in ["Help", "To the ranch", "Run the year", "Skip to dawn", "On to year 2", "Books"] {
+    tab.click(button)
+    expect tab.count(out_of_reach) == 0
+  }
+}
+
 test "a year can be played on a phone" {
   tab = open_ranch()
   tab.resize(360, 740)
