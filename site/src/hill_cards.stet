@@ -21,7 +21,11 @@ view HillCard(found: Survey) {
   <article class.at-risk={found.birds > 0 and found.stage != :ready}>
     <header>
       <h2>{found.hill.title}</h2>
-      <span class="count" data-tip="Birds now, and at the next count if the rain is ordinary">
+      <span
+        class="count"
+        tabindex="0"
+        data-tip="Birds now, and at the next count if the rain is ordinary"
+      >
         "{found.birds} → " <b>{found.expected}</b>
       </span>
     </header>
