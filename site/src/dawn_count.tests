@@ -70,3 +70,14 @@ test "a double click on Skip doesn't dismiss the count" {
   tab.double_click("Skip to dawn")
   expect tab.is_visible("0 birds on the ranch")
 }
+
+test "the count waits until Help is closed" {
+  set_time_limit(120s)
+  tab = open_ranch()
+  tab.click("Run the year")
+  tab.click("Help")
+  wait(9s)
+  expect not tab.is_visible("0 birds on the ranch")
+  tab.click("To the ranch")
+  expect tab.is_visible("0 birds on the ranch") and tab.is_focused("On to year 2")
+}
