@@ -81,3 +81,18 @@ test "the count waits until Help is closed" {
   tab.click("To the ranch")
   expect tab.is_visible("0 birds on the ranch") and tab.is_focused("On to year 2")
 }
+
+// Each picture of a dawn has its own chorus.
+test "no other dawn is open during a count, so only the chosen hill is heard" {
+  set_time_limit(120s)
+  (is_last_year, opens_help) = (each(true, false), each(false, true))
+  tab = open_ranch()
+  if is_last_year { tab.store(:local, "ranch", `{"plans":[{},{},{},{},{}]}`) }
+  tab.click("Run the year")
+  if opens_help { tab.click("Help") }
+  wait(9s)
+  expect tab.count(css("canvas.dawn")) == 1
+  if opens_help { tab.press("escape") }
+  expect tab.count(css("canvas.dawn")) == 1 and tab.count(css(".dawn-count")) == 1
+  tab.click(if is_last_year { "See how you did" } else { "On to year 2" })
+}
