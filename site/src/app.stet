@@ -52,8 +52,9 @@ view Page() {
         </button>
       </nav>
     </header>
-    if game.now.is_over() and game.phase is not :watching(_) { <Ending/> } else { <Board/> }
-    if game.phase == :counting and game.years.last() is some(year) {
+    if not game.shown.before.is_over() { <Board/> } else if game.phase != :counting { <Ending/> }
+    // The ending and the guide have birds of their own, which would be heard over the count.
+    if game.phase == :counting and not @is_guide_open and game.years.last() is some(year) {
       <DawnCount
         year={year}
         on.close={game.back_to_planning()}
