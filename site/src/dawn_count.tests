@@ -96,3 +96,12 @@ test "no other dawn is open during a count, so only the chosen hill is heard" {
   expect tab.count(css("canvas.dawn")) == 1 and tab.count(css(".dawn-count")) == 1
   tab.click(if is_last_year { "See how you did" } else { "On to year 2" })
 }
+
+test "on a phone, the count's last column is in sight" {
+  tab = open_ranch()
+  tab.resize(360, 740)
+  run_to_dawn(tab)
+  (frame, counted) =
+    (tab.bounding_box(css(".ledger")), tab.bounding_box(css("thead th:last-child")))
+  expect counted.x + counted.width <= frame.x + frame.width
+}
