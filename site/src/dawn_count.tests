@@ -101,7 +101,5 @@ test "on a phone, the count's last column is in sight" {
   tab = open_ranch()
   tab.resize(360, 740)
   run_to_dawn(tab)
-  (frame, counted) =
-    (tab.bounding_box(css(".ledger")), tab.bounding_box(css("thead th:last-child")))
-  expect counted.x + counted.width <= frame.x + frame.width
+  helpers.expect_whole_ledger(tab)
 }

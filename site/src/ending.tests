@@ -73,6 +73,15 @@ test "ten good years win, and both books add up from first to last" {
   }
 
   expect (birds, cash) == (56, 162_200)
+
+  // The figures are at their widest by now.
+  for width in [360, 375, 390, 720] {
+    tab.resize(width, 740)
+    for book in ["Birds", "Money"] {
+      tab.click(book)
+      helpers.expect_whole_ledger(tab)
+    }
+  }
 }
 
 test "an idle rancher is foreclosed on, and can play again" {

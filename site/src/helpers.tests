@@ -53,3 +53,10 @@ pub fn ledger(tab: BrowserTab) -> List<Text> {
   cells = tab.texts(css(".ledger tbody tr > *"))
   cells.chunks(tab.count(css(".ledger thead th"))).map(row => row.join(" "))
 }
+
+// A table scrolls inside its own frame, so the dialog round it never overflows.
+pub fn expect_whole_ledger(tab: BrowserTab) {
+  frame = tab.bounding_box(css(".ledger"))
+  last_column = tab.bounding_box(css(".ledger thead th:last-child"))
+  expect last_column.x + last_column.width <= frame.x + frame.width
+}
