@@ -121,7 +121,7 @@ canvas.dawn { display: block; width: 100%; aspect-ratio: 1000 / 400; background:
 .scene [role="tabpanel"] { margin: 0; padding: 0; }
 .scene footer { position: sticky; bottom: 0; z-index: 5; display: flex; align-items: center; justify-content: end; gap: 0.5rem 1rem; padding: 0.8rem 1.4rem; background: var(--sheet); }
 .scene footer p { flex: 1 1 18rem; font-size: 0.9rem; }
-.ledger :is(td, th) { height: auto; padding-block: 0.25rem; }
+.ledger :is(td, th) { height: auto; padding-block: 0.25rem; white-space: normal; }
 .ledger tr > :last-child, .dawn-count tbody tr:last-child > * { font-weight: 700; }
 
 .lead { margin-top: 0.3rem; font: 1.2rem / 1.35 var(--font-heading); }
@@ -157,7 +157,8 @@ canvas.dawn { display: block; width: 100%; aspect-ratio: 1000 / 400; background:
   .hills article { padding: 0.5rem; }
   .game:has(.diary) .hills { display: none; }
   .dawn-count [role="tablist"] { display: grid; grid-template-columns: 1fr 1fr; gap: 0; }
-  .ledger :is(td, th) { padding-inline: 0.15rem; font-size: 0.7rem; white-space: normal; }
+  .ledger :is(td, th) { padding-inline: 0.15rem; font-size: min(0.7rem, 2.9vw); }
+  .ledger thead th { font-size: min(0.7rem, 2.6vw); }
   .hero hgroup { inset: 0.3rem auto auto 0.8rem; }
   .scene .body, .scene footer { padding-inline: 0.8rem; }
   .scene footer { flex-wrap: wrap; }
