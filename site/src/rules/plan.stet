@@ -40,6 +40,14 @@ pub fn Plan.builds_blind(self, hill: Hill) -> Bool {
 pub fn toggle(edit jobs: List<Job>, job: Job) {
   claim jobs.has(job) != old jobs.has(job)
 
+  // The rest of the plan stays as it was, unless one fire takes the place of another.
+  claim every other in jobs { other == job or old jobs.has(other) }
+  claim every other in old jobs {
+    other == job
+      or jobs.has(other)
+      or (other.place == job.place and other.work.burn is not none and job.work.burn is not none)
+  }
+
   was_planned = jobs.has(job)
   jobs.retain(other => other != job and not are_rival_fires(job, other))
   if not was_planned { jobs.push(job) }
