@@ -53,3 +53,46 @@ test "without nurseries, a flock dies out" {
 
   expect birds.sum() == 0
 }
+
+test "of two empty hills, birds move to the nearer" {
+  census =
+    live_a_year([15, 0, 0, 0], with_stages(12, [:bluestem]), with_stages(12, [:flint, :coyote]))
+  expect census.counted == [0, 0, 4, 0]
+}
+
+test "birds leave a crowded hill for one with 15, but not for one with 16" {
+  land = with_stages(12, [:bluestem, :flint])
+  expect live_a_year([25, 40, 0, 0], land, land).counted == [19, 20, 0, 0]
+  expect live_a_year([27, 40, 0, 0], land, land).counted == [16, 24, 0, 0]
+}
+
+test "on any patchwork, birds die, arrive and leave as Help says" (
+  birds: [u8; 4],
+  short: List<grid.Place>,
+  medium: List<grid.Place>,
+  next_stages: List<Hill>,
+) {
+  var spring = prairie(20), next_spring = with_stages(20, next_stages)
+  for place in short { spring[place].grass = 2 }
+  for place in medium {
+    spring[place].grass = 12
+    next_spring[place].grass = 12
+  }
+
+  census = live_a_year([birds[0], birds[1], birds[2], birds[3]], spring, next_spring)
+  for hill in Hill.all {
+    tally = census.tally(hill)
+    raised = census.breeding[Int(hill)].nests.sum(
+      nest => if grid.within(nest.place, 1).any(place => medium.has(place)) { 4 } else { 1 }
+    )
+    expect tally.hatched - tally.chicks_lost == raised
+    expect tally.before + raised - tally.winter_lost == (tally.before + raised) * 3 / 5
+
+    arrived = census.moves.filter(move => move.from is none and move.to == hill)
+    expect arrived.sum(move => Int(move.birds))
+      == if habitat.outlook(next_spring, hill) == :complete { 2 } else { 0 }
+    if has_stage(next_spring, hill) {
+      expect not census.moves.any(move => move.from == hill and move.to is none)
+    }
+  }
+}
