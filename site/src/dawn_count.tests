@@ -1,6 +1,7 @@
 import test_tabs { css, wait }
 
 import ./helpers { click_patch, ledger, open_ranch, run_to_dawn, standing }
+import ./rules/plan { Plan }
 
 with test_tabs
 
@@ -102,4 +103,19 @@ test "on a phone, the count's last column is in sight" {
   tab.resize(360, 740)
   run_to_dawn(tab)
   helpers.expect_whole_ledger(tab)
+}
+
+expect finding(:no_nesting).contains("no tall grass")
+expect finding(:no_nursery).contains("no medium grass")
+
+test "a blind is in the picture of its own hill alone" {
+  ranch = Ranch { seed: 1, blinds: [:flint] }
+  expect Hill.all.filter(hill => morning_on(ranch, hill).has_blind) == [:flint]
+}
+
+test "the last count doesn't promise fees that will never be paid" {
+  number = each(9, 10)
+  ranch = Ranch { seed: 1, year: number, blinds: [:bluestem] }
+  year = ranch.run_year(Plan { bunches: 9 })
+  expect year.after.booked > 0 and takings(year).contains("booked") == (number == 9)
 }

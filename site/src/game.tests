@@ -151,3 +151,10 @@ test "a ranch keeps its own weather through planning, running and taking a year 
     tab.click("Take the year back")
   }
 }
+
+test "starting over brings different weather" {
+  tab = open_ranch()
+  for button in ["Books", "Start over", "Give it up"] { tab.click(button) }
+  stored = tab.stored(:local, "ranch") else panic("nothing was saved")
+  expect json.decode<Saved>(stored).seed != Saved {}.seed
+}
