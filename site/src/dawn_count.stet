@@ -18,7 +18,7 @@ table finding(outlook: Outlook) -> Str {
 }
 
 pub fn busiest_hill(ranch: Ranch) -> Hill {
-  Hill.all.max_by(hill => ranch.birds[Int(hill)]) else :bluestem
+  Hill.all.max_by(hill => ranch.birds[Int(hill)]) else panic("the ranch has hills")
 }
 
 pub fn morning_on(ranch: Ranch, hill: Hill) -> Morning {

@@ -71,7 +71,7 @@ view Herd() {
       max={most_bunches * steers_in_bunch}
       step={steers_in_bunch}
       value={@steers}
-      on.input={game.set_herd(Bunches.of(value / steers_in_bunch))}
+      on.input={game.set_herd(value / steers_in_bunch)}
     />
     <label>
       <input
