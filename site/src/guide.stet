@@ -72,9 +72,9 @@ view FinePrint() {
     </dd>
     <dt>"Birds"</dt>
     <dd>
-      "Half are hens, and each needs her own patch to nest in. Of ten chicks, four live if there’s medium "
-      "grass next door, and otherwise one. Winter takes two birds in five. They all leave a hill that has "
-      "nowhere to dance, and two newcomers join one that has all three heights."
+      "Half are hens, and no two from the same hill will nest in one patch. Of ten chicks, four live if "
+      "there’s medium grass next door, and otherwise one. Winter takes two birds in five. They all leave a "
+      "hill that has nowhere to dance, and two newcomers join one that has all three heights."
     </dd>
     <dt>"Cedars"</dt>
     <dd>
