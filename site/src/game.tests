@@ -1,7 +1,7 @@
 import json
-import test_tabs { css, wait }
+import test_tabs { BrowserTab, css, wait }
 
-import ./helpers { click_patch, open_ranch, run_to_dawn, standing }
+import ./helpers { click_patch, open_ranch, open_save, run_to_dawn, standing }
 
 with test_tabs
 
@@ -105,14 +105,34 @@ test "a save that can't be read gives a new ranch" {
   expect standing(tab) == ["1", "$60,000", "16"]
 }
 
-test "a save with a plan that isn't allowed plays on from the year before it" {
-  tab = open_ranch()
-  tab.store(:local, "ranch", `{"seed":1,"plans":[{},{"bunches":40},{}]}`)
-  tab.reload()
-  expect standing(tab) == ["2", "$48,000", "0"]
+const unreadable = "The save couldn’t be read, so this is a new ranch."
+
+fn notices(tab: BrowserTab) -> List<Text> {
+  tab.texts(css(".toast")).map(text => Text(text.replace("×", "").trim()))
+}
+
+test "the page says that a save couldn't be read until that's dismissed, and leaves it alone" {
+  set_time_limit(120s)
+  tab = open_save("not a save")
+  expect notices(tab) == [unreadable]
+  tab.click("To the ranch")
+  wait(1m)
+  expect standing(tab) == ["1", "$60,000", "16"] and notices(tab) == [unreadable]
+  tab.click("Dismiss")
+  wait(1s)
+  expect notices(tab).is_empty() and tab.stored(:local, "ranch") == "not a save"
+}
+
+test "a first visit has no notice" { expect notices(open_ranch()).is_empty() }
+
+test "a save with a plan that isn't allowed plays on from the year before it, and says so" {
+  text = `{"seed":1,"plans":[{},{"bunches":40},{}]}`
+  tab = open_save(text)
+  expect standing(tab) == ["2", "$48,000", "0"] and tab.stored(:local, "ranch") == text
+  expect notices(tab) == ["The save’s plan for year 2 isn’t allowed, so 1 of 3 years was kept."]
   run_to_dawn(tab)
   tab.reload()
-  expect standing(tab) == ["3", "$36,000", "0"]
+  expect standing(tab) == ["3", "$36,000", "0"] and notices(tab).is_empty()
 }
 
 // Place 24 is the short grass on the crown of Bluestem Knob, which won't burn.

@@ -60,3 +60,12 @@ pub fn expect_whole_ledger(tab: BrowserTab) {
   last_column = tab.bounding_box(css(".ledger thead th:last-child"))
   expect last_column.x + last_column.width <= frame.x + frame.width
 }
+
+// Opens the page in a browser that already has this save.
+pub fn open_save(text: Str) -> BrowserTab {
+  tab = open_blank_tab()
+  tab.set_frame_rate(4)
+  tab.store(:local, "ranch", text)
+  tab.visit("/")
+  tab
+}
