@@ -135,6 +135,31 @@ test "a save with a plan that isn't allowed plays on from the year before it, an
   expect standing(tab) == ["3", "$36,000", "0"] and notices(tab).is_empty()
 }
 
+// Each of these saves loses years, and comes with what the player has to be told.
+const damaged: [(Str, Str); 5] = [
+  ("", "couldn’t be read"),
+  (`{"seed":1,"plans":[{},{},{"bunch`, "couldn’t be read"),
+  (`{"plans":[{},{"bunches":41}]}`, "couldn’t be read"),
+  (`{"plans":[{"bunches":40},{}]}`, " 0 of 2 years were kept"),
+  (`{"plans":[{},{},{},{},{},{},{}]}`, " 6 of 7 years were kept"),
+]
+
+type Arrival = on_opening | from_another_tab | while_asleep
+
+test "however a damaged save reaches a tab, the player is told once, and it's left alone" {
+  set_time_limit(240s)
+  ((text, told), arrival) = (each(damaged), each(Arrival.all))
+  tab = if arrival == :on_opening { open_save(text) } else { open_ranch() }
+  if arrival != :on_opening {
+    tab.store(:local, "ranch", text, is_heard: arrival != :while_asleep)
+  }
+
+  if arrival == :while_asleep { tab.click("Match the herd to the burns") }
+  wait(1s)
+  expect notices(tab).map(notice => notice.contains(told)) == [true]
+  expect tab.stored(:local, "ranch") == text
+}
+
 // Place 24 is the short grass on the crown of Bluestem Knob, which won't burn.
 test "a saved job that isn't allowed is called off, and the others are kept" {
   tab = open_ranch()
