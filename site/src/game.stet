@@ -9,7 +9,7 @@ import ./rules/grid { Place }
 import ./rules/herd { Bunches }
 import ./rules/plan { Job, Work, job_at }
 import ./rules/ranch { Ranch, Year }
-import ./rules/saved { Saved }
+import ./rules/saved { Loss, Saved }
 import ./story { Act }
 import ./words
 
@@ -42,6 +42,21 @@ pub live forecast = match @watched {
 // The year that's being watched, or else the one that's being planned.
 pub live shown: Year = @watched else @forecast
 
+live loss: Loss? = if @slot.is_unreadable {
+  :unreadable
+} else if @years.size < @plans.size {
+  :cut_short(@years.size, @plans.size)
+} else {
+  none
+}
+
+// A toast with no duration stays until it's dismissed, and shows over any dialog.
+task tell_of_loss {
+  restart on @loss
+
+  if @loss is some(loss) { toasts.show(words.loss(loss), kind: :warning, duration: 0s) }
+}
+
 pub fn pick_tool(work: Work) { @tool = work }
 
 pub fn use_tool(place: Place) {
@@ -69,7 +84,11 @@ pub fn set_herd(bunches: Bunches?) { save_draft(Draft { ..@drafted, bunches }) }
 // This tab may not have heard of another's moves. If so, it catches up and drops its own move,
 // which was made on a game that has gone, and this returns false.
 fn save(next: Saved) -> ignorable Bool {
-  seen = @slot.value
+  (seen, was_unreadable) = (@slot.value, @slot.is_unreadable)
+
+  // To `change`, a save that can't be read looks just like a new ranch.
+  @slot.read_again()
+  if @slot.is_unreadable and not was_unreadable { return false }
   @slot.change(newest => {
     if newest != seen { return false }
     newest = next

@@ -107,9 +107,7 @@ test "a save that can't be read gives a new ranch" {
 
 const unreadable = "The save couldn’t be read, so this is a new ranch."
 
-fn notices(tab: BrowserTab) -> List<Text> {
-  tab.texts(css(".toast")).map(text => Text(text.replace("×", "").trim()))
-}
+fn notices(tab: BrowserTab) -> List<Text> { tab.texts(css(".toast span")) }
 
 test "the page says that a save couldn't be read until that's dismissed, and leaves it alone" {
   set_time_limit(120s)
@@ -133,6 +131,24 @@ test "a save with a plan that isn't allowed plays on from the year before it, an
   run_to_dawn(tab)
   tab.reload()
   expect standing(tab) == ["3", "$36,000", "0"] and notices(tab).is_empty()
+}
+
+test "play goes on after a notice, which stays, and isn't repeated by each move" {
+  set_time_limit(120s)
+  tab = open_save(each("not a save", `{"plans":[{"bunches":40}]}`))
+  if tab.is_visible("To the ranch") { tab.click("To the ranch") }
+  tab.set_storage_full(each(false, true))
+  click_patch(tab, 2, 4)
+  run_to_dawn(tab)
+  expect standing(tab) == ["2", "$55,500", "25"] and notices(tab).size == 1
+}
+
+// In Chromium, where the canvas puts this test, a click on something that's covered fails.
+test "Help doesn't cover a notice" {
+  tab = open_save("not a save")
+  tab.click("Dismiss")
+  wait(1s)
+  expect notices(tab).is_empty() and tab.is_visible("To the ranch")
 }
 
 // Each of these saves loses years, and comes with what the player has to be told.

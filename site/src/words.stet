@@ -2,6 +2,7 @@
 import ./rules/land { Cover, Patch }
 import ./rules/plan { Work }
 import ./rules/ranch { Refusal }
+import ./rules/saved { Loss }
 import ./rules/seasons { Rain, years_to_a_tree }
 import ./rules/survey { Advice }
 
@@ -36,6 +37,16 @@ pub table refusal(reason: Refusal) -> Str {
   :has_blind  => "That hill already has a blind."
   :too_costly => "This plan costs more than you have. Buy fewer steers, or call off some work."
   :game_over  => "The game is over."
+}
+
+pub fn loss(lost: Loss) -> Text {
+  match lost {
+    :unreadable => "The save couldn’t be read, so this is a new ranch."
+    :cut_short(kept, played) => {
+      verb = if kept == 1 { "was" } else { "were" }
+      "The save’s plan for year {kept + 1} isn’t allowed, so {kept} of {played.with_noun("year", "years")} {verb} kept."
+    }
+  }
 }
 
 pub fn advice(given: Advice) -> Text {

@@ -26,6 +26,9 @@ pub fn Saved.draft_on(self, ranch: Ranch) -> Draft {
   Draft { ..@draft, jobs: @draft.jobs.filter(job => ranch.objection_to(job) is none) }
 }
 
+// How a save can fail to give back the game that was played.
+pub type Loss = unreadable | cut_short(kept: Int, played: Int)
+
 spec fn ranch_after(seed: u32, years: [Year]) -> Ranch {
   if years.last() is some(latest) { latest.after } else { Ranch { seed } }
 }
