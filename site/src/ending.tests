@@ -1,31 +1,11 @@
 import test_tabs { BrowserTab, css }
 
-import ./helpers { click_patch, ledger, open_ranch, run_to_dawn, standing }
+import ./helpers {
+  Turn, click_patch, good_game, ledger, open_ranch, open_save, run_to_dawn, standing,
+}
 import ./rules/grid { Place, column_of, row_of }
 
 with test_tabs
-
-data Turn {
-  big: List<Place>,
-  small: List<Place> = [],
-  blinds: List<Place> = [],
-  cedars: List<Place> = [],
-  steers: Int = 240,
-}
-
-// These are the moves that the steward in rules/verdict.tests makes.
-const good_game: List<Turn> = [
-  Turn { big: [46, 73, 7], blinds: [24] },
-  Turn { big: [14, 77, 71], small: [50, 95] },
-  Turn { big: [57, 84, 30], small: [6], blinds: [68], cedars: [41, 53, 61, 86] },
-  Turn { big: [25, 67, 28, 76], steers: 230 },
-  Turn { big: [47, 53, 95, 8], small: [44], blinds: [30], steers: 230 },
-  Turn { big: [3, 39, 66], small: [78] },
-  Turn { big: [46, 52, 85, 19], small: [73], blinds: [74], steers: 230 },
-  Turn { big: [14, 59, 29], small: [62] },
-  Turn { big: [45, 84, 30, 78] },
-  Turn { big: [28, 13, 70] },
-]
 
 fn use_tool(tab: BrowserTab, tool: Str, places: [Place]) {
   if not places.is_empty() { tab.click(tool) }
@@ -90,5 +70,24 @@ test "an idle rancher is foreclosed on, and can play again" {
   play(tab, List.filled(6, Turn { big: [], steers: 0 }))
   expect tab.is_visible("The bank takes the ranch") and standing(tab) == ["6", "−$12,000", "0"]
   tab.click("Play again")
+  tab.click("Start a new ranch")
   expect standing(tab) == ["1", "$60,000", "16"] and not tab.is_disabled("Run the year")
+}
+
+test "Play again asks first, and declining changes nothing" {
+  set_time_limit(120s)
+  won = helpers.good_save(10)
+  tab = open_save(won)
+  tab.click("Play again")
+  expect tab.stored(:local, "ranch") == won
+  tab.click("Keep this one")
+  for _ in 0..2 {
+    expect tab.is_visible("56 birds and $162,200, after 10 years")
+    for button in ["Books", "Birds"] { tab.click(button) }
+    expect ledger(tab).size == 10 and tab.stored(:local, "ranch") == won
+    tab.reload()
+  }
+
+  for button in ["Play again", "Start a new ranch"] { tab.click(button) }
+  expect standing(tab) == ["1", "$60,000", "16"]
 }

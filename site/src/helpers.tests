@@ -1,7 +1,12 @@
 // Steps and questions that the page tests share.
+import json
 import test_tabs { BrowserTab, css, open_blank_tab }
 
-import ./rules/grid { at }
+import ./rules/draft { Draft }
+import ./rules/grid { Place, at }
+import ./rules/herd { steers_in_bunch }
+import ./rules/plan { Plan, job_at }
+import ./rules/saved { Saved }
 import ./scene/layout { Point, point }
 
 pub fn open_ranch() -> BrowserTab {
@@ -68,4 +73,43 @@ pub fn open_save(text: Str) -> BrowserTab {
   tab.store(:local, "ranch", text)
   tab.visit("/")
   tab
+}
+
+pub data Turn {
+  big: List<Place>,
+  small: List<Place> = [],
+  blinds: List<Place> = [],
+  cedars: List<Place> = [],
+  steers: Int = 240,
+}
+
+// These are the moves that the steward in rules/verdict.tests makes.
+pub const good_game: List<Turn> = [
+  Turn { big: [46, 73, 7], blinds: [24] },
+  Turn { big: [14, 77, 71], small: [50, 95] },
+  Turn { big: [57, 84, 30], small: [6], blinds: [68], cedars: [41, 53, 61, 86] },
+  Turn { big: [25, 67, 28, 76], steers: 230 },
+  Turn { big: [47, 53, 95, 8], small: [44], blinds: [30], steers: 230 },
+  Turn { big: [3, 39, 66], small: [78] },
+  Turn { big: [46, 52, 85, 19], small: [73], blinds: [74], steers: 230 },
+  Turn { big: [14, 59, 29], small: [62] },
+  Turn { big: [45, 84, 30, 78] },
+  Turn { big: [28, 13, 70] },
+]
+
+fn Turn.plan(self) -> Plan {
+  jobs = @big.map(place => job_at(:long_burn, place))
+    + @small.map(place => job_at(:short_burn, place))
+    + @blinds.map(place => job_at(:blind, place))
+    + @cedars.map(place => job_at(:clearing, place))
+  Plan { jobs, bunches: @steers / steers_in_bunch }
+}
+
+pub const good_plans: List<Plan> = good_game.map(turn => turn.plan())
+
+// A save of the good game after this many years, with the next one planned.
+pub fn good_save(years: Int) -> Text {
+  next = good_plans.get(years) else Plan {}
+  draft = Draft { jobs: next.jobs, bunches: next.bunches }
+  json.encode(Saved { plans: good_plans[..years], draft })
 }
