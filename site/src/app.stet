@@ -17,6 +17,9 @@ import ./rules/ranch { last_year }
 import ./rules/verdict { bird_goal, cash_goal }
 import ./words { dollars }
 
+// No button, on any screen, erases a game unless the player has just agreed to that.
+claim before game.start_over() { dialog.confirm returned true }
+
 var is_guide_open = game.is_first_visit
 var are_books_open = false
 
