@@ -1,4 +1,4 @@
-import test_tabs { BrowserTab, css }
+import test_tabs { BrowserTab, css, wait }
 
 import ./helpers {
   Turn, click_patch, good_game, ledger, open_ranch, open_save, run_to_dawn, standing,
@@ -80,6 +80,8 @@ test "Play again asks first, and declining changes nothing" {
   tab = open_save(won)
   tab.click("Play again")
   expect tab.stored(:local, "ranch") == won
+  tab.press("escape")
+  tab.click("Play again")
   tab.click("Keep this one")
   for _ in 0..2 {
     expect tab.is_visible("56 birds and $162,200, after 10 years")
@@ -90,4 +92,13 @@ test "Play again asks first, and declining changes nothing" {
 
   for button in ["Play again", "Start a new ranch"] { tab.click(button) }
   expect standing(tab) == ["1", "$60,000", "16"]
+}
+
+test "the question goes if another tab starts a game meanwhile" {
+  tab = open_save(helpers.good_save(10))
+  tab.click("Play again")
+  expect tab.is_visible("Start a new ranch")
+  tab.store(:local, "ranch", `{"seed":2,"plans":[{}]}`)
+  wait(1s)
+  expect standing(tab)[0] == "2" and not tab.is_visible("Start a new ranch")
 }
