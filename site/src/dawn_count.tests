@@ -1,6 +1,6 @@
-import test_tabs { css, wait }
+import test_tabs { BrowserTab, css, wait }
 
-import ./helpers { click_patch, ledger, open_ranch, run_to_dawn, standing }
+import ./helpers { click_patch, good_save, ledger, open_ranch, open_save, run_to_dawn, standing }
 import ./rules/plan { Plan }
 
 with test_tabs
@@ -27,6 +27,34 @@ test "the count accounts for every bird, and shows each hill" {
   // Coyote Mound had no medium grass at nesting time, but it has some by the count.
   tab.click("Coyote Mound: 7")
   expect tab.has_text(css("[role=tabpanel]"), "lie close together")
+}
+
+fn report_on(tab: BrowserTab, hill: Hill) -> List<Text> {
+  tab.click(css("[role=tab]:nth-of-type({Int(hill) + 1})"))
+  tab.texts(css("[role=tabpanel] p"))
+}
+
+test "the count tells how a hill's hens did last spring, and then how its grass is now" {
+  tab = open_ranch()
+  click_patch(tab, 2, 4)
+  run_to_dawn(tab)
+  expect report_on(tab, :coyote) == [
+    "Last spring, Coyote Mound had 3 hens and 3 nests, none with chick cover.",
+    "This morning, all three heights of grass lie close together, and that draws birds in.",
+  ]
+  expect report_on(tab, :bluestem)[0]
+    == "Last spring, Bluestem Knob had 5 hens and 5 nests, 4 with chick cover."
+  expect report_on(tab, :flint) == [
+    "Last spring, Flint Ridge had no hens.",
+    "Silence. This morning, the hill has no short grass that’s clear of cedars.",
+  ]
+}
+
+test "the count shows when hens went without a nest" {
+  tab = open_save(good_save(1))
+  run_to_dawn(tab)
+  expect report_on(tab, :bluestem)[0]
+    == "Last spring, Bluestem Knob had 9 hens and 6 nests, 2 with chick cover."
 }
 
 test "the picture follows the hill that's chosen" {
