@@ -1,6 +1,8 @@
 import test_tabs { BrowserTab, css, wait }
 
-import ./helpers { click_patch, good_save, ledger, open_ranch, open_save, run_to_dawn, standing }
+import ./helpers {
+  click_patch, figures, good_save, ledger, open_ranch, open_save, run_to_dawn, standing,
+}
 import ./rules/plan { Plan }
 
 with test_tabs
@@ -55,6 +57,28 @@ test "the count shows when hens went without a nest" {
   run_to_dawn(tab)
   expect report_on(tab, :bluestem)[0]
     == "Last spring, Bluestem Knob had 9 hens and 6 nests, 2 with chick cover."
+}
+
+// Of ten chicks, six die with cover and nine without.
+test "through a whole game, what's said of each hill explains its row's chicks" {
+  set_time_limit(240s)
+  tab = open_save(good_save(0))
+  for years in 0..10 {
+    tab.store(:local, "ranch", good_save(years))
+    run_to_dawn(tab)
+    for hill in Hill.all {
+      [before, hatched, chicks_lost, ..] =
+        figures(ledger(tab)[Int(hill)]) else panic("a cell is missing")
+      report = report_on(tab, hill)
+      expect report.size == 2 and report[1].contains("This morning")
+
+      // A figure that's left out, or written as "no" or "none", is 0.
+      said = figures(report[0]) + [0, 0, 0]
+      (hens, nests, covered) = (said[0], said[1], said[2])
+      expect hens == before / 2 and hatched == 10 * nests
+      expect chicks_lost == 6 * covered + 9 * (nests - covered)
+    }
+  }
 }
 
 test "the picture follows the hill that's chosen" {

@@ -1,7 +1,7 @@
 import test_tabs { BrowserTab, css, wait }
 
 import ./helpers {
-  Turn, click_patch, good_game, ledger, open_ranch, open_save, run_to_dawn, standing,
+  Turn, click_patch, figures, good_game, ledger, open_ranch, open_save, run_to_dawn, standing,
 }
 import ./rules/grid { Place, column_of, row_of }
 
@@ -22,10 +22,6 @@ fn play(tab: BrowserTab, turns: [Turn]) {
     run_to_dawn(tab)
     tab.click(css(".dawn-count .primary"))
   }
-}
-
-fn figures(row: Str) -> List<Int> {
-  row.replace("$", "").replace(",", "").words().list().filter_map(word => word.to_int())
 }
 
 test "ten good years win, and both books add up from first to last" {

@@ -59,6 +59,11 @@ pub fn ledger(tab: BrowserTab) -> List<Text> {
   cells.chunks(tab.count(css(".ledger thead th"))).map(row => row.join(" "))
 }
 
+// The whole numbers in a row or a sentence.
+pub fn figures(row: Str) -> List<Int> {
+  row.replace("$", "").replace(",", "").words().list().filter_map(word => word.to_int())
+}
+
 // A table scrolls inside its own frame, so the dialog round it never overflows.
 pub fn expect_whole_ledger(tab: BrowserTab) {
   frame = tab.bounding_box(css(".ledger"))
