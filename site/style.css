@@ -113,6 +113,8 @@ dialog.scene { width: min(56rem, 100vw - 1rem); max-width: none; max-height: cal
 .scene > * { margin: 0; min-width: 0; }
 .hero { position: relative; }
 canvas.dawn { display: block; width: 100%; aspect-ratio: 1000 / 400; background: #454a80; }
+/* In a short window, the count's picture is cropped to leave room for its figures. */
+.dawn-count canvas.dawn { max-height: max(9rem, 100dvh - 28rem); object-fit: cover; }
 .listen { position: absolute; inset: 0.7rem 0.7rem auto auto; background: rgb(40 34 76 / 0.7); color: #fff8ea; }
 .hero hgroup { position: absolute; inset: 0.8rem auto auto 1.4rem; text-shadow: 0 1px 8px #2a2550; }
 .hero hgroup > * { margin: 0; color: #fff8ea; }

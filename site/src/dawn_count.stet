@@ -4,17 +4,28 @@ import widgets/tabs
 
 import ./bird_table { BirdRow, BirdTable }
 import ./dawn_view { DawnView }
-import ./rules/flock
+import ./rules/flock { Census }
 import ./rules/habitat { Hill, Outlook }
 import ./rules/ranch { Ranch, Year, price_of_a_seat }
 import ./scene/dawn { Morning }
 import ./words { dollars }
 
+fn last_spring(census: Census, hill: Hill) -> Text {
+  hens = habitat.hens_among(census.before[Int(hill)])
+  nests = census.breeding[Int(hill)].nests
+  if hens == 0 { return "Last spring, {hill.title} had no hens." }
+  start = "Last spring, {hill.title} had {hens.with_noun("hen", "hens")}"
+  if nests.is_empty() { return "{start} and no nests." }
+  covered = nests.count(nest => nest.nursery is not none)
+  how_many = if covered == 0 { "none" } else { "{covered}" }
+  "{start} and {nests.size.with_noun("nest", "nests")}, {how_many} with chick cover."
+}
+
 table finding(outlook: Outlook) -> Str {
-  :no_stage   => "Silence. This hill has no short grass that’s clear of cedars."
-  :no_nesting => "There’s short grass to dance on, but no tall grass near enough to nest in."
-  :no_nursery => "There’s ground to dance and nest on, but no medium grass beside it for chicks."
-  :complete   => "Short, tall and medium grass lie close together here, and that draws birds in."
+  :no_stage   => "Silence. This morning, the hill has no short grass that’s clear of cedars."
+  :no_nesting => "This morning, there’s short grass to dance on, but no tall grass near enough to nest in."
+  :no_nursery => "This morning, there’s ground to dance and nest on, but no medium grass beside it for chicks."
+  :complete   => "This morning, all three heights of grass lie close together, and that draws birds in."
 }
 
 pub fn busiest_hill(ranch: Ranch) -> Hill {
@@ -68,7 +79,10 @@ pub view DawnCount(year: Year, on.close, on.take_back) {
       >
         view label(hill) { "{hill.title}: {year.after.birds[Int(hill)]}" }
       </tabs.Tabs>
-      <tabs.Panel id="hills">{finding(habitat.outlook(year.after.land, @chosen))}</tabs.Panel>
+      <tabs.Panel id="hills">
+        <p>{last_spring(year.census, @chosen)}</p>
+        <p>{finding(habitat.outlook(year.after.land, @chosen))}</p>
+      </tabs.Panel>
       <BirdTable heading="Hill" rows={@rows}/>
     </div>
     <footer>

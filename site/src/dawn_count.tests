@@ -157,6 +157,31 @@ test "on a phone, the count's last column is in sight" {
   helpers.expect_whole_ledger(tab)
 }
 
+// The fifth year is dry and books seats, so its takings are the longest.
+test "the whole count and its buttons are in view, on a phone and on a laptop" {
+  set_time_limit(120s)
+  (width, height) = each((360, 740), (1280, 800), (1366, 768), (1280, 720))
+  tab = open_save(good_save(4))
+  tab.resize(width, height)
+  run_to_dawn(tab)
+  for hill in Hill.all {
+    _ = report_on(tab, hill)
+    [hero, body, footer] = tab.bounding_boxes(css(".dawn-count > :is(.hero, .body, footer)"))
+      else panic("a part is missing")
+    expect hero.y >= 0.0 and body.y + body.height <= footer.y + 0.5
+    expect footer.y + footer.height <= F64(height) and not tab.overflows_horizontally(css("dialog"))
+  }
+}
+
+test "one bird is no hen, and a hen may have no nest" {
+  year = Ranch { seed: 1, birds: [1, 2, 3, 0] }.run_year(Plan {})
+  expect [Hill.bluestem, Hill.flint, Hill.coyote].map(hill => last_spring(year.census, hill)) == [
+    "Last spring, Bluestem Knob had no hens.",
+    "Last spring, Flint Ridge had 1 hen and no nests.",
+    "Last spring, Coyote Mound had 1 hen and 1 nest, 1 with chick cover.",
+  ]
+}
+
 expect finding(:no_nesting).contains("no tall grass")
 expect finding(:no_nursery).contains("no medium grass")
 

@@ -43,8 +43,12 @@ pub data Ground { stage: Place, sites: List<Nest> }
 
 pub fn Ground.good_sites(self) -> Int { @sites.count(site => site.nursery is not none) }
 
-// Half of the birds are hens. Each takes the best site that's left, if there is one.
-pub fn Ground.nests_of(self, birds: Size) -> List<Nest> { @sites[..min(birds / 2, @sites.size)] }
+pub fn hens_among(birds: Size) -> Size { birds / 2 }
+
+// Each hen takes the best site that's left, if there is one.
+pub fn Ground.nests_of(self, birds: Size) -> List<Nest> {
+  @sites[..min(hens_among(birds), @sites.size)]
+}
 
 pub spec fn is_open_grass(land: Land, place: Place, low: Int, high: Int) -> Bool {
   land[place].terrain == :prairie
