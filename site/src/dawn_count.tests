@@ -81,6 +81,21 @@ test "through a whole game, what's said of each hill explains its row's chicks" 
   }
 }
 
+test "a bird that only changes hills is in their rows, but not in the ranch's or the book's" {
+  set_time_limit(120s)
+  tab = open_save(good_save(1))
+  run_to_dawn(tab)
+  expect ledger(tab)[4] == "Whole ranch 25 90 66 20 6 0 35"
+  expect figures(ledger(tab)[0])[5] == 1 and figures(ledger(tab)[1])[4] == 3
+  expect tab.is_visible("The whole ranch’s row leaves out moves between hills.")
+
+  tab.store(:local, "ranch", good_save(3))
+  run_to_dawn(tab)
+  expect ledger(tab)[4] == "Whole ranch 44 160 132 30 6 2 46" and figures(ledger(tab)[3])[5] == 4
+  for button in ["On to year 5", "Books", "Birds"] { tab.click(button) }
+  expect ledger(tab)[1] == "2 25 90 66 20 6 0 35" and ledger(tab)[3] == "4 44 160 132 30 6 2 46"
+}
+
 test "the picture follows the hill that's chosen" {
   tab = open_ranch()
   click_patch(tab, 2, 4)

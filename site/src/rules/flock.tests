@@ -33,7 +33,7 @@ test "when a stage grows over, half its birds move to another hill and the rest 
   expect census.counted == [0, 4, 0, 0]
 
   rows = [census.tally(:bluestem), census.tally(:flint), census.total()]
-  expect rows.map(row => (row.moved_in, row.moved_out)) == [(0, 9), (4, 0), (4, 9)]
+  expect rows.map(row => (row.moved_in, row.moved_out)) == [(0, 9), (4, 0), (0, 5)]
 }
 
 test "with no stage anywhere, every bird leaves" {
