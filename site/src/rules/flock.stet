@@ -188,8 +188,9 @@ pub fn Census.total(self) -> Tally {
   claim result.before == @before.sum() and result.counted == @counted.sum()
   claim result.hatched == Hill.all.sum(hill => @breeding[Int(hill)].nests.size * clutch)
   claim result.chicks_lost == Hill.all.sum(hill => Int(@breeding[Int(hill)].chicks_lost))
-  claim result.moved_in == Hill.all.sum(hill => arrivals(@moves, hill))
-  claim result.moved_out == Hill.all.sum(hill => departures(@moves, hill))
+
+  // A bird moves in or out just when it comes from the neighbors or goes to them.
+  claim result.moved_in == departures(@moves, none) and result.moved_out == arrivals(@moves, none)
 
   hills = Hill.all.map(hill => @tally(hill))
   Tally {
