@@ -114,7 +114,7 @@ dialog.scene { width: min(56rem, 100vw - 1rem); max-width: none; max-height: cal
 .hero { position: relative; }
 canvas.dawn { display: block; width: 100%; aspect-ratio: 1000 / 400; background: #454a80; }
 /* In a short window, the count's picture is cropped to leave room for its figures. */
-.dawn-count canvas.dawn { max-height: max(9rem, 100dvh - 28rem); object-fit: cover; }
+.dawn-count canvas.dawn { max-height: max(9rem, 100dvh - 29rem); object-fit: cover; object-position: bottom; }
 .listen { position: absolute; inset: 0.7rem 0.7rem auto auto; background: rgb(40 34 76 / 0.7); color: #fff8ea; }
 .hero hgroup { position: absolute; inset: 0.8rem auto auto 1.4rem; text-shadow: 0 1px 8px #2a2550; }
 .hero hgroup > * { margin: 0; color: #fff8ea; }
@@ -159,6 +159,7 @@ canvas.dawn { display: block; width: 100%; aspect-ratio: 1000 / 400; background:
   .hills article { padding: 0.5rem; }
   .game:has(.diary) .hills { display: none; }
   .dawn-count [role="tablist"] { display: grid; grid-template-columns: 1fr 1fr; gap: 0; }
+  .dawn-count :is([role="tabpanel"], .takings, .ledger td, .ledger th) { line-height: 1.25; }
   .ledger :is(td, th) { padding-inline: 0.15rem; font-size: min(0.7rem, 2.9vw); }
   .ledger thead th { font-size: min(0.7rem, 2.6vw); }
   .hero hgroup { inset: 0.3rem auto auto 0.8rem; }

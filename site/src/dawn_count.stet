@@ -84,6 +84,7 @@ pub view DawnCount(year: Year, on.close, on.take_back) {
         <p>{finding(habitat.outlook(year.after.land, @chosen))}</p>
       </tabs.Panel>
       <BirdTable heading="Hill" rows={@rows}/>
+      <p class="hint">"The whole ranch’s row leaves out moves between hills."</p>
     </div>
     <footer>
       <p class="takings">{takings(year)}</p>

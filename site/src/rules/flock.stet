@@ -53,6 +53,8 @@ pub type Census {
         + arrivals(@moves, hill)
         - departures(@moves, hill)
   }
+  // Every move goes somewhere else, so one to or from the neighbors does cross the fence.
+  claim every move in @moves { move.from != move.to }
 
 spec fn arrivals(moves: [Move], hill: Hill?) -> Int {
   moves.sum(move => if move.to == hill { Int(move.birds) } else { 0 })
@@ -113,10 +115,13 @@ type Flock { wintered: Counts, birds: Counts, moves: List<Move> = [] }
   }
   // A move between two hills neither makes nor loses a bird.
   claim @birds.sum() == @wintered.sum() + departures(@moves, none) - arrivals(@moves, none)
+  claim every move in @moves { move.from != move.to }
 
 fn Flock.new(wintered: Counts) -> Flock { Flock { wintered, birds: wintered } }
 
 fn Flock.move(edit self, from: Hill?, to: Hill?, birds: Size) {
+  proved require from != to
+
   if birds == 0 { return }
   if from is some(hill) { @birds[Int(hill)] -= birds }
   if to is some(hill) { @birds[Int(hill)] += birds }
@@ -198,8 +203,8 @@ pub fn Census.total(self) -> Tally {
     hatched: hills.sum(hill => hill.hatched),
     chicks_lost: hills.sum(hill => hill.chicks_lost),
     winter_lost: hills.sum(hill => hill.winter_lost),
-    moved_in: hills.sum(hill => hill.moved_in),
-    moved_out: hills.sum(hill => hill.moved_out),
+    moved_in: @moves.sum(move => if move.from is none { Int(move.birds) } else { 0 }),
+    moved_out: @moves.sum(move => if move.to is none { Int(move.birds) } else { 0 }),
     counted: hills.sum(hill => hill.counted),
   }
 }
