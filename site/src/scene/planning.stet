@@ -44,7 +44,7 @@ pub fn Preview.draw(self, pen: Pen, seconds: F64) {
   hills.rims(pen)
   for place in @out_of_reach { marks.out_of_reach(pen, place) }
 
-  for nest in @nests { wildlife.nest(pen, nest) }
+  for brood in wildlife.broods(@nests) { brood.draw(pen) }
 
   for place in @grazed {
     wildlife.steer(pen, place, center(place) + point(-18.0, 4.0), place % 2 == 0, seconds)

@@ -62,7 +62,7 @@ fn smoke(pen: Pen, place: Place, downwind: Point, strength: F64, seconds: F64) {
 }
 
 fn birds(pen: Pen, year: Year, seconds: F64) {
-  for nest in year.census.nests() { wildlife.nest(pen, nest) }
+  for brood in wildlife.broods(year.census.nests()) { brood.draw(pen) }
 
   for lek in wildlife.leks(year.spring, year.before.birds) { lek.draw(pen, seconds) }
 }

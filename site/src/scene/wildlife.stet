@@ -32,20 +32,29 @@ pub fn Lek.draw(self, pen: Pen, seconds: F64) {
   }
 }
 
+// Where a nest and its chicks are drawn.
+pub data Brood { nest: Point, chicks: List<Point> }
+
+pub fn broods(nests: [Nest]) -> List<Brood> { nests.map(brood_of) }
+
 // Chicks file out of a nest toward its nursery, if it has one.
-pub fn nest(pen: Pen, site: Nest) {
-  at = center(site.place)
-  oval(pen, "#54351c", at.x, at.y, 12.0, 8.5)
-  oval(pen, "#83592c", at.x, at.y - 1.0, 9.5, 6.0)
+fn brood_of(site: Nest) -> Brood {
+  nest = center(site.place)
+  nursery = site.nursery else return Brood { nest, chicks: [] }
+  toward = center(nursery) - center(site.place)
+  Brood { nest, chicks: [0.38, 0.56, 0.74].map(along => nest + toward * along) }
+}
+
+const nest_radius = point(12.0, 8.5)
+
+pub fn Brood.draw(self, pen: Pen) {
+  oval(pen, "#54351c", @nest.x, @nest.y, nest_radius.x, nest_radius.y)
+  oval(pen, "#83592c", @nest.x, @nest.y - 1.0, 9.5, 6.0)
   for egg in [point(0.0, -4.0), point(-4.0, -1.0), point(4.0, -1.0)] {
-    oval(pen, "#fff8e4", at.x + egg.x, at.y + egg.y, 3.2, 2.7)
+    oval(pen, "#fff8e4", @nest.x + egg.x, @nest.y + egg.y, 3.2, 2.7)
   }
 
-  nursery = site.nursery else return
-  for along in [0.38, 0.56, 0.74] {
-    toward = center(nursery) - at
-    placed(pen, at + toward * along, 1.0, toward.x < 0.0, () => chick(pen))
-  }
+  for at in @chicks { placed(pen, at, 1.0, at.x < @nest.x, () => chick(pen)) }
 }
 
 fn chick(pen: Pen) {
