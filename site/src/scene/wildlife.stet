@@ -35,17 +35,25 @@ pub fn Lek.draw(self, pen: Pen, seconds: F64) {
 // Where a nest and its chicks are drawn.
 pub data Brood { nest: Point, chicks: List<Point> }
 
-pub fn broods(nests: [Nest]) -> List<Brood> { nests.map(brood_of) }
+const nest_radius = point(12.0, 8.5)
+const nest_spacing = 20.0
+
+// Nests that share a patch go one behind the other, since a steer may stand beside them.
+pub fn broods(nests: [Nest]) -> List<Brood> {
+  List.filled_by(nests.size, index => {
+    site = nests[index]
+    behind = nests[..index].count(other => other.place == site.place)
+    in_front = nests[index + 1..].count(other => other.place == site.place)
+    brood_at(site, center(site.place) + point(0.0, F64(behind - in_front) * nest_spacing / 2.0))
+  })
+}
 
 // Chicks file out of a nest toward its nursery, if it has one.
-fn brood_of(site: Nest) -> Brood {
-  nest = center(site.place)
+fn brood_at(site: Nest, nest: Point) -> Brood {
   nursery = site.nursery else return Brood { nest, chicks: [] }
   toward = center(nursery) - center(site.place)
   Brood { nest, chicks: [0.38, 0.56, 0.74].map(along => nest + toward * along) }
 }
-
-const nest_radius = point(12.0, 8.5)
 
 pub fn Brood.draw(self, pen: Pen) {
   oval(pen, "#54351c", @nest.x, @nest.y, nest_radius.x, nest_radius.y)

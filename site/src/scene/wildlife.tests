@@ -2,6 +2,8 @@ import math { tau }
 
 import ../rules/grid { distance, place_count, within }
 
+fn gap(one: Point, other: Point) -> F64 { (one.x - other.x).hypot(one.y - other.y) }
+
 fn are_apart(one: Point, other: Point, across: F64, down: F64) -> Bool {
   ((one.x - other.x) / across).hypot((one.y - other.y) / down) > 1.0
 }
@@ -16,8 +18,11 @@ fn expect_all_seen(nests: [Nest]) {
       expect layout.place_at(rim) == nests[index].place
     }
 
-    expect brood.chicks.last().map(last => layout.place_at(last))
-      == nests[index].nursery.map(it => some(it))
+    expect brood.chicks.size == if nests[index].nursery is none { 0 } else { 3 }
+    if nests[index].nursery is some(nursery) {
+      expect brood.chicks.all(at => gap(at, center(nursery)) < gap(brood.nest, center(nursery)))
+    }
+
     for other in drawn[..index] {
       expect are_apart(brood.nest, other.nest, 2.0 * nest_radius.x, 2.0 * nest_radius.y)
       expect brood.chicks.all(one => other.chicks.all(chick => are_apart(one, chick, 9.6, 8.0)))
