@@ -1,6 +1,10 @@
+import json
 import test_tabs { BrowserTab, css, wait }
 
 import ./helpers { open_ranch, point_at_patch, shade_of }
+import ./rules/habitat { Hill }
+import ./rules/plan { Job }
+import ./rules/saved { Saved }
 
 with test_tabs
 
@@ -120,4 +124,38 @@ test "all eight of the first year's nests can be seen, in the plan and in May" {
   wait(1s)
   patches = [(3, 4), (2, 0), (4, 0), (1, 1), (4, 1), (4, 4), (2, 5)]
   expect patches.map(((column, row)) => nests_seen(tab, column, row)) == [2, 1, 1, 1, 1, 1, 1]
+}
+
+fn middle_of_name(hill: Hill) -> layout.Point {
+  layout.center(hill.crown) + layout.point(0.0, 85.0)
+}
+
+fn click_at(tab: BrowserTab, spot: layout.Point) {
+  pixel = helpers.on_screen(tab, spot)
+  tab.point_at(css("#map"), pixel.x, pixel.y)
+  tab.pointer_down()
+  tab.pointer_up()
+}
+
+fn saved_jobs(tab: BrowserTab) -> List<Job> {
+  json.decode<Saved>(tab.stored(:local, "ranch") else "\{}").draft.jobs
+}
+
+test "a click on a hill's name plans a blind there, and a second calls it off" {
+  set_time_limit(120s)
+  tab = open_ranch()
+  tab.click("Build a blind")
+  for hill in Hill.all {
+    click_at(tab, middle_of_name(hill))
+    expect saved_jobs(tab) == [Job { work: :blind, place: hill.crown }]
+    expect tab.texts(css(".sums dd"))[0] == "−$5,000"
+    click_at(tab, middle_of_name(hill))
+    expect tab.texts(css(".sums dd"))[0] == "$0"
+  }
+}
+
+test "a burn is lit in the patch under a name" {
+  tab = open_ranch()
+  click_at(tab, middle_of_name(:bluestem))
+  expect saved_jobs(tab) == [Job { work: :long_burn, place: grid.at(2, 4) }]
 }
