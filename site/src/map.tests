@@ -154,6 +154,46 @@ test "a click on a hill's name plans a blind there, and a second calls it off" {
   }
 }
 
+// Spots round the edge of a name, whose ends are found from its pale pixels under the letters.
+fn edge_of_name(tab: BrowserTab, hill: Hill) -> List<layout.Point> {
+  middle = middle_of_name(hill)
+  pale = List.filled_by(81, step => 2.0 * F64(step - 40)).filter(across => {
+    pixel = helpers.on_screen(tab, middle + layout.point(across, 6.0))
+    tab.color_at(css("#map"), pixel.x, pixel.y).b > 215
+  })
+
+  [pale[0], 0.0, pale[pale.size - 1]].flat_map(
+    across => [-6.0, 6.0].map(down => middle + layout.point(across, down))
+  )
+}
+
+test "all of each name picks its hill, by a mouse or by a finger on a phone" {
+  set_time_limit(240s)
+  is_phone = each(false, true)
+  tab = open_ranch()
+  wait(1s)
+  edges = Hill.all.map(hill => edge_of_name(tab, hill))
+  if is_phone { tab.resize(360, 740) }
+  for hill in Hill.all {
+    for spot in edges[Int(hill)] {
+      tab.press("4")
+      if is_phone {
+        pixel = helpers.on_screen(tab, spot)
+        tab.finger_down(css("#map"), pixel.x, pixel.y)
+        tab.finger_up()
+      } else {
+        click_at(tab, spot)
+      }
+
+      expect saved_jobs(tab) == [Job { work: :blind, place: hill.crown }]
+      tab.press("ctrl+z")
+    }
+  }
+
+  click_at(tab, middle_of_name(:bluestem) + layout.point(0.0, 15.0))
+  expect tab.is_visible("A blind has to go on one of the four named hills.")
+}
+
 test "a burn is lit in the patch under a name" {
   tab = open_ranch()
   click_at(tab, middle_of_name(:bluestem))
