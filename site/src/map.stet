@@ -8,8 +8,9 @@ import ./rules/grid { Place }
 import ./rules/herd
 import ./rules/plan { job_at }
 import ./scene/brush { Pen }
+import ./scene/hills
 import ./scene/land_layer { LandLayer }
-import ./scene/layout
+import ./scene/layout { Point }
 import ./scene/marks
 import ./scene/planning
 import ./scene/playback
@@ -60,12 +61,20 @@ fn draw_plan(pen: Pen, seconds: F64) {
   marks.wind(pen, @wind_from, seconds)
 }
 
-fn place_under(event: PointerEvent) -> Place? {
-  layout.place_at(layout.point(event.x, event.y) * (layout.width / event.width))
+fn spot_under(event: PointerEvent) -> Point {
+  layout.point(event.x, event.y) * (layout.width / event.width)
+}
+
+// A hill's name hangs over its rim. For a blind it stands for the hill, and other tools go through.
+fn click(event: PointerEvent) {
+  spot = spot_under(event)
+  pen = document.element("canvas#map").get_context("2d") else return
+  named = if game.tool == :blind { hills.named_at(pen, spot) } else { none }
+  if (named?.crown else layout.place_at(spot)) is some(place) { game.use_tool(place) }
 }
 
 fn point(event: PointerEvent) {
-  @cursor = place_under(event)
+  @cursor = layout.place_at(spot_under(event))
   @was_tapped = event.touch
 }
 
@@ -105,7 +114,7 @@ pub view RanchMap() {
       on.pointerenter={point(event)}
       on.pointermove={point(event)}
       on.pointerleave={if not event.touch { @cursor = none }}
-      on.click={if place_under(event) is some(place) { game.use_tool(place) }}
+      on.click={click(event)}
     ></canvas>
   </div>
   <p class="caption" role="status">

@@ -162,7 +162,9 @@ fn edge_of_name(tab: BrowserTab, hill: Hill) -> List<layout.Point> {
     tab.color_at(css("#map"), pixel.x, pixel.y).b > 215
   })
 
-  [pale[0], 0.0, pale[pale.size - 1]].flat_map(
+  // A pale pixel by itself is a flower in the grass.
+  plate = pale.filter(across => pale.has(across - 4.0) or pale.has(across + 4.0))
+  [plate[0], 0.0, plate[plate.size - 1]].flat_map(
     across => [-6.0, 6.0].map(down => middle + layout.point(across, down))
   )
 }
