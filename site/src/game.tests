@@ -200,6 +200,20 @@ test "a saved blind on a hill's slope doesn't hold up the year" {
   expect not tab.is_disabled("Run the year")
 }
 
+const two_blinds = `{"jobs":[{"work":"blind","place":24},{"work":"blind","place":24}]}`
+
+test "a blind that a saved draft lists twice is paid for once" {
+  tab = open_save(`{"seed":1,"draft":` + two_blinds + "}")
+  expect tab.texts(css(".sums dd"))[0] == "−$5,000"
+  run_to_dawn(tab)
+  expect standing(tab)[1] == "$43,000"
+}
+
+test "a year that paid twice for a blind replays as it was played" {
+  tab = open_save(`{"seed":1,"plans":[` + two_blinds + "]}")
+  expect standing(tab)[..2] == ["2", "$38,000"] and notices(tab).is_empty()
+}
+
 // Seed 2's second summer is dry, and the default seed's is ordinary.
 test "a ranch keeps its own weather through planning, running and taking a year back" {
   tab = open_ranch()
