@@ -23,6 +23,11 @@ pub fn Saved.draft_on(self, ranch: Ranch) -> Draft {
   claim every job in result.jobs { @draft.jobs.has(job) }
   claim result.bunches == @draft.bunches
 
+  // No job is planned, and so paid for, twice.
+  claim every later, job in result.jobs {
+    every earlier in 0..later { result.jobs[earlier] != job }
+  }
+
   Draft { ..@draft, jobs: @draft.jobs.filter(job => ranch.objection_to(job) is none) }
 }
 
