@@ -4,14 +4,15 @@ import json { Json }
 
 import ./draft { Draft }
 import ./herd { Bunches }
-import ./plan { Plan }
+import ./plan { Job, Plan }
 import ./ranch { Ranch, Year }
 import ./seasons
 
 pub data Saved { seed: u32 = 1, plans: List<Plan> = [], draft: Draft = Draft {} }
 pub Saved is Json
 
-// The draft without any job that can't be done, since the map may not show one to call off.
+// The draft without repeats, or any job that can't be done, since the map may not show one to call
+// off.
 pub fn Saved.draft_on(self, ranch: Ranch) -> Draft {
   // Whatever was saved, only its cost or the end of the game can hold up the year.
   claim every bunches: Bunches {
@@ -28,7 +29,12 @@ pub fn Saved.draft_on(self, ranch: Ranch) -> Draft {
     every earlier in 0..later { result.jobs[earlier] != job }
   }
 
-  Draft { ..@draft, jobs: @draft.jobs.filter(job => ranch.objection_to(job) is none) }
+  var jobs = List<Job>()
+  for job in @draft.jobs {
+    if ranch.objection_to(job) is none { jobs.push_unique(job) }
+  }
+
+  Draft { ..@draft, jobs }
 }
 
 // How a save can fail to give back the game that was played.

@@ -17,6 +17,11 @@ test "a replayed year starts with the last one's cash, land, blinds and bookings
   expect second.after.cash == 49_000 + 3600 - 12_000
 }
 
+test "a draft keeps the first of each job, in order" {
+  draft = Draft { jobs: first_plan.jobs + first_plan.jobs.reversed() }
+  expect Saved { draft }.draft_on(Ranch { seed: 1 }).jobs == first_plan.jobs
+}
+
 test "a replay stops at a job that an earlier year has already done" {
   again = first_plan.jobs[each(0..3)]
   expect replay(1, [first_plan, Plan { jobs: [again] }, Plan {}]).size == 1
