@@ -37,7 +37,10 @@ pub fn names(pen: Pen) {
   for hill in Hill.all {
     at = name_center(hill)
     half = pen.measure_text(hill.title).width / 2.0
-    brush.line(pen, "rgb(255 250 238 / 0.92)", name_height, [(at.x - half, at.y), (at.x + half, at.y)])
+    brush.line(pen, "rgb(255 250 238 / 0.92)", name_height, [
+      (at.x - half, at.y),
+      (at.x + half, at.y),
+    ])
     pen.fill_style = "#33261a"
     pen.fill_text(hill.title, at.x, at.y + 4.5)
   }
