@@ -59,6 +59,8 @@ small, .hint { color: var(--faded); }
 .swatch-medium { background: #4f8a3f; }
 .swatch-tall { background: #c4954b; }
 
+.choices { display: flex; flex-flow: row wrap; justify-content: space-between; align-items: center; gap: 0.3rem; margin: 0; padding: 0; border: 0; }
+
 /* The hills' cards */
 .hills { display: grid; grid-template-columns: repeat(4, 1fr); gap: 0.5rem; }
 .hills article { container-type: inline-size; padding: 0.6rem; border: 1px solid var(--rule); border-radius: 12px; background: var(--sheet); }

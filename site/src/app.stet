@@ -4,6 +4,7 @@ import widgets/toasts
 import widgets/tooltips
 
 import ./books { Books }
+import ./choices { Choices }
 import ./dawn_count { DawnCount }
 import ./diary { Diary }
 import ./ending { Ending }
@@ -79,7 +80,7 @@ view Page() {
 }
 
 view Board() {
-  <main class="field"><RanchMap/><HillCards forecast={game.forecast}/></main>
+  <main class="field"><RanchMap/><Choices/><HillCards forecast={game.forecast}/></main>
   <aside class="panel">
     match game.phase {
       :watching(act) => <Diary year={game.shown} act={act}/>

@@ -10,6 +10,7 @@ import ./rules/herd { Bunches }
 import ./rules/plan { Job, Work, job_at }
 import ./rules/ranch { Ranch, Year }
 import ./rules/saved { Loss, Saved }
+import ./rules/seasons { Rain }
 import ./story { Act }
 import ./words
 
@@ -17,6 +18,7 @@ pub type Phase = planning | watching(Act) | counting
 
 pub var phase = Phase.planning
 pub var tool = Work.long_burn
+pub var chosen_rain = Rain.ordinary
 pub var history = undo.History<List<Job>>.new()
 
 live slot = storage.slot("ranch", Saved {}, on.outside_change: back_to_planning())
@@ -36,7 +38,7 @@ live watched: Year? = if @phase is :watching(_) { @years.last() } else { none }
 // The player can't know the summer's rain in advance, and a year's forecast stands until its count.
 pub live forecast = match @watched {
   some(year) => year.before.project(year.plan, :ordinary)
-  none => @now.project(@planned, :ordinary)
+  none => @now.project(@planned, @chosen_rain)
 }
 
 // The year that's being watched, or else the one that's being planned.
@@ -57,7 +59,15 @@ task tell_of_loss {
   if @loss is some(loss) { toasts.show(words.loss(loss), kind: :warning, duration: 0s) }
 }
 
+// The ranch changes just when a year is run or taken back, or a game is begun, in any tab.
+task look_afresh {
+  restart on @now
+
+  @chosen_rain = :ordinary
+}
+
 pub fn pick_tool(work: Work) { @tool = work }
+pub fn pick_rain(rain: Rain) { @chosen_rain = rain }
 
 pub fn use_tool(place: Place) {
   if not @is_planning { return }

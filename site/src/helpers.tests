@@ -45,6 +45,14 @@ pub fn click_patch(tab: BrowserTab, column: Int, row: Int) {
   tab.pointer_up()
 }
 
+// The ticket's opening, which is three big burns and 240 steers.
+pub fn plan_the_opening(tab: BrowserTab) {
+  for (column, row) in [(2, 4), (7, 6), (7, 0)] { click_patch(tab, column, row) }
+}
+
+pub fn birds_expected(tab: BrowserTab) -> List<Text> { tab.texts(css(".hills .count b")) }
+pub fn chosen(tab: BrowserTab) -> List<Text> { tab.texts(css(`.choices [aria-pressed="true"]`)) }
+
 // The year, the cash and the birds.
 pub fn standing(tab: BrowserTab) -> List<Text> { tab.texts(css(".standing b")) }
 

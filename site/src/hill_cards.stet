@@ -3,6 +3,7 @@ import icons { Icon }
 
 import ./rules/land { Cover }
 import ./rules/ranch { Year }
+import ./rules/seasons { Rain }
 import ./rules/survey { Stage, Survey }
 
 table stage_words(stage: Stage) -> Str {
@@ -11,20 +12,26 @@ table stage_words(stage: Stage) -> Str {
   :ready        => "Room to dance"
 }
 
+table condition(rain: Rain) -> Str {
+  :dry      => "if the summer is dry"
+  :ordinary => "if the rain is ordinary"
+  :wet      => "if the summer is wet"
+}
+
 pub view HillCards(forecast: Year) {
   <div class="hills">
-    for found in survey.surveys(forecast) { <HillCard found={found}/> }
+    for found in survey.surveys(forecast) { <HillCard found={found} rain={forecast.rain}/> }
   </div>
 }
 
-view HillCard(found: Survey) {
+view HillCard(found: Survey, rain: Rain) {
   <article class.at-risk={found.birds > 0 and found.stage != :ready}>
     <header>
       <h2>{found.hill.title}</h2>
       <span
         class="count"
         tabindex="0"
-        data-tip="Birds now, and at the next count if the rain is ordinary"
+        data-tip="Birds now, and at the next count {condition(rain)}"
       >
         "{found.birds} → " <b>{found.expected}</b>
       </span>

@@ -29,9 +29,13 @@ test "the cards warn of a lost dancing ground until a burn saves it" {
 
 test "the keyboard can find out what a card's two figures mean" {
   tab = open_ranch()
-  tab.press_in(css("#ranch"), "tab")
+  tab.press_in("Wet", "tab")
   wait(1s)
   expect tab.is_visible("Birds now, and at the next count if the rain is ordinary")
+  tab.click("Wet")
+  tab.press("tab")
+  wait(1s)
+  expect tab.is_visible("Birds now, and at the next count if the summer is wet")
 }
 
 // Opens year 2 with so few steers on Bluestem Knob's burn that the rain decides if it stays short.

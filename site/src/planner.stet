@@ -17,7 +17,7 @@ pub view Planner() {
     if game.refusal is some(reason) {
       "{words.refusal(reason)}"
     } else {
-      "{words.advice(survey.advice(game.forecast))}"
+      "{words.advice(survey.advice(game.now, game.drafted))}"
     }
   </p>
   <button class="primary go" disabled={game.refusal is not none} on.click={game.run_year()}>
@@ -90,7 +90,7 @@ view Budget() {
   live costs = game.planned.costs()
 
   <section>
-    <header><h2>"Forecast"</h2><small>"with ordinary rain"</small></header>
+    <header><h2>"Forecast"</h2><small>{words.assuming(@year.rain)}</small></header>
     <dl class="sums">
       <Sum label="Burns, clearing, blinds" amount={-@costs.work()}/>
       <Sum label="Steers" amount={-@costs.steers}/>

@@ -99,3 +99,15 @@ pub table rain(amount: Rain) -> Str {
   :ordinary => "The rain was ordinary."
   :wet      => "It was wet, and the grass grew more."
 }
+
+pub table rain_name(amount: Rain) -> Str {
+  :dry      => "Dry"
+  :ordinary => "Ordinary"
+  :wet      => "Wet"
+}
+
+pub table assuming(amount: Rain) -> Str {
+  :dry      => "in a dry summer"
+  :ordinary => "with ordinary rain"
+  :wet      => "in a wet summer"
+}

@@ -227,8 +227,8 @@ pub fn Ranch.run_year(self, plan: Plan) -> Year {
   claim fails or (result.before == self and result.plan == plan and result.rain == @weather().rain)
   claim fails or plan.costs().total() <= @cash
 
-  // The forecast is exact if the rain is ordinary.
-  claim if succeeds and result.rain == :ordinary { result == @project(plan, :ordinary) }
+  // Whichever rain falls, the year is exactly the forecast for that rain.
+  claim if succeeds { result == @project(plan, result.rain) }
 
   if @refusal(plan) is some(reason) { fail reason }
   @project(plan, @weather().rain)

@@ -1,9 +1,9 @@
 // What a year's forecast means for each hill, and what most needs the rancher's attention.
-import ./draft
+import ./draft { Draft }
 import ./flock
 import ./habitat { Hill }
 import ./plan { Work }
-import ./ranch { Year, last_year, price_of_a_seat, seats_in_a_blind }
+import ./ranch { Ranch, Year, last_year, price_of_a_seat, seats_in_a_blind }
 
 pub type Stage = missing | will_be_lost | ready
 
@@ -56,18 +56,22 @@ const steers_to_break_even = 140
 const birds_worth_a_blind = 10
 const years_to_repay_a_blind = 3
 
-pub fn advice(year: Year) -> Advice {
+// It isn't told which rain the player is looking at, so that can't change it.
+pub fn advice(ranch: Ranch, drafted: Draft) -> Advice {
+  spec expected = ranch.project(drafted.plan_for(ranch), :ordinary).after
+
   // A new blind is warned against just when it would lose money, even with every seat taken.
-  spec most_takings = (last_year - year.before.year) * seats_in_a_blind * price_of_a_seat
+  spec most_takings = (last_year - ranch.year) * seats_in_a_blind * price_of_a_seat
   claim (result == :blind_too_late)
-    == (most_takings < Work.blind.price and any job in year.plan.jobs { job.work == :blind })
+    == (most_takings < Work.blind.price and any job in drafted.jobs { job.work == :blind })
 
   // No plan is called sound if it leaves no birds, or drives them off a hill.
-  claim result != :all_is_well or year.after.birds.sum() > 0
+  claim result != :all_is_well or expected.birds.sum() > 0
   claim result != :all_is_well or every hill: Hill {
-    year.before.birds[Int(hill)] == 0 or flock.has_stage(year.after.land, hill)
+    ranch.birds[Int(hill)] == 0 or flock.has_stage(expected.land, hill)
   }
 
+  year = ranch.project(drafted.plan_for(ranch), :ordinary)
   if year.before.year >= last_year - 1 and year.plan.costs().blinds > 0 { return :blind_too_late }
   if year.fires.all(hour => hour is none) { return :light_a_fire }
   homes = surveys(year).filter(it => it.birds > 0)

@@ -3,9 +3,7 @@ import ./grid { at }
 import ./plan { job_at }
 import ./ranch { Ranch }
 
-fn advice_on(draft: Draft, ranch: Ranch = Ranch { seed: 1 }) -> Advice {
-  advice(ranch.project(draft.plan_for(ranch), :ordinary))
-}
+fn advice_on(draft: Draft, ranch: Ranch = Ranch { seed: 1 }) -> Advice { advice(ranch, draft) }
 
 const west = job_at(:long_burn, at(2, 4))
 const east = job_at(:long_burn, at(7, 6))

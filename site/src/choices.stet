@@ -1,0 +1,20 @@
+// The buttons under the map, which choose what the forecast shows.
+import ./game
+import ./rules/seasons { Rain }
+import ./words
+
+pub view Choices() {
+  <fieldset class="choices" aria-label="What to show" disabled={not game.is_planning}>
+    <div class="segmented" role="group" aria-label="The summer’s rain">
+      for rain in Rain.all {
+        <button
+          class="small"
+          aria-pressed={game.chosen_rain == rain}
+          on.click={game.pick_rain(rain)}
+        >
+          {words.rain_name(rain)}
+        </button>
+      }
+    </div>
+  </fieldset>
+}

@@ -1,0 +1,55 @@
+import test_tabs { css, wait }
+
+import ./helpers { birds_expected, chosen, click_patch, open_ranch, plan_the_opening, standing }
+
+with test_tabs
+
+test "a dry summer changes the forecast, but not the plan, the advice, the save or the real rain" {
+  tab = open_ranch()
+  plan_the_opening(tab)
+  expect tab.is_visible("with ordinary rain")
+  expect tab.texts(css(".sums dd"))[2..] == ["+$72,000", "$0", "−$12,000", "+$7,500"]
+  (advice, save) = (tab.texts(css(".advice")), tab.stored(:local, "ranch"))
+
+  tab.click("Dry")
+  expect tab.is_visible("in a dry summer") and tab.is_visible("240 head")
+  expect tab.texts(css(".sums dd"))[2..] == ["+$66,600", "$0", "−$12,000", "+$2,100"]
+  expect birds_expected(tab) == ["16", "0", "5", "0"]
+  expect tab.texts(css(".advice")) == advice and tab.stored(:local, "ranch") == save
+
+  tab.click("Run the year")
+  expect chosen(tab) == ["Ordinary"] and tab.is_disabled("Dry")
+  tab.click("Skip to dawn")
+  tab.click("On to year 2")
+  expect standing(tab) == ["2", "$67,500", "25"] and chosen(tab) == ["Ordinary"]
+}
+
+test "Undo and another tab's planning leave the choices alone" {
+  set_time_limit(120s)
+  (tab, other) = (open_ranch(), open_ranch())
+  click_patch(tab, 2, 4)
+  tab.click("Wet")
+  tab.click("Undo")
+  expect tab.is_visible("0 head") and chosen(tab) == ["Wet"]
+  other.type("Steers", "40")
+  wait(1s)
+  expect tab.is_visible("40 head") and chosen(tab) == ["Wet"] and chosen(other) == ["Ordinary"]
+}
+
+type Restart = take_back | start_over | reload | year_in_another_tab
+
+test "a new spring opens on the usual choices, however it comes" {
+  set_time_limit(120s)
+  tab = open_ranch()
+  tab.click("Wet")
+  match each(Restart.all) {
+    :take_back => for button in ["Run the year", "Skip to dawn", "Take the year back"] {
+      tab.click(button)
+    }
+    :start_over => for button in ["Books", "Start over", "Give it up"] { tab.click(button) }
+    :reload => tab.reload()
+    :year_in_another_tab => tab.store(:local, "ranch", `{"seed":1,"plans":[{}]}`)
+  }
+
+  expect chosen(tab) == ["Ordinary"]
+}
