@@ -49,9 +49,11 @@ small, .hint { color: var(--faded); }
 .met .bar > div { background: var(--leaf); }
 
 /* The map */
-.field { display: grid; gap: 0.5rem; align-content: start; }
+.field { position: relative; display: grid; gap: 0.5rem; align-content: start; }
 #ranch { border-radius: 12px; }
 #map { display: block; width: 100%; aspect-ratio: 1000 / 640; border-radius: 12px; cursor: pointer; }
+/* It lies in the sky, where it hides no patch. */
+.forecast-label { position: absolute; inset: 0.7rem 0.7rem auto auto; display: grid; padding: 0.4rem 0.8rem; border-radius: 8px; background: #1f3644; color: #fff8ea; line-height: 1.3; pointer-events: none; }
 
 .caption { display: flex; flex-wrap: wrap; justify-content: center; align-items: center; gap: 0 1.4rem; min-height: 1.6rem; font-size: 0.87rem; text-align: center; }
 .swatch { display: inline-block; flex: none; width: 1.05em; height: 1.05em; margin-inline-end: 0.4em; vertical-align: -0.17em; clip-path: polygon(50% 0, 100% 25%, 100% 75%, 50% 100%, 0 75%, 0 25%); }
@@ -156,6 +158,7 @@ canvas.dawn { display: block; width: 100%; aspect-ratio: 1000 / 400; background:
   .top nav button { padding-inline: 0.4rem; }
   .standing { order: 1; width: 100%; justify-content: space-between; gap: 0.5rem; }
   .standing > div { grid-template-columns: auto; }
+  .forecast-label { inset: 0.25rem 0.25rem auto auto; padding: 0.2rem 0.4rem; font-size: min(0.85rem, 2.9vw); }
   .caption { min-height: 3.4rem; align-content: center; font-size: 0.78rem; }
   .hills { grid-template-columns: 1fr 1fr; }
   .hills article { padding: 0.5rem; }

@@ -18,22 +18,24 @@ test "a dry summer changes the forecast, but not the plan, the advice, the save 
   expect tab.texts(css(".advice")) == advice and tab.stored(:local, "ranch") == save
 
   tab.click("Run the year")
-  expect chosen(tab) == ["Ordinary"] and tab.is_disabled("Dry")
+  expect chosen(tab) == ["This spring", "Ordinary"] and tab.is_disabled("Dry")
   tab.click("Skip to dawn")
   tab.click("On to year 2")
-  expect standing(tab) == ["2", "$67,500", "25"] and chosen(tab) == ["Ordinary"]
+  expect standing(tab) == ["2", "$67,500", "25"] and chosen(tab) == ["This spring", "Ordinary"]
 }
 
 test "Undo and another tab's planning leave the choices alone" {
   set_time_limit(120s)
   (tab, other) = (open_ranch(), open_ranch())
   click_patch(tab, 2, 4)
-  tab.click("Wet")
+  for choice in ["Next spring", "Wet"] { tab.click(choice) }
   tab.click("Undo")
-  expect tab.is_visible("0 head") and chosen(tab) == ["Wet"]
+  expect tab.is_visible("0 head") and chosen(tab) == ["Next spring", "Wet"]
   other.type("Steers", "40")
   wait(1s)
-  expect tab.is_visible("40 head") and chosen(tab) == ["Wet"] and chosen(other) == ["Ordinary"]
+  expect tab.is_visible("40 head")
+    and chosen(tab) == ["Next spring", "Wet"]
+    and chosen(other) == ["This spring", "Ordinary"]
 }
 
 type Restart = take_back | start_over | reload | year_in_another_tab
@@ -41,7 +43,7 @@ type Restart = take_back | start_over | reload | year_in_another_tab
 test "a new spring opens on the usual choices, however it comes" {
   set_time_limit(120s)
   tab = open_ranch()
-  tab.click("Wet")
+  for choice in ["Next spring", "Wet"] { tab.click(choice) }
   match each(Restart.all) {
     :take_back => for button in ["Run the year", "Skip to dawn", "Take the year back"] {
       tab.click(button)
@@ -51,5 +53,5 @@ test "a new spring opens on the usual choices, however it comes" {
     :year_in_another_tab => tab.store(:local, "ranch", `{"seed":1,"plans":[{}]}`)
   }
 
-  expect chosen(tab) == ["Ordinary"]
+  expect chosen(tab) == ["This spring", "Ordinary"]
 }

@@ -15,9 +15,11 @@ import ./story { Act }
 import ./words
 
 pub type Phase = planning | watching(Act) | counting
+pub type Spring = this | next
 
 pub var phase = Phase.planning
 pub var tool = Work.long_burn
+pub var chosen_spring = Spring.this
 pub var chosen_rain = Rain.ordinary
 pub var history = undo.History<List<Job>>.new()
 
@@ -32,6 +34,7 @@ pub live is_planning = @phase == :planning and not @now.is_over()
 pub live drafted = @slot.value.draft_on(@now)
 pub live planned = @drafted.plan_for(@now)
 pub live refusal = @now.refusal(@planned)
+pub live is_looking_ahead = @is_planning and @chosen_spring == :next
 
 live watched: Year? = if @phase is :watching(_) { @years.last() } else { none }
 
@@ -63,10 +66,12 @@ task tell_of_loss {
 task look_afresh {
   restart on @now
 
+  @chosen_spring = :this
   @chosen_rain = :ordinary
 }
 
 pub fn pick_tool(work: Work) { @tool = work }
+pub fn pick_spring(spring: Spring) { @chosen_spring = spring }
 pub fn pick_rain(rain: Rain) { @chosen_rain = rain }
 
 pub fn use_tool(place: Place) {

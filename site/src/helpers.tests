@@ -34,6 +34,22 @@ pub fn shade_of(tab: BrowserTab, column: Int, row: Int) -> Text {
   if red > 145 { "pale green" } else { "green" }
 }
 
+// Counts the clutches of eggs in a patch, from its pixels. One clutch is under 15 units across.
+pub fn nests_seen(tab: BrowserTab, column: Int, row: Int) -> Int {
+  scale = tab.bounding_box(css("#map")).width / layout.width
+  var clutches = List<Point>()
+  for down in -8..=8 {
+    for across in -10..=10 {
+      spot = layout.center(at(column, row)) + point(F64(across), F64(down)) * 3.0
+      color = tab.color_at(css("#map"), spot.x * scale, spot.y * scale)
+      if (color.r, color.g, color.b) != (255, 248, 228) { continue }
+      if clutches.all(it => (it.x - spot.x).hypot(it.y - spot.y) > 15.0) { clutches.push(spot) }
+    }
+  }
+
+  clutches.size
+}
+
 pub fn point_at_patch(tab: BrowserTab, column: Int, row: Int) {
   spot = on_screen(tab, layout.center(at(column, row)))
   tab.point_at(css("#map"), spot.x, spot.y)

@@ -5,13 +5,16 @@ import ./game
 import ./rules/plan { Work }
 import ./words
 
-pub type Shortcut = pick(Work) | undo
+pub type Shortcut = pick(Work) | undo | switch_spring
 
 pub const commands: List<Command<Shortcut>> = Work.all.map(work => Command {
   id: Shortcut.pick(work),
   label: words.work(work),
   keys: "{Int(work) + 1}",
-}) + [Command { id: Shortcut.undo, label: "Undo", keys: "mod+z" }]
+}) + [
+  Command { id: Shortcut.undo, label: "Undo", keys: "mod+z" },
+  Command { id: Shortcut.switch_spring, label: "This spring or next", keys: "n" },
+]
 
 var listener = shortcuts.Listener()
 
@@ -21,5 +24,6 @@ pub fn press(event: KeyEvent) {
   match shortcut {
     :pick(work) => game.pick_tool(work)
     :undo => game.undo_job()
+    :switch_spring => game.pick_spring(if game.is_looking_ahead { :this } else { :next })
   }
 }

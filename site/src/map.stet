@@ -25,18 +25,23 @@ var was_tapped = false
 
 live land = if game.phase is :watching(act) {
   story.land_during(game.shown, act)
+} else if game.is_looking_ahead {
+  game.forecast.after.land
 } else {
   game.now.land
 }
 
-live preview = planning.preview(game.forecast)
-live reached = herd.reach(game.forecast.spring)
+live preview = if game.is_looking_ahead { planning.next_spring(game.forecast) } else { planning.preview(game.forecast) }
+live reached = herd.reach(if game.is_looking_ahead { @land } else { game.forecast.spring })
 live wind_from = game.now.weather().wind_from
 live fire_at_cursor = @cursor.map(place => game.now.fires([job_at(game.tool, place)]))
 
 fn animate(canvas: HTMLCanvasElement) {
   pen = canvas.get_context("2d") else return
   var layer = LandLayer()
+
+  // Next spring's land keeps up with the plan and the rain, so it doesn't fade.
+  var layer_ahead = LandLayer(fade_seconds: 0.0)
   var phase = game.phase, phase_began = 0.0
   loop {
     seconds = await Window.next_frame() / 1000.0
@@ -44,7 +49,8 @@ fn animate(canvas: HTMLCanvasElement) {
 
     brush.fit(pen, layout.width, layout.height)
     sky.draw(pen, motion.scene_time(seconds))
-    layer.draw(pen, @land, seconds)
+    edit showing = if game.is_looking_ahead { layer_ahead } else { layer }
+    showing.draw(pen, @land, seconds)
     if phase is :watching(act) {
       progress = (seconds - phase_began) * 1000.0 / F64(story.duration(act).ms())
       playback.draw(pen, game.shown, act, min(progress, 1.0), seconds)
@@ -58,7 +64,7 @@ fn draw_plan(pen: Pen, seconds: F64) {
   if not @was_tapped and @fire_at_cursor is some(fires) { marks.possible_burn(pen, fires) }
   @preview.draw(pen, seconds)
   if @cursor is some(place) { marks.cursor(pen, place) }
-  marks.wind(pen, @wind_from, seconds)
+  marks.wind(pen, @wind_from, game.is_looking_ahead, seconds)
 }
 
 fn spot_under(event: PointerEvent) -> Point {
@@ -117,12 +123,24 @@ pub view RanchMap() {
       on.click={click(event)}
     ></canvas>
   </div>
+  if game.is_looking_ahead { <ForecastLabel/> }
   <p class="caption" role="status">
     if game.is_planning and @cursor is some(place) {
-      "{words.patch(game.now.land[place], @reached[place])}"
+      "{words.patch(@land[place], @reached[place])}"
     } else {
       <Legend/>
     }
+  </p>
+}
+
+view ForecastLabel() {
+  live hens = game.forecast.after.hens().with_noun("hen", "hens")
+  live nests = @preview.nests.size.with_noun("nest", "nests")
+  live covered = @preview.nests.count(nest => nest.nursery is not none)
+
+  <p class="forecast-label" role="status">
+    <b>"Forecast for next spring, {words.assuming(game.forecast.rain)}"</b>
+    <span>"{@hens} and {@nests}, {@covered} with chick cover"</span>
   </p>
 }
 

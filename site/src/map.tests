@@ -1,7 +1,7 @@
 import json
 import test_tabs { BrowserTab, css, wait }
 
-import ./helpers { open_ranch, point_at_patch, shade_of }
+import ./helpers { nests_seen, open_ranch, point_at_patch, shade_of }
 import ./rules/habitat { Hill }
 import ./rules/plan { Job }
 import ./rules/saved { Saved }
@@ -99,22 +99,6 @@ test "in a west wind, the arrow's head is at its east end" {
   wait(1s)
   spots = [37.0, 51.0].map(x => helpers.on_screen(tab, layout.point(x, 40.0)))
   expect spots.map(spot => tab.color_at(css("#map"), spot.x, spot.y).r < 128) == [false, true]
-}
-
-// Counts the clutches of eggs in a patch, from its pixels. One clutch is under 15 units across.
-fn nests_seen(tab: BrowserTab, column: Int, row: Int) -> Int {
-  scale = tab.bounding_box(css("#map")).width / layout.width
-  var clutches = List<layout.Point>()
-  for down in -8..=8 {
-    for across in -10..=10 {
-      spot = layout.center(grid.at(column, row)) + layout.point(F64(across), F64(down)) * 3.0
-      color = tab.color_at(css("#map"), spot.x * scale, spot.y * scale)
-      if (color.r, color.g, color.b) != (255, 248, 228) { continue }
-      if clutches.all(it => (it.x - spot.x).hypot(it.y - spot.y) > 15.0) { clutches.push(spot) }
-    }
-  }
-
-  clutches.size
 }
 
 test "all eight of the first year's nests can be seen, in the plan and in May" {

@@ -2,7 +2,7 @@
 import ./fire { Spread }
 import ./flock { Census, Counts }
 import ./grid { Place, place_count }
-import ./habitat { Hill }
+import ./habitat { Hill, Nest }
 import ./herd { Meal, months_on_grass }
 import ./land { Land, Patch, first_spring }
 import ./plan { Job, Plan, price_of }
@@ -27,6 +27,13 @@ pub data Ranch {
 
 pub fn Ranch.weather(self) -> Weather { seasons.weather(@seed, @year) }
 pub fn Ranch.is_over(self) -> Bool { @year > last_year or @cash < 0 }
+
+pub fn Ranch.hens(self) -> Int { @birds.sum(birds => Int(habitat.hens_among(birds))) }
+
+// The nests that the hens would make if no work were done.
+pub fn Ranch.nests(self) -> List<Nest> {
+  Hill.all.flat_map(hill => habitat.nests_on(@land, hill, @birds[Int(hill)]))
+}
 
 pub type Refusal = no_fuel | no_cedars | not_a_hill | has_blind | too_costly | game_over
 

@@ -7,23 +7,22 @@ import ./brush { Pen }
 import ./layout { height, width }
 import ./terrain
 
-const fade_seconds = 0.45
-
 pub type LandLayer {
   older: HTMLCanvasElement,
   newer: HTMLCanvasElement,
+  fade_seconds: F64,
   painted: Land? = none,
   fade_ends: F64 = 0.0,
 }
 
-pub fn LandLayer.new() -> LandLayer {
-  LandLayer { older: document.create_element("canvas"), newer: document.create_element("canvas") }
+pub fn LandLayer.new(fade_seconds: F64 = 0.45) -> LandLayer {
+  LandLayer { older: document.create_element("canvas"), newer: document.create_element("canvas"), fade_seconds }
 }
 
 pub fn LandLayer.draw(edit self, pen: Pen, land: Land, seconds: F64) {
   if @painted is some(painted) and painted != land {
     (@older, @newer) = (@newer, @older)
-    @fade_ends = seconds + fade_seconds
+    @fade_ends = seconds + @fade_seconds
     @paint(land, pen.canvas)
   } else if @painted is none or @newer.width != pen.canvas.width {
     @paint(land, pen.canvas)
@@ -31,7 +30,7 @@ pub fn LandLayer.draw(edit self, pen: Pen, land: Land, seconds: F64) {
 
   if seconds < @fade_ends {
     pen.draw_image(@older, 0, 0, width, height)
-    pen.global_alpha = max(1.0 - (@fade_ends - seconds) / fade_seconds, 0.0)
+    pen.global_alpha = max(1.0 - (@fade_ends - seconds) / @fade_seconds, 0.0)
   }
 
   pen.draw_image(@newer, 0, 0, width, height)

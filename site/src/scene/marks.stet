@@ -93,7 +93,8 @@ pub fn out_of_reach(pen: Pen, place: Place) {
   })
 }
 
-pub fn wind(pen: Pen, from: Direction, seconds: F64) {
+// Over next spring's land, the wind has to say that it isn't next spring's.
+pub fn wind(pen: Pen, from: Direction, is_looking_ahead: Bool, seconds: F64) {
   oval(pen, "rgb(255 250 238 / 0.9)", 44.0, 44.0, 26.0, 26.0)
   heading = layout.middle_of(from) * -1.0
   placed(pen, point(44.0, 44.0), 1.0, false, () => {
@@ -107,4 +108,5 @@ pub fn wind(pen: Pen, from: Direction, seconds: F64) {
   pen.text_align = :left
   pen.fill_style = "#1f3644"
   pen.fill_text("Wind from the {from.name}", 80, 50)
+  if is_looking_ahead { pen.fill_text("this spring", 80, 71) }
 }

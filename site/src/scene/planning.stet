@@ -1,8 +1,9 @@
 // The map as it looks while a year is being planned.
 import ../rules/fire { Spread }
-import ../rules/grid { Place }
+import ../rules/grid { Place, place_count }
 import ../rules/habitat { Hill, Nest }
 import ../rules/herd
+import ../rules/land { Land }
 import ../rules/plan { Job }
 import ../rules/ranch { Year }
 import ./brush { Pen }
@@ -22,19 +23,36 @@ pub data Preview {
   blinds: List<Hill>,
 }
 
-pub fn preview(year: Year) -> Preview {
-  var out_of_reach = List<Place>()
-  for place, is_reached in herd.reach(year.spring) {
-    if not is_reached and year.spring[place].terrain == :prairie { out_of_reach.push(place) }
+fn out_of_reach(land: Land) -> List<Place> {
+  var places = List<Place>()
+  for place, is_reached in herd.reach(land) {
+    if not is_reached and land[place].terrain == :prairie { places.push(place) }
   }
 
+  places
+}
+
+pub fn preview(year: Year) -> Preview {
   Preview {
     fires: year.fires,
     jobs: year.plan.jobs,
-    out_of_reach,
+    out_of_reach: out_of_reach(year.spring),
     grazed: Set.of(year.summer.flat_map(month => month.meals.map(meal => meal.place))),
     nests: year.census.nests(),
     leks: wildlife.leks(year.spring, year.before.birds),
+    blinds: year.after.blinds,
+  }
+}
+
+// The ranch at the next count, with the marks of the jobs that lead there.
+pub fn next_spring(year: Year) -> Preview {
+  Preview {
+    fires: List.filled(place_count, none),
+    jobs: year.plan.jobs,
+    out_of_reach: out_of_reach(year.after.land),
+    grazed: Set(),
+    nests: year.after.nests(),
+    leks: wildlife.leks(year.after.land, year.after.birds),
     blinds: year.after.blinds,
   }
 }
