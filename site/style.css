@@ -32,7 +32,7 @@ small, .hint { color: var(--faded); }
   display: grid;
   grid-template-columns: minmax(0, 1fr) 20.5rem;
   gap: 0.6rem 1rem;
-  max-width: max(70rem, (100dvh - 15rem) * 1000 / 640 + 23.5rem);
+  max-width: max(70rem, (100dvh - 17rem) * 1000 / 640 + 23.5rem);
   margin: 0 auto;
   padding: 0.6rem 1rem;
 }
@@ -61,7 +61,9 @@ small, .hint { color: var(--faded); }
 .swatch-medium { background: #4f8a3f; }
 .swatch-tall { background: #c4954b; }
 
-.choices { display: flex; flex-flow: row wrap; justify-content: space-between; align-items: center; gap: 0.3rem; margin: 0; padding: 0; border: 0; }
+.choices { display: flex; flex-flow: row wrap; justify-content: space-between; align-items: center; gap: 0.3rem; margin: -0.4rem 0 0; padding: 0; border: 0; }
+.choices > small { margin-inline: auto 0.2rem; }
+.choices .segmented { background: var(--rule); }
 
 /* The hills' cards */
 .hills { display: grid; grid-template-columns: repeat(4, 1fr); gap: 0.5rem; }
@@ -71,10 +73,13 @@ small, .hint { color: var(--faded); }
 .hills h2 { font-size: clamp(0.75rem, 8.2cqi, 1.1rem); }
 .hills .count { font-size: clamp(0.72rem, 7.4cqi, 1rem); white-space: nowrap; }
 .at-risk .count b { color: var(--ember); }
-.hills ul { display: grid; gap: 0.15rem; margin: 0.3rem 0 0; padding: 0; font-size: min(0.85rem, 8cqi); }
-.hills li { display: flex; align-items: center; margin: 0; }
-.hills li svg { flex: none; margin-inline-start: auto; color: var(--ember); }
-.hills .met svg { color: var(--leaf); }
+.hills .needs { margin-top: 0.15rem; border: 0; border-radius: 0; background: none; }
+.needs :is(table, thead, tr) { background: none; }
+.hills .needs :is(td, th) { height: auto; min-width: 0; padding: 0.05rem 0; border: 0; background: none; box-shadow: none; font-size: min(0.85rem, 7.2cqi); text-align: center; }
+.hills .needs thead th { color: var(--faded); font-size: min(0.72rem, 6.1cqi); line-height: 1.1; white-space: normal; }
+.hills .needs tr > :first-child { width: 60%; font-weight: 400; text-align: start; }
+.amount { color: var(--ember); font-weight: 700; }
+.amount.met { color: var(--leaf); }
 
 /* The panel beside the map */
 .panel {

@@ -49,6 +49,33 @@ test "a year can be played on a phone" {
   tab.click("On to year 2")
 }
 
+test "at 1280 by 800, the map, its choices, the cards and Run the year are in view together" {
+  tab = open_ranch()
+  tab.resize(1280, 800)
+  helpers.plan_the_opening(tab)
+  tab.press("n")
+
+  // This patch has the longest description.
+  helpers.point_at_patch(tab, 9, 1)
+  for part in [css(".top"), css("#map"), css(".choices"), css(".hills"), css(".go")] {
+    box = tab.bounding_box(part)
+    expect box.y >= 0.0 and box.y + box.height <= 800.0 and box.x + box.width <= 1280.0
+  }
+}
+
+test "on a phone, both choices are in view with the map, and the cards are whole" {
+  tab = open_ranch()
+  tab.resize(360, 740)
+  for choice in ["Next spring", "Ordinary"] { tab.click(choice) }
+
+  (map, choices) = (tab.bounding_box(css("#map")), tab.bounding_box(css(".choices")))
+  expect map.y >= 0.0 and choices.y + choices.height <= 740.0
+  expect not tab.overflows_horizontally(css("html"))
+  frame = tab.bounding_box(css(".hills article:last-child .needs"))
+  last_column = tab.bounding_box(css(".hills article:last-child thead th:last-child"))
+  expect last_column.x + last_column.width <= frame.x + frame.width + 0.5
+}
+
 test "clicking about at random breaks nothing" {
   set_time_limit(240s)
   open_ranch().run_random_steps(60)

@@ -21,6 +21,7 @@ pub view Choices() {
         </button>
       }
     </div>
+    <small class="wide-only" aria-hidden="true">"The summer’s rain"</small>
     <div class="segmented" role="group" aria-label="The summer’s rain">
       for rain in Rain.all {
         <button

@@ -1,21 +1,44 @@
-// A card for each hill, which says whether the plan gives its birds what they need.
-import icons { Icon }
+// A card for each hill, which says whether the plan gives its birds what they need, this
+// spring and next.
+import fields
+import extra/data_table
 
 import ./rules/land { Cover }
 import ./rules/ranch { Year }
 import ./rules/seasons { Rain }
-import ./rules/survey { Stage, Survey }
-
-table stage_words(stage: Stage) -> Str {
-  :missing      => "Nowhere to dance"
-  :will_be_lost => "Losing its ground"
-  :ready        => "Room to dance"
-}
+import ./rules/survey { Survey }
 
 table condition(rain: Rain) -> Str {
   :dry      => "if the summer is dry"
   :ordinary => "if the rain is ordinary"
   :wet      => "if the summer is wet"
+}
+
+// How much a hill has of one thing that its birds need, and the grass that gives it.
+data Need { name: Text, cover: Cover, this_spring: Int, next_spring: Int }
+Need is fields.Fields
+
+const columns = [
+  ("name", "Habitat"), ("this_spring", "This spring"), ("next_spring", "Next spring"),
+].map(((field, label)) => data_table.column(field, label, sortable: false))
+
+fn needs(found: Survey) -> List<Need> {
+  (now, next) = (found.this_spring, found.next_spring)
+  [
+    Need {
+      name: "Dancing ground",
+      cover: :short,
+      this_spring: Int(now.has_stage),
+      next_spring: Int(next.has_stage),
+    },
+    Need { name: "Nest sites", cover: :tall, this_spring: now.sites, next_spring: next.sites },
+    Need {
+      name: "By chick cover",
+      cover: :medium,
+      this_spring: now.good_sites,
+      next_spring: next.good_sites,
+    },
+  ]
 }
 
 pub view HillCards(forecast: Year) {
@@ -25,7 +48,9 @@ pub view HillCards(forecast: Year) {
 }
 
 view HillCard(found: Survey, rain: Rain) {
-  <article class.at-risk={found.birds > 0 and found.stage != :ready}>
+  live table = data_table.table(needs(found), need => need.name, columns)
+
+  <article class.at-risk={found.birds > 0 and not found.next_spring.has_stage}>
     <header>
       <h2>{found.hill.title}</h2>
       <span
@@ -36,22 +61,22 @@ view HillCard(found: Survey, rain: Rain) {
         "{found.birds} → " <b>{found.expected}</b>
       </span>
     </header>
-    <ul>
-      <Need cover={:short} is_met={found.stage == :ready}>{stage_words(found.stage)}</Need>
-      <Need cover={:tall} is_met={found.sites > 0}>
-        {found.sites.with_noun("nest site", "nest sites")}
-      </Need>
-      <Need cover={:medium} is_met={found.good_sites > 0}>"{found.good_sites} by chick cover"</Need>
-    </ul>
+    <data_table.Table table={@table} label={found.hill.title} cards={false} class="needs">
+      view cell(row, field) {
+        match field {
+          "this_spring" => <Amount cover={row.cover} amount={row.this_spring}/>
+          "next_spring" => <Amount cover={row.cover} amount={row.next_spring}/>
+          else => { <Swatch cover={row.cover}/>{row.name} }
+        }
+      }
+    </data_table.Table>
   </article>
 }
 
-view Need(cover: Cover, is_met: Bool, children: view()) {
-  <li class.met={is_met}>
-    <Swatch cover={cover}/>
-    children()
-    if is_met { <Icon name={icons.check}/> } else { <Icon name={icons.x}/> }
-  </li>
+view Amount(cover: Cover, amount: Int) {
+  <span class="amount" class.met={amount > 0}>
+    if cover != :short { "{amount}" } else if amount > 0 { "Yes" } else { "No" }
+  </span>
 }
 
 pub view Swatch(cover: Cover) {

@@ -1,7 +1,7 @@
 import json
 import test_tabs { BrowserTab, css, wait }
 
-import ./helpers { click_patch, open_ranch }
+import ./helpers { birds_expected, cards, click_patch, open_ranch, plan_the_opening }
 import ./rules/draft { Draft }
 import ./rules/grid { at }
 import ./rules/plan { Plan, job_at }
@@ -14,17 +14,33 @@ test "the cards warn of a lost dancing ground until a burn saves it" {
   tab = open_ranch()
   expect tab.texts(css(".hills .count")) == ["10 → 0", "0 → 0", "6 → 0", "0 → 0"]
   expect tab.texts(css(".at-risk h2")) == ["Bluestem Knob", "Coyote Mound"]
+  expect cards(tab)[0] == "Yes 9/6, No 0/0"
   click_patch(tab, 7, 6)
   expect tab.has_text(css(".advice"), "Bluestem Knob will lose its dancing ground.")
 
   // At Bluestem Knob, 17 chicks join 10 birds, winter takes 11, and 2 move in.
   click_patch(tab, 2, 4)
   expect tab.texts(css(".hills .count"))[0] == "10 → 18"
-  expect tab.texts(css(".hills li"))[..6] == [
-    "Room to dance", "5 nest sites", "4 by chick cover",
-    "Nowhere to dance", "0 nest sites", "0 by chick cover",
-  ]
+  expect cards(tab)[..2] == ["Yes 5/4, Yes 7/3", "No 0/0, No 0/0"]
   expect tab.count(css(".at-risk")) == 0
+}
+
+test "each card gives both springs in the chosen rain, whichever map is showing" {
+  set_time_limit(120s)
+  tab = open_ranch()
+  plan_the_opening(tab)
+  expect tab.texts(css(".hills article:first-child thead th"))[1..]
+    == ["This spring", "Next spring"]
+  for spring in ["This spring", "Next spring"] {
+    tab.click(spring)
+    tab.click("Ordinary")
+    expect cards(tab)
+      == ["Yes 5/4, Yes 7/3", "Yes 3/2, Yes 3/0", "Yes 10/0, Yes 6/4", "Yes 3/0, Yes 3/0"]
+    expect birds_expected(tab) == ["18", "0", "7", "0"]
+    tab.click("Dry")
+    expect cards(tab)
+      == ["Yes 5/4, Yes 11/0", "Yes 3/2, Yes 3/0", "Yes 10/0, Yes 10/0", "Yes 3/0, Yes 3/0"]
+  }
 }
 
 test "the keyboard can find out what a card's two figures mean" {

@@ -2,41 +2,45 @@
 import ./draft { Draft }
 import ./flock
 import ./habitat { Hill }
+import ./land { Land }
 import ./plan { Work }
 import ./ranch { Ranch, Year, last_year, price_of_a_seat, seats_in_a_blind }
 
-pub type Stage = missing | will_be_lost | ready
+// What a hill offers the birds in one spring.
+pub data Offer { has_stage: Bool, sites: Size, good_sites: Int }
 
-// The nest sites are this spring's, and the stage is next spring's.
+fn offer(land: Land, hill: Hill) -> Offer {
+  claim result.has_stage == flock.has_stage(land, hill)
+
+  ground = habitat.ground_on(land, hill)
+  Offer {
+    has_stage: ground is not none,
+    sites: ground?.sites.size else 0,
+    good_sites: ground?.good_sites() else 0,
+  }
+}
+
+// This spring's offer is after the plan's work, and next spring's is before any.
 pub data Survey {
   key hill: Hill,
-  birds: Int,
-  expected: Int,
-  stage: Stage,
-  sites: Int,
-  good_sites: Int,
+  birds: Size,
+  expected: Size,
+  this_spring: Offer,
+  next_spring: Offer,
   has_blind: Bool,
 }
 
 pub fn surveys(year: Year) -> List<Survey> { Hill.all.map(hill => survey(year, hill)) }
 
 fn survey(year: Year, hill: Hill) -> Survey {
-  ground = habitat.ground_on(year.spring, hill)
   Survey {
     hill,
     birds: year.before.birds[Int(hill)],
     expected: year.after.birds[Int(hill)],
-    stage: stage_of(ground is not none, flock.has_stage(year.after.land, hill)),
-    sites: ground?.sites.size else 0,
-    good_sites: ground?.good_sites() else 0,
+    this_spring: offer(year.spring, hill),
+    next_spring: offer(year.after.land, hill),
     has_blind: year.after.blinds.has(hill),
   }
-}
-
-table stage_of(this_spring: Bool, next_spring: Bool) -> Stage {
-  _     | true  => :ready
-  true  | false => :will_be_lost
-  false | false => :missing
 }
 
 pub type Advice =
@@ -75,8 +79,8 @@ pub fn advice(ranch: Ranch, drafted: Draft) -> Advice {
   if year.before.year >= last_year - 1 and year.plan.costs().blinds > 0 { return :blind_too_late }
   if year.fires.all(hour => hour is none) { return :light_a_fire }
   homes = surveys(year).filter(it => it.birds > 0)
-  if homes.first_where(it => it.stage != :ready) is some(home) { return :keep_stage(home.hill) }
-  if homes.first_where(it => it.sites == 0) is some(home) { return :leave_tall_grass(home.hill) }
+  if homes.first_where(it => not it.next_spring.has_stage) is some(home) { return :keep_stage(home.hill) }
+  if homes.first_where(it => it.this_spring.sites == 0) is some(home) { return :leave_tall_grass(home.hill) }
   if year.plan.bunches > draft.bunches_fed(year.before, year.plan.jobs) { return :too_many_steers }
   if year.profit() < 0 and year.plan.steers() < steers_to_break_even { return :too_few_steers }
 
@@ -85,6 +89,6 @@ pub fn advice(ranch: Ranch, drafted: Draft) -> Advice {
     return :build_a_blind(home.hill)
   }
 
-  if homes.first_where(it => it.good_sites == 0) is some(home) { return :grow_a_nursery(home.hill) }
+  if homes.first_where(it => it.this_spring.good_sites == 0) is some(home) { return :grow_a_nursery(home.hill) }
   if year.after.birds.sum() == 0 { :bring_birds_back } else { :all_is_well }
 }
