@@ -49,12 +49,27 @@ pub fn loss(lost: Loss) -> Text {
   }
 }
 
+fn summers(rains: [Rain]) -> Text {
+  names = rains.map(amount => amount.name)
+  last = names.last() else panic("a warning names at least one rain")
+  listed = if names.size == 1 { "{last}" } else { "{names[..names.size - 1].join(", ")} or {last}" }
+  "{if rains[0] == :ordinary { "an" } else { "a" }} {listed} summer"
+}
+
+expect summers([:wet]) == "a wet summer"
+expect summers([:ordinary, :wet]) == "an ordinary or wet summer"
+expect summers(Rain.all) == "a dry, ordinary or wet summer"
+
 pub fn advice(given: Advice) -> Text {
   match given {
     :blind_too_late => "There aren’t enough springs left for a new blind’s visitors to pay for it."
+    :debt(rains) =>
+      "This plan would end the year in debt in {summers(rains)}, and the bank would take the ranch."
     :light_a_fire => "Start with a burn. Light it so that it runs onto a hill where birds dance, and the steers will keep that grass short."
     :keep_stage(hill) => "{hill.title} will lose its dancing ground. Burn part of that hill, clear of cedars, and have steers graze it short."
     :leave_tall_grass(hill) => "The hens at {hill.title} have nowhere to nest. They need tall grass within two patches of the dancing ground."
+    :stage_at_risk(hill, rains) => "{hill.title} would lose its dancing ground in {summers(rains)}. It needs steers on its burn to keep the grass short."
+    :no_nests_next_spring(hill) => "The hens at {hill.title} will have nowhere to nest next spring. Spare some grass within two patches of where they’ll dance."
     :too_many_steers =>
       "That’s more steers than the burns will feed. The rest will eat older grass, and gain less."
     :too_few_steers =>

@@ -3,8 +3,9 @@ import ./draft { Draft }
 import ./flock
 import ./habitat { Hill }
 import ./land { Land }
-import ./plan { Work }
+import ./plan { Plan, Work }
 import ./ranch { Ranch, Year, last_year, price_of_a_seat, seats_in_a_blind }
+import ./seasons { Rain }
 
 // What a hill offers the birds in one spring.
 pub data Offer { has_stage: Bool, sites: Size, good_sites: Int }
@@ -45,9 +46,12 @@ fn survey(year: Year, hill: Hill) -> Survey {
 
 pub type Advice =
   | blind_too_late
+  | debt(List<Rain>)
   | light_a_fire
   | keep_stage(Hill)
   | leave_tall_grass(Hill)
+  | stage_at_risk(Hill, List<Rain>)
+  | no_nests_next_spring(Hill)
   | too_many_steers
   | too_few_steers
   | grow_a_nursery(Hill)
@@ -60,27 +64,77 @@ const steers_to_break_even = 140
 const birds_worth_a_blind = 10
 const years_to_repay_a_blind = 3
 
+spec fn ends_in_debt(ranch: Ranch, plan: Plan, rain: Rain) -> Bool {
+  ranch.project(plan, rain).after.cash < 0
+}
+
+spec fn drives_birds_off(ranch: Ranch, plan: Plan, rain: Rain, hill: Hill) -> Bool {
+  ranch.birds[Int(hill)] > 0 and not flock.has_stage(ranch.project(plan, rain).after.land, hill)
+}
+
 // It isn't told which rain the player is looking at, so that can't change it.
 pub fn advice(ranch: Ranch, drafted: Draft) -> Advice {
-  spec expected = ranch.project(drafted.plan_for(ranch), :ordinary).after
+  spec planned = drafted.plan_for(ranch)
+  spec expected = ranch.project(planned, :ordinary).after
 
   // A new blind is warned against just when it would lose money, even with every seat taken.
   spec most_takings = (last_year - ranch.year) * seats_in_a_blind * price_of_a_seat
   claim (result == :blind_too_late)
     == (most_takings < Work.blind.price and any job in drafted.jobs { job.work == :blind })
 
-  // No plan is called sound if it leaves no birds, or drives them off a hill.
-  claim result != :all_is_well or expected.birds.sum() > 0
-  claim result != :all_is_well or every hill: Hill {
-    ranch.birds[Int(hill)] == 0 or flock.has_stage(expected.land, hill)
+  // Only that comes before a debt. Both warnings name just the rains that would do the harm.
+  claim result == :blind_too_late
+    or (result is :debt(_)) == any rain: Rain { ends_in_debt(ranch, planned, rain) }
+  claim if result is :debt(rains) {
+    every rain: Rain { rains.has(rain) == ends_in_debt(ranch, planned, rain) }
   }
 
-  year = ranch.project(drafted.plan_for(ranch), :ordinary)
-  if year.before.year >= last_year - 1 and year.plan.costs().blinds > 0 { return :blind_too_late }
+  claim if result is :stage_at_risk(hill, rains) {
+    not rains.is_empty() and not rains.has(:ordinary) and every rain: Rain {
+      rains.has(rain) == drives_birds_off(ranch, planned, rain, hill)
+    }
+  }
+
+  claim if result is :no_nests_next_spring(hill) {
+    ranch.year < 10 and expected.birds[Int(hill)] >= 2 and offer(expected.land, hill).sites == 0
+  }
+
+  // No plan is called sound if it leaves no birds, or if any rain would bring debt or drive the
+  // birds off a hill.
+  claim result != :all_is_well or expected.birds.sum() > 0
+  claim result != :all_is_well or every rain: Rain {
+    not ends_in_debt(ranch, planned, rain)
+      and every hill: Hill { not drives_birds_off(ranch, planned, rain, hill) }
+  }
+
+  plan = drafted.plan_for(ranch)
+  if ranch.year >= last_year - 1 and plan.costs().blinds > 0 { return :blind_too_late }
+
+  outcomes = Rain.all.map(rain => ranch.project(plan, rain))
+  ruinous = Rain.all.filter(rain => outcomes[Int(rain)].after.cash < 0)
+  if not ruinous.is_empty() { return :debt(ruinous) }
+
+  year = outcomes[Int(Rain.ordinary)]
   if year.fires.all(hour => hour is none) { return :light_a_fire }
-  homes = surveys(year).filter(it => it.birds > 0)
-  if homes.first_where(it => not it.next_spring.has_stage) is some(home) { return :keep_stage(home.hill) }
-  if homes.first_where(it => it.this_spring.sites == 0) is some(home) { return :leave_tall_grass(home.hill) }
+  hills = surveys(year)
+  homes = hills.filter(it => it.birds > 0)
+  if homes.first_where(it => not it.next_spring.has_stage) is some(home) {
+    return :keep_stage(home.hill)
+  }
+
+  if homes.first_where(it => it.this_spring.sites == 0) is some(home) {
+    return :leave_tall_grass(home.hill)
+  }
+
+  for home in homes {
+    risky = Rain.all.filter(rain => not flock.has_stage(outcomes[Int(rain)].after.land, home.hill))
+    if not risky.is_empty() { return :stage_at_risk(home.hill, risky) }
+  }
+
+  nestless =
+    hills.first_where(it => habitat.hens_among(it.expected) > 0 and it.next_spring.sites == 0)
+  if nestless is some(found) and ranch.year < last_year { return :no_nests_next_spring(found.hill) }
+
   if year.plan.bunches > draft.bunches_fed(year.before, year.plan.jobs) { return :too_many_steers }
   if year.profit() < 0 and year.plan.steers() < steers_to_break_even { return :too_few_steers }
 
@@ -89,6 +143,9 @@ pub fn advice(ranch: Ranch, drafted: Draft) -> Advice {
     return :build_a_blind(home.hill)
   }
 
-  if homes.first_where(it => it.this_spring.good_sites == 0) is some(home) { return :grow_a_nursery(home.hill) }
+  if homes.first_where(it => it.this_spring.good_sites == 0) is some(home) {
+    return :grow_a_nursery(home.hill)
+  }
+
   if year.after.birds.sum() == 0 { :bring_birds_back } else { :all_is_well }
 }

@@ -1,5 +1,6 @@
 import ./draft { Draft }
 import ./grid { at }
+import ./helpers
 import ./plan { job_at }
 import ./ranch { Ranch }
 
@@ -38,4 +39,35 @@ test "once the birds have gone, a plan that brings none back isn't called sound"
   draft = Draft { jobs: [job_at(:long_burn, at(6, 4)), job_at(:long_burn, at(3, 8))] }
   expect empty.project(draft.plan_for(empty), :ordinary).after.birds.sum() == 0
   expect advice_on(draft, ranch: empty) == :bring_birds_back
+}
+
+test "a debt comes before all advice but a late blind's, and $0 isn't one" {
+  expect advice_on(Draft {}, ranch: Ranch { seed: 1, cash: 12_000 }) == :light_a_fire
+  expect advice_on(Draft {}, ranch: Ranch { seed: 1, cash: 11_999 })
+    == :debt([:dry, :ordinary, :wet])
+  blind = Draft { jobs: [job_at(:blind, at(2, 2))] }
+  expect advice_on(blind, ranch: Ranch { seed: 1, year: 9, cash: 6000 }) == :blind_too_late
+}
+
+test "a dancing ground that the rain could take is warned of only where there are birds" {
+  draft = Draft { jobs: [west], bunches: 5 }
+  expect advice_on(draft) == :stage_at_risk(:coyote, [:wet])
+  expect advice_on(draft, ranch: Ranch { seed: 1, birds: [10, 0, 0, 0] }) == :too_few_steers
+}
+
+test "next spring's nests are warned of only if there'll be a hen, and a year to nest in" {
+  // The hens nest in the one tall patch, and then its saplings become trees.
+  var ranch = Ranch { seed: 1, land: helpers.prairie(3), birds: [10, 0, 0, 0] }
+  for edit patch in ranch.land { patch.terrain = :rock }
+
+  ranch.land[at(1, 2)].terrain = :water
+  ranch.land[at(2, 2)] = land.Patch { grass: 20 }
+  ranch.land[at(4, 2)] = land.Patch { grass: 20, saplings: 2 }
+  draft = Draft { jobs: [job_at(:short_burn, at(2, 2))], bunches: 1 }
+  expect advice_on(draft, ranch: ranch) == :no_nests_next_spring(:bluestem)
+  expect advice_on(draft, ranch: Ranch { ..ranch, birds: [2, 0, 0, 0] }) == :too_few_steers
+  expect advice_on(draft, ranch: Ranch { ..ranch, birds: [3, 0, 0, 0] })
+    == :no_nests_next_spring(:bluestem)
+  expect advice_on(draft, ranch: Ranch { ..ranch, year: 9 }) == :no_nests_next_spring(:bluestem)
+  expect advice_on(draft, ranch: Ranch { ..ranch, year: 10 }) == :too_few_steers
 }
