@@ -1,7 +1,9 @@
 // The advice that looks ahead, as the player meets it.
-import test_tabs { BrowserTab, css }
+import test_tabs { BrowserTab, css, wait }
 
 import ./helpers { birds_expected, cards, click_patch, open_ranch, open_save, plan_the_opening }
+import ./rules/grid { at }
+import ./scene/layout { point }
 
 with test_tabs
 
@@ -55,4 +57,35 @@ test "a debt that only a dry summer would bring is warned of, and comes" {
   helpers.run_to_dawn(tab)
   tab.click("See how you did")
   expect tab.is_visible("The bank takes the ranch") and helpers.standing(tab)[1] == "−$350"
+}
+
+// Whether the yellow arrow is over each of the stands at (8, 3), (9, 4) and (6, 5).
+fn arrows(tab: BrowserTab) -> List<Bool> {
+  wait(300ms)
+  [at(8, 3), at(9, 4), at(6, 5)].map(place => {
+    spot = helpers.on_screen(tab, layout.center(place) - point(0.0, 18.0))
+    color = tab.color_at(css("#map"), spot.x, spot.y)
+    (color.r, color.g, color.b) == (255, 225, 26)
+  })
+}
+
+test "the stand that would add the most nest sites is pointed out, on either map" {
+  set_time_limit(120s)
+  tab = open_ranch()
+  tab.click(each("This spring", "Next spring"))
+  plan_the_opening(tab)
+  expect arrows(tab) == [false, false, false]
+  tab.click("Build a blind")
+  click_patch(tab, 2, 2)
+  expect advice(tab).contains("would add 3 nest sites") and arrows(tab) == [true, false, false]
+  tab.click("Dry")
+  expect advice(tab).contains("would add 3 nest sites") and arrows(tab) == [true, false, false]
+
+  for button in ["Ordinary", "Clear cedars"] { tab.click(button) }
+
+  click_patch(tab, 8, 3)
+  expect cards(tab)[1].ends_with(", Yes 6/3") and birds_expected(tab)[1] == "2"
+  expect advice(tab).contains("would add 2 nest sites") and arrows(tab) == [false, true, false]
+  click_patch(tab, 9, 4)
+  expect tab.is_visible("230 head") and cards(tab)[3].ends_with(", Yes 5/4")
 }

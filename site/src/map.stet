@@ -33,6 +33,7 @@ live land = if game.phase is :watching(act) {
 
 live preview = if game.is_looking_ahead { planning.next_spring(game.forecast) } else { planning.preview(game.forecast) }
 live reached = herd.reach(if game.is_looking_ahead { @land } else { game.forecast.spring })
+live suggested: Place? = if game.advice is :clear_a_stand(stand) { stand.place } else { none }
 live wind_from = game.now.weather().wind_from
 live fire_at_cursor = @cursor.map(place => game.now.fires([job_at(game.tool, place)]))
 
@@ -62,7 +63,7 @@ fn animate(canvas: HTMLCanvasElement) {
 
 fn draw_plan(pen: Pen, seconds: F64) {
   if not @was_tapped and @fire_at_cursor is some(fires) { marks.possible_burn(pen, fires) }
-  @preview.draw(pen, seconds)
+  @preview.draw(pen, @suggested, seconds)
   if @cursor is some(place) { marks.cursor(pen, place) }
   marks.wind(pen, @wind_from, game.is_looking_ahead, seconds)
 }

@@ -6,7 +6,6 @@ import ./rules/draft
 import ./rules/herd { Bunches, most_bunches, steers_in_bunch }
 import ./rules/plan { Work, cost_of_a_steer }
 import ./rules/ranch { land_payment }
-import ./rules/survey
 import ./words { dollars, signed_dollars }
 
 pub view Planner() {
@@ -17,7 +16,7 @@ pub view Planner() {
     if game.refusal is some(reason) {
       "{words.refusal(reason)}"
     } else {
-      "{words.advice(survey.advice(game.now, game.drafted))}"
+      "{words.advice(game.advice)}"
     }
   </p>
   <button class="primary go" disabled={game.refusal is not none} on.click={game.run_year()}>

@@ -74,6 +74,7 @@ pub fn advice(given: Advice) -> Text {
       "That’s more steers than the burns will feed. The rest will eat older grass, and gain less."
     :too_few_steers =>
       "It takes about 150 steers on fresh burns to cover the land payment. Burn more, and stock it."
+    :clear_a_stand(stand) => "Clearing the cedars under the yellow arrow would add {stand.gain} nest sites next spring, with ordinary rain."
     :grow_a_nursery(hill) => "The chicks at {hill.title} need medium grass beside their nests. Short grass gets there after a summer’s rest."
     :build_a_blind(hill) => "People would pay to see the birds at {hill.title}. A blind there should pay for itself in three springs."
     :bring_birds_back => "The next count will find no birds. Newcomers settle on a hill that has short, tall and medium grass close together."

@@ -1,10 +1,11 @@
 // What a year's forecast means for each hill, and what most needs the rancher's attention.
 import ./draft { Draft }
 import ./flock
+import ./grid { Place, place_count }
 import ./habitat { Hill }
 import ./land { Land }
-import ./plan { Plan, Work }
-import ./ranch { Ranch, Year, last_year, price_of_a_seat, seats_in_a_blind }
+import ./plan { Job, Plan, Work }
+import ./ranch { Ranch, Year, is_allowed, last_year, price_of_a_seat, seats_in_a_blind }
 import ./seasons { Rain }
 
 // What a hill offers the birds in one spring.
@@ -44,6 +45,74 @@ fn survey(year: Year, hill: Hill) -> Survey {
   }
 }
 
+// A stand of cedars, and the nest sites that clearing it would add next spring.
+pub data Stand { place: Place, gain: Int }
+
+const gain_worth_clearing = 2
+
+fn sites_next_spring(ranch: Ranch, plan: Plan) -> Int {
+  land = ranch.project(plan, :ordinary).after.land
+  Hill.all.sum(hill => Int(offer(land, hill).sites))
+}
+
+// The plan after a click on this stand. A matched herd follows the cash and the reach that it
+// leaves.
+fn plan_with_clearing(ranch: Ranch, drafted: Draft, place: Place) -> Plan {
+  Draft { ..drafted, jobs: drafted.jobs + [Job { work: :clearing, place }] }.plan_for(ranch)
+}
+
+spec fn can_clear(ranch: Ranch, drafted: Draft, place: Place) -> Bool {
+  ranch.land[place].terrain == :cedars
+    and not drafted.jobs.has(Job { work: :clearing, place })
+    and is_allowed(ranch, plan_with_clearing(ranch, drafted, place))
+}
+
+spec fn gain_at(ranch: Ranch, drafted: Draft, place: Place) -> Int {
+  sites_next_spring(ranch, plan_with_clearing(ranch, drafted, place))
+    - sites_next_spring(ranch, drafted.plan_for(ranch))
+}
+
+// Places are numbered row by row, so the lowest is the topmost, and of those the leftmost.
+spec fn is_best_stand(ranch: Ranch, drafted: Draft, stand: Stand, among: Int) -> Bool {
+  can_clear(ranch, drafted, stand.place)
+    and stand.gain == gain_at(ranch, drafted, stand.place)
+    and stand.gain >= 2
+    and every other: Place {
+      if other < among and can_clear(ranch, drafted, other) {
+        gain = gain_at(ranch, drafted, other)
+        gain < stand.gain or (gain == stand.gain and stand.place <= other)
+      }
+    }
+}
+
+spec fn has_no_good_stand(ranch: Ranch, drafted: Draft, among: Int) -> Bool {
+  every place: Place {
+    if place < among and can_clear(ranch, drafted, place) { gain_at(ranch, drafted, place) < 2 }
+  }
+}
+
+fn best_stand(ranch: Ranch, drafted: Draft) -> Stand? {
+  claim match result {
+    some(stand) => is_best_stand(ranch, drafted, stand, place_count)
+    none => has_no_good_stand(ranch, drafted, place_count)
+  }
+
+  sites = sites_next_spring(ranch, drafted.plan_for(ranch))
+  var best: Stand? = none
+  for place in 0..place_count {
+    if ranch.land[place].terrain != :cedars or drafted.jobs.has(Job { work: :clearing, place }) {
+      continue
+    }
+
+    plan = plan_with_clearing(ranch, drafted, place)
+    if ranch.refusal(plan) is not none { continue }
+    gain = sites_next_spring(ranch, plan) - sites
+    if gain >= gain_worth_clearing and gain > (best?.gain else 0) { best = Stand { place, gain } }
+  }
+
+  best
+}
+
 pub type Advice =
   | blind_too_late
   | debt(List<Rain>)
@@ -54,6 +123,7 @@ pub type Advice =
   | no_nests_next_spring(Hill)
   | too_many_steers
   | too_few_steers
+  | clear_a_stand(Stand)
   | grow_a_nursery(Hill)
   | build_a_blind(Hill)
   | bring_birds_back
@@ -99,6 +169,10 @@ pub fn advice(ranch: Ranch, drafted: Draft) -> Advice {
     ranch.year < 10 and expected.birds[Int(hill)] >= 2 and offer(expected.land, hill).sites == 0
   }
 
+  claim if result is :clear_a_stand(stand) {
+    ranch.year < 10 and is_best_stand(ranch, drafted, stand, place_count)
+  }
+
   // No plan is called sound if it leaves no birds, or if any rain would bring debt or drive the
   // birds off a hill.
   claim result != :all_is_well or expected.birds.sum() > 0
@@ -141,6 +215,10 @@ pub fn advice(ranch: Ranch, drafted: Draft) -> Advice {
   unwatched = homes.first_where(it => it.expected >= birds_worth_a_blind and not it.has_blind)
   if unwatched is some(home) and year.before.year + years_to_repay_a_blind <= last_year {
     return :build_a_blind(home.hill)
+  }
+
+  if ranch.year < last_year and best_stand(ranch, drafted) is some(stand) {
+    return :clear_a_stand(stand)
   }
 
   if homes.first_where(it => it.this_spring.good_sites == 0) is some(home) {

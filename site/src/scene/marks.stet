@@ -50,6 +50,22 @@ pub fn cursor(pen: Pen, place: Place) {
   brush.stroke(pen, "white", 2.5)
 }
 
+// A ring and an arrow point out the stand that the advice would clear.
+pub fn suggestion(pen: Pen, place: Place) {
+  (yellow, edge) = ("#ffe11a", "#33261a")
+  pen.begin_path()
+  brush.trace_hexagon(pen, center(place))
+  brush.stroke(pen, edge, 8.0)
+  brush.stroke(pen, yellow, 4.5)
+  placed(pen, center(place), 1.0, false, () => {
+    polygon(pen, yellow, [
+      (0.0, -2.0), (-17.0, -22.0), (-7.0, -22.0), (-7.0, -46.0), (7.0, -46.0), (7.0, -22.0), (17.0, -22.0),
+    ])
+    pen.close_path()
+    brush.stroke(pen, edge, 2.0)
+  })
+}
+
 pub fn job(pen: Pen, planned: Job, seconds: F64) {
   placed(pen, center(planned.place), 1.0, false, () => match planned.work {
     :long_burn | :short_burn => torch(pen, seconds)

@@ -57,7 +57,7 @@ pub fn next_spring(year: Year) -> Preview {
   }
 }
 
-pub fn Preview.draw(self, pen: Pen, seconds: F64) {
+pub fn Preview.draw(self, pen: Pen, suggested: Place?, seconds: F64) {
   marks.planned_burn(pen, @fires)
   hills.rims(pen)
   for place in @out_of_reach { marks.out_of_reach(pen, place) }
@@ -71,6 +71,7 @@ pub fn Preview.draw(self, pen: Pen, seconds: F64) {
   hills.blinds(pen, @blinds)
   for lek in @leks { lek.draw(pen, seconds) }
 
+  if suggested is some(place) { marks.suggestion(pen, place) }
   hills.names(pen)
   for job in @jobs { marks.job(pen, job, seconds) }
 }
