@@ -14,6 +14,13 @@ test "the guide greets a new player, but not one who has begun" {
   expect tab.is_visible("To the ranch")
 }
 
+test "Help explains looking ahead, and lists its key" {
+  tab = open_tab("/")
+  tab.click(css("summary"))
+  expect tab.texts(css(".fine-print dt"))[1..5] == ["Next spring", "Rain", "The cards", "Advice"]
+  expect tab.has_text(css(".shortcuts"), "This spring or next")
+}
+
 test "keys pick a tool and undo, but not once the year is running" {
   tab = open_ranch()
   tab.press("2")

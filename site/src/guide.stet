@@ -63,6 +63,31 @@ view FinePrint() {
       "It shows what your plan will do: what burns, where the steers graze and where the hens nest. "
       "Pick a job’s patch again with the same tool to call it off. The arrow keys and Enter work too."
     </dd>
+    <dt>"Next spring"</dt>
+    <dd>
+      "The switch under the map, or N, shows the ranch as your plan would leave it at the next count, with "
+      "the nests that the hens would make if you then did no work. You can go on planning there, but tools "
+      "still work on this spring’s land, in this spring’s wind."
+    </dd>
+    <dt>"Rain"</dt>
+    <dd>
+      "Choose Dry, Ordinary or Wet, and both maps, the cards and the money follow it. If that rain falls, "
+      "next spring is just what you saw. Choosing changes neither your plan, the advice nor the real rain. "
+      "Each year opens on This spring and Ordinary."
+    </dd>
+    <dt>"The cards"</dt>
+    <dd>
+      "Each gives a hill’s birds now and at the next count, and for both springs its dancing ground, its nest "
+      "sites and those by chick cover. This spring’s are after your work, and next spring’s are before any. "
+      "It’s next spring’s that draw newcomers."
+    </dd>
+    <dt>"Advice"</dt>
+    <dd>
+      "It gives the most pressing thing first. It warns if any rain would leave you in debt, or cost a hill’s "
+      "birds their dancing ground. Until year 10, and going by ordinary rain, it also warns if next spring’s "
+      "hens would have no nest site, and puts a yellow arrow on the stand of cedars whose clearing would add "
+      "the most nest sites, if that’s two or more and you can pay for it."
+    </dd>
     <dt>"Fire"</dt>
     <dd>"It runs with the wind, and stops at short grass, water, rock and cedars."</dd>
     <dt>"Cattle"</dt>
