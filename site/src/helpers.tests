@@ -69,7 +69,9 @@ pub fn plan_the_opening(tab: BrowserTab) {
 // Each card as "Yes 5/4, No 0/0": a dancing ground, its nest sites and those by chick cover, for
 // this spring and then next.
 pub fn cards(tab: BrowserTab) -> List<Text> {
-  tab.texts(css(".hills .amount")).chunks(6).map(it => "{it[0]} {it[2]}/{it[4]}, {it[1]} {it[3]}/{it[5]}")
+  tab.texts(css(".hills .amount"))
+    .chunks(6)
+    .map(it => "{it[0]} {it[2]}/{it[4]}, {it[1]} {it[3]}/{it[5]}")
 }
 
 pub fn birds_expected(tab: BrowserTab) -> List<Text> { tab.texts(css(".hills .count b")) }

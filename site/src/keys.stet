@@ -11,10 +11,11 @@ pub const commands: List<Command<Shortcut>> = Work.all.map(work => Command {
   id: Shortcut.pick(work),
   label: words.work(work),
   keys: "{Int(work) + 1}",
-}) + [
-  Command { id: Shortcut.undo, label: "Undo", keys: "mod+z" },
-  Command { id: Shortcut.switch_spring, label: "This spring or next", keys: "n" },
-]
+})
+  + [
+    Command { id: Shortcut.undo, label: "Undo", keys: "mod+z" },
+    Command { id: Shortcut.switch_spring, label: "This spring or next", keys: "n" },
+  ]
 
 var listener = shortcuts.Listener()
 

@@ -31,7 +31,12 @@ live land = if game.phase is :watching(act) {
   game.now.land
 }
 
-live preview = if game.is_looking_ahead { planning.next_spring(game.forecast) } else { planning.preview(game.forecast) }
+live preview = if game.is_looking_ahead {
+  planning.next_spring(game.forecast)
+} else {
+  planning.preview(game.forecast)
+}
+
 live reached = herd.reach(if game.is_looking_ahead { @land } else { game.forecast.spring })
 live suggested: Place? = if game.advice is :clear_a_stand(stand) { stand.place } else { none }
 live wind_from = game.now.weather().wind_from

@@ -241,6 +241,44 @@ pub fn Ranch.run_year(self, plan: Plan) -> Year {
   @project(plan, @weather().rain)
 }
 
+// The nests on next spring's map are the ones that a year without work begins with.
+pub proof fn nests_are_as_foreseen(ranch: Ranch, plan: Plan, rain: Rain) {
+  require plan.jobs.is_empty()
+  require ranch.project(plan, rain).census.nests() returns _ and ranch.nests() returns _
+  claim ranch.project(plan, rain).census.nests() == ranch.nests()
+
+  year = ranch.project(plan, rain)
+  prove every place: Place { year.fires[place] is none }
+  prove every place: Place { year.spring[place] == ranch.land[place] }
+  prove year.spring == ranch.land
+  prove every hill: Hill {
+    year.census.breeding[Int(hill)].nests
+      == habitat.nests_on(ranch.land, hill, ranch.birds[Int(hill)])
+  }
+
+  bred = year.census.breeding
+  prove year.census.nests() == bred[0].nests + bred[1].nests + bred[2].nests + bred[3].nests
+  prove ranch.nests() == bred[0].nests + bred[1].nests + bred[2].nests + bred[3].nests
+}
+
+// The seed decides all the weather, but a forecast depends only on this year's wind and saplings.
+// So it can't give away the real rain or next year's wind.
+pub proof fn forecast_keeps_secrets(ranch: Ranch, other: Ranch, plan: Plan, rain: Rain) {
+  require other == Ranch { ..ranch, seed: other.seed }
+  require other.weather().wind_from == ranch.weather().wind_from
+  require other.weather().luck == ranch.weather().luck
+  require ranch.project(plan, rain) returns _ and other.project(plan, rain) returns _
+  claim other.project(plan, rain).after
+    == Ranch { ..ranch.project(plan, rain).after, seed: other.seed }
+
+  prove other.fires(plan.jobs) == ranch.fires(plan.jobs)
+  prove every place: Place {
+    other.worked(plan.jobs)[place] == ranch.worked(plan.jobs)[place]
+  }
+
+  prove other.worked(plan.jobs) == ranch.worked(plan.jobs)
+}
+
 pub fn bookings(birds: Size) -> Int { min(birds * visitors_a_bird, seats_in_a_blind) }
 
 // What burned is bare and has no saplings, cleared cedars are prairie, and the rest is untouched.

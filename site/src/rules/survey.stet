@@ -100,6 +100,11 @@ fn best_stand(ranch: Ranch, drafted: Draft) -> Stand? {
   sites = sites_next_spring(ranch, drafted.plan_for(ranch))
   var best: Stand? = none
   for place in 0..place_count {
+    invariant match best {
+      some(stand) => stand.place < place and is_best_stand(ranch, drafted, stand, place)
+      none => has_no_good_stand(ranch, drafted, place)
+    }
+
     if ranch.land[place].terrain != :cedars or drafted.jobs.has(Job { work: :clearing, place }) {
       continue
     }
@@ -134,62 +139,95 @@ const steers_to_break_even = 140
 const birds_worth_a_blind = 10
 const years_to_repay_a_blind = 3
 
-spec fn ends_in_debt(ranch: Ranch, plan: Plan, rain: Rain) -> Bool {
-  ranch.project(plan, rain).after.cash < 0
+// What one plan leads to in each rain.
+data Prospects { dry: Year, ordinary: Year, wet: Year }
+
+fn Prospects.after(self, rain: Rain) -> read Ranch {
+  match rain {
+    :dry => @dry.after
+    :ordinary => @ordinary.after
+    :wet => @wet.after
+  }
 }
 
-spec fn drives_birds_off(ranch: Ranch, plan: Plan, rain: Rain, hill: Hill) -> Bool {
-  ranch.birds[Int(hill)] > 0 and not flock.has_stage(ranch.project(plan, rain).after.land, hill)
+spec fn drives_birds_off(before: Ranch, after: Ranch, hill: Hill) -> Bool {
+  before.birds[Int(hill)] > 0 and not flock.has_stage(after.land, hill)
+}
+
+spec fn is_safe(before: Ranch, after: Ranch) -> Bool {
+  after.cash >= 0 and every hill: Hill { not drives_birds_off(before, after, hill) }
+}
+
+spec fn has_nestless_hens(ranch: Ranch, hill: Hill) -> Bool {
+  ranch.birds[Int(hill)] >= 2 and offer(ranch.land, hill).sites == 0
 }
 
 // It isn't told which rain the player is looking at, so that can't change it.
 pub fn advice(ranch: Ranch, drafted: Draft) -> Advice {
   spec planned = drafted.plan_for(ranch)
-  spec expected = ranch.project(planned, :ordinary).after
 
-  // A new blind is warned against just when it would lose money, even with every seat taken.
-  spec most_takings = (last_year - ranch.year) * seats_in_a_blind * price_of_a_seat
-  claim (result == :blind_too_late)
-    == (most_takings < Work.blind.price and any job in drafted.jobs { job.work == :blind })
-
-  // Only that comes before a debt. Both warnings name just the rains that would do the harm.
-  claim result == :blind_too_late
-    or (result is :debt(_)) == any rain: Rain { ends_in_debt(ranch, planned, rain) }
-  claim if result is :debt(rains) {
-    every rain: Rain { rains.has(rain) == ends_in_debt(ranch, planned, rain) }
-  }
-
-  claim if result is :stage_at_risk(hill, rains) {
-    not rains.is_empty() and not rains.has(:ordinary) and every rain: Rain {
-      rains.has(rain) == drives_birds_off(ranch, planned, rain, hill)
-    }
-  }
-
-  claim if result is :no_nests_next_spring(hill) {
-    ranch.year < 10 and expected.birds[Int(hill)] >= 2 and offer(expected.land, hill).sites == 0
-  }
+  // No plan is called sound if it leaves no birds, or if any rain would bring debt or drive the
+  // birds off a hill.
+  claim result != :all_is_well or ranch.project(planned, :ordinary).after.birds.sum() > 0
+  claim result != :all_is_well
+    or (is_safe(ranch, ranch.project(planned, :dry).after)
+      and is_safe(ranch, ranch.project(planned, :ordinary).after)
+      and is_safe(ranch, ranch.project(planned, :wet).after))
 
   claim if result is :clear_a_stand(stand) {
     ranch.year < 10 and is_best_stand(ranch, drafted, stand, place_count)
   }
 
-  // No plan is called sound if it leaves no birds, or if any rain would bring debt or drive the
-  // birds off a hill.
-  claim result != :all_is_well or expected.birds.sum() > 0
-  claim result != :all_is_well or every rain: Rain {
-    not ends_in_debt(ranch, planned, rain)
-      and every hill: Hill { not drives_birds_off(ranch, planned, rain, hill) }
+  plan = drafted.plan_for(ranch)
+  prospects = Prospects {
+    dry: ranch.project(plan, :dry),
+    ordinary: ranch.project(plan, :ordinary),
+    wet: ranch.project(plan, :wet),
   }
 
-  plan = drafted.plan_for(ranch)
-  if ranch.year >= last_year - 1 and plan.costs().blinds > 0 { return :blind_too_late }
+  warning(prospects) else suggestion(prospects.ordinary, drafted)
+}
 
-  outcomes = Rain.all.map(rain => ranch.project(plan, rain))
-  ruinous = Rain.all.filter(rain => outcomes[Int(rain)].after.cash < 0)
+fn warning(prospects: Prospects) -> Advice? {
+  spec before = prospects.ordinary.before
+  spec expected = prospects.ordinary.after
+  claim result is not some(:all_is_well | :clear_a_stand(_))
+  claim result is not none or every rain: Rain { is_safe(before, prospects.after(rain)) }
+
+  // A new blind is warned against just when it would lose money, even with every seat taken.
+  spec most_takings = (last_year - before.year) * seats_in_a_blind * price_of_a_seat
+  claim (result == :blind_too_late)
+    == (most_takings < Work.blind.price
+      and any job in prospects.ordinary.plan.jobs { job.work == :blind })
+
+  // Only that comes before a debt. A warning names just the rains that would do the harm.
+  claim result == :blind_too_late
+    or (result is some(:debt(_))) == any rain: Rain { prospects.after(rain).cash < 0 }
+  claim if result is some(:debt(rains)) {
+    every rain: Rain { rains.has(rain) == (prospects.after(rain).cash < 0) }
+  }
+
+  claim if result is some(:stage_at_risk(hill, rains)) {
+    not rains.is_empty() and not rains.has(:ordinary) and every rain: Rain {
+      rains.has(rain) == drives_birds_off(before, prospects.after(rain), hill)
+    }
+  }
+
+  // Hens with no nest site are warned of until the last year, unless another warning comes first.
+  claim if result is some(:no_nests_next_spring(hill)) {
+    before.year < 10 and has_nestless_hens(expected, hill)
+  }
+
+  claim if result is none and before.year < 10 {
+    every hill: Hill { not has_nestless_hens(expected, hill) }
+  }
+
+  year = prospects.ordinary
+  if year.before.year >= last_year - 1 and year.plan.costs().blinds > 0 { return :blind_too_late }
+  ruinous = Rain.all.filter(rain => prospects.after(rain).cash < 0)
   if not ruinous.is_empty() { return :debt(ruinous) }
-
-  year = outcomes[Int(Rain.ordinary)]
   if year.fires.all(hour => hour is none) { return :light_a_fire }
+
   hills = surveys(year)
   homes = hills.filter(it => it.birds > 0)
   if homes.first_where(it => not it.next_spring.has_stage) is some(home) {
@@ -201,23 +239,38 @@ pub fn advice(ranch: Ranch, drafted: Draft) -> Advice {
   }
 
   for home in homes {
-    risky = Rain.all.filter(rain => not flock.has_stage(outcomes[Int(rain)].after.land, home.hill))
+    risky = Rain.all.filter(rain => not flock.has_stage(prospects.after(rain).land, home.hill))
     if not risky.is_empty() { return :stage_at_risk(home.hill, risky) }
   }
 
+  if year.before.year >= last_year { return none }
   nestless =
-    hills.first_where(it => habitat.hens_among(it.expected) > 0 and it.next_spring.sites == 0)
-  if nestless is some(found) and ranch.year < last_year { return :no_nests_next_spring(found.hill) }
+    try hills.first_where(it => habitat.hens_among(it.expected) > 0 and it.next_spring.sites == 0)
+  :no_nests_next_spring(nestless.hill)
+}
+
+// What would improve a plan that needs no warning. `year` is the draft's, in ordinary rain.
+fn suggestion(year: Year, drafted: Draft) -> Advice {
+  claim result is not (:blind_too_late | :debt(_) | :stage_at_risk(_, _) | :no_nests_next_spring(_))
+  claim result != :all_is_well or year.after.birds.sum() > 0
+  claim if result is :clear_a_stand(stand) {
+    year.before.year < 10 and is_best_stand(year.before, drafted, stand, place_count)
+  }
+
+  claim if result == :all_is_well and year.before.year < 10 {
+    has_no_good_stand(year.before, drafted, place_count)
+  }
 
   if year.plan.bunches > draft.bunches_fed(year.before, year.plan.jobs) { return :too_many_steers }
   if year.profit() < 0 and year.plan.steers() < steers_to_break_even { return :too_few_steers }
 
+  homes = surveys(year).filter(it => it.birds > 0)
   unwatched = homes.first_where(it => it.expected >= birds_worth_a_blind and not it.has_blind)
   if unwatched is some(home) and year.before.year + years_to_repay_a_blind <= last_year {
     return :build_a_blind(home.hill)
   }
 
-  if ranch.year < last_year and best_stand(ranch, drafted) is some(stand) {
+  if year.before.year < last_year and best_stand(year.before, drafted) is some(stand) {
     return :clear_a_stand(stand)
   }
 

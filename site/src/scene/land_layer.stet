@@ -16,7 +16,11 @@ pub type LandLayer {
 }
 
 pub fn LandLayer.new(fade_seconds: F64 = 0.45) -> LandLayer {
-  LandLayer { older: document.create_element("canvas"), newer: document.create_element("canvas"), fade_seconds }
+  LandLayer {
+    older: document.create_element("canvas"),
+    newer: document.create_element("canvas"),
+    fade_seconds,
+  }
 }
 
 pub fn LandLayer.draw(edit self, pen: Pen, land: Land, seconds: F64) {

@@ -59,7 +59,8 @@ pub fn suggestion(pen: Pen, place: Place) {
   brush.stroke(pen, yellow, 4.5)
   placed(pen, center(place), 1.0, false, () => {
     polygon(pen, yellow, [
-      (0.0, -2.0), (-17.0, -22.0), (-7.0, -22.0), (-7.0, -46.0), (7.0, -46.0), (7.0, -22.0), (17.0, -22.0),
+      (0.0, -2.0), (-17.0, -22.0), (-7.0, -22.0), (-7.0, -46.0), (7.0, -46.0), (7.0, -22.0),
+      (17.0, -22.0),
     ])
     pen.close_path()
     brush.stroke(pen, edge, 2.0)
