@@ -1,11 +1,17 @@
 // The map of next spring, as the player sees and uses it.
+import json
 import test_tabs { BrowserTab, css, wait }
 
 import ./helpers {
   chosen, click_patch, open_ranch, open_save, plan_the_opening, point_at_patch, shade_of,
 }
+import ./rules/draft { Draft }
 import ./rules/grid { at }
+import ./rules/plan { job_at }
+import ./rules/saved { Saved }
+import ./rules/seasons { Rain }
 import ./scene/layout { point }
+import ./words
 
 with test_tabs
 
@@ -72,7 +78,10 @@ test "next spring's patches are described in the chosen rain, but tools work on 
 
 test "cedars that are still saplings can't be cleared from next spring's map, but can be burned" {
   tab = open_save(`{"seed":1,"plans":[{}]}`)
+  point_at_patch(tab, 8, 5)
+  expect not tab.has_text(css(".caption"), "can’t reach")
   tab.press("n")
+  expect tab.has_text(css(".caption"), "Cattle can’t reach it from water.")
   tab.click("Clear cedars")
   click_patch(tab, 7, 6)
   expect tab.has_text(css(".caption"), "Cedars.")
@@ -80,4 +89,63 @@ test "cedars that are still saplings can't be cleared from next spring's map, bu
   tab.click("Small burn")
   click_patch(tab, 7, 6)
   expect tab.texts(css(".caption")) == ["Short grass, 2 inches, burned last year."]
+}
+
+// Opens year 2 with one fire planned, on a ranch where a west wind blows and this rain will fall.
+fn open_before(rain: Rain) -> BrowserTab {
+  var seed: u32 = 1
+  while seasons.weather(seed, 2).rain != rain or seasons.weather(seed, 2).wind_from != :west {
+    seed += 1
+  }
+
+  draft = Draft { jobs: [job_at(:long_burn, at(1, 1))], bunches: 4 }
+  open_save(json.encode(Saved { seed, plans: helpers.good_plans[..1], draft }))
+}
+
+// What's said of the patches of Bluestem Knob, leaving out the saplings that each seed sows.
+fn grass(tab: BrowserTab) -> List<Text> {
+  [(1, 1), (2, 2), (1, 3)].map(((column, row)) => {
+    point_at_patch(tab, column, row)
+    Text(tab.texts(css(".caption"))[0].cut('.').0)
+  })
+}
+
+test "if the chosen rain falls, the next year opens with the grass, birds and cash that were shown" {
+  set_time_limit(240s)
+  rain = each(Rain.all)
+  tab = open_before(rain)
+  for choice in ["Next spring", words.rain_name(rain)] { tab.click(choice) }
+
+  (shown, birds) = (grass(tab), helpers.birds_expected(tab))
+  offers =
+    helpers.cards(tab).map(card => Text(card.cut_text(", ").1 else panic("a card has two springs")))
+  profit = tab.texts(css(".sums dd"))[5].replace("−", "-")
+  cash = helpers.figures("{helpers.standing(tab)[1]} {profit}").sum()
+  helpers.run_to_dawn(tab)
+  tab.click("On to year 3")
+  expect grass(tab) == shown and helpers.standing(tab)[1] == words.dollars(cash)
+  for at_hill, count in tab.texts(css(".hills .count")) {
+    expect count.starts_with("{birds[at_hill]} →")
+      and helpers.cards(tab)[at_hill].starts_with("{offers[at_hill]},")
+  }
+}
+
+test "two ranches that differ in the rain to come look alike under every choice, and stay as saved" {
+  set_time_limit(240s)
+  var seen = List<List<Text>>()
+  for to_come in [Rain.dry, Rain.wet] {
+    tab = open_before(to_come)
+    save = tab.stored(:local, "ranch")
+    var screens = List<Text>()
+    for choice in ["Next spring", "Dry", "Wet", "This spring", "Ordinary"] {
+      tab.click(choice)
+      screens.push(tab.screen())
+    }
+
+    expect tab.stored(:local, "ranch") == save and tab.is_disabled("Undo")
+    seen.push(screens)
+    tab.close()
+  }
+
+  expect seen[0] == seen[1]
 }
