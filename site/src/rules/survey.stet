@@ -140,9 +140,14 @@ const birds_worth_a_blind = 10
 const years_to_repay_a_blind = 3
 
 // What one plan leads to in each rain.
-data Prospects { dry: Year, ordinary: Year, wet: Year }
+type Prospects { dry: Year, ordinary: Year, wet: Year }
+  claim @dry.rain == :dry and @ordinary.rain == :ordinary and @wet.rain == :wet
+  claim @dry.before == @ordinary.before and @wet.before == @ordinary.before
+  claim @dry.plan == @ordinary.plan and @wet.plan == @ordinary.plan
 
 fn Prospects.after(self, rain: Rain) -> read Ranch {
+  claim any year in [@dry, @ordinary, @wet] { year.rain == rain and year.after == result }
+
   match rain {
     :dry => @dry.after
     :ordinary => @ordinary.after
@@ -241,6 +246,15 @@ fn warning(prospects: Prospects) -> Advice? {
   for home in homes {
     risky = Rain.all.filter(rain => not flock.has_stage(prospects.after(rain).land, home.hill))
     if not risky.is_empty() { return :stage_at_risk(home.hill, risky) }
+  }
+
+  // A hill with birds is among the homes, and each of those has kept its ground in every rain.
+  prove every hill: Hill {
+    before.birds[Int(hill)] == 0 or any home in homes { home.hill == hill }
+  }
+
+  prove every home in homes {
+    every rain: Rain { flock.has_stage(prospects.after(rain).land, home.hill) }
   }
 
   if year.before.year >= last_year { return none }
