@@ -21,8 +21,8 @@ pub view Choices() {
         </button>
       }
     </div>
-    <small class="wide-only" aria-hidden="true">"The summer’s rain"</small>
-    <div class="segmented" role="group" aria-label="The summer’s rain">
+    <small class="wide-only" aria-hidden="true">"Forecast rain"</small>
+    <div class="segmented" role="group" aria-label="Forecast rain">
       for rain in Rain.all {
         <button
           class="small"
