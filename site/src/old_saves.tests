@@ -1,0 +1,50 @@
+// Games that were saved while every stand of cedars cost $1,500. The text is as that page wrote it,
+// and the figures are those that it showed.
+import test_tabs { BrowserTab }
+
+import ./helpers { ledger, open_save, standing }
+
+with test_tabs
+
+// Year 3 clears four stands.
+const three_good_years = `{"seed":1,"plans":[`
+  + `{"jobs":[{"work":"long_burn","place":46},{"work":"long_burn","place":73},`
+  + `{"work":"long_burn","place":7},{"work":"blind","place":24}],"bunches":24},`
+  + `{"jobs":[{"work":"long_burn","place":14},{"work":"long_burn","place":77},`
+  + `{"work":"long_burn","place":71},{"work":"short_burn","place":50},`
+  + `{"work":"short_burn","place":95}],"bunches":24},`
+  + `{"jobs":[{"work":"long_burn","place":57},{"work":"long_burn","place":84},`
+  + `{"work":"long_burn","place":30},{"work":"short_burn","place":6},{"work":"blind","place":68},`
+  + `{"work":"clearing","place":41},{"work":"clearing","place":53},{"work":"clearing","place":61},`
+  + `{"work":"clearing","place":86}],"bunches":24}],"draft":{"jobs":[]}}`
+
+const three_rows: List<Text> = [
+  "1 $9,500 $48,000 $12,000 $72,000 $0 $62,500",
+  "2 $6,500 $48,000 $12,000 $72,000 $3,600 $71,600",
+  "3 $16,500 $48,000 $12,000 $72,000 $3,800 $70,900",
+]
+
+// Year 5 clears two stands, and ends $350 short.
+const foreclosed = `{"seed":1,"plans":[{"jobs":[],"bunches":0},{"jobs":[],"bunches":0},`
+  + `{"jobs":[],"bunches":0},{"jobs":[],"bunches":0},{"jobs":[{"work":"short_burn","place":46},`
+  + `{"work":"clearing","place":41},{"work":"clearing","place":53}],"bunches":4}],`
+  + `"draft":{"jobs":[]}}`
+
+fn money_book(tab: BrowserTab) -> List<Text> {
+  for button in ["Books", "Money"] { tab.click(button) }
+  rows = ledger(tab)
+  tab.click("Close")
+  rows
+}
+
+test "an old save has the cash, the birds and the books that it had" {
+  tab = open_save(three_good_years)
+  expect standing(tab) == ["4", "$70,900", "44"]
+  expect money_book(tab) == three_rows
+  expect tab.stored(:local, "ranch") == three_good_years
+}
+
+test "a ranch that the bank took stays taken" {
+  tab = open_save(foreclosed)
+  expect tab.is_visible("The bank takes the ranch") and standing(tab) == ["5", "−$350", "0"]
+}
