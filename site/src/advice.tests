@@ -1,9 +1,9 @@
 // The advice that looks ahead, as the player meets it.
-import test_tabs { BrowserTab, css, wait }
+import test_tabs { BrowserTab, css }
 
-import ./helpers { birds_expected, cards, click_patch, open_ranch, open_save, plan_the_opening }
-import ./rules/grid { at }
-import ./scene/layout { point }
+import ./helpers {
+  arrows, birds_expected, cards, click_patch, open_ranch, open_save, plan_the_opening,
+}
 
 with test_tabs
 
@@ -47,7 +47,12 @@ test "a debt that only a dry summer would bring is warned of, and comes" {
   tab.click("Clear cedars")
   for (column, row) in [(8, 3), (9, 4)] { click_patch(tab, column, row) }
 
-  expect tab.is_visible("40 head")
+  tab.click("Dry")
+  expect tab.texts(css(".sums dd"))[0] == "−$3,000" and tab.is_visible("40 head")
+  expect tab.texts(css(".sums dd"))[5] == "−$11,350" and not advice(tab).contains("debt")
+  for (column, row) in [(6, 5), (9, 7)] { click_patch(tab, column, row) }
+
+  expect tab.texts(css(".sums dd"))[0] == "−$4,000" and tab.is_visible("40 head")
   for (rain, loss) in [("Dry", "−$12,350"), ("Ordinary", "−$12,000"), ("Wet", "−$12,000")] {
     tab.click(rain)
     expect tab.texts(css(".sums dd"))[5] == loss
@@ -57,16 +62,6 @@ test "a debt that only a dry summer would bring is warned of, and comes" {
   helpers.run_to_dawn(tab)
   tab.click("See how you did")
   expect tab.is_visible("The bank takes the ranch") and helpers.standing(tab)[1] == "−$350"
-}
-
-// Whether the yellow arrow is over each of the stands at (8, 3), (9, 4) and (6, 5).
-fn arrows(tab: BrowserTab) -> List<Bool> {
-  wait(300ms)
-  [at(8, 3), at(9, 4), at(6, 5)].map(place => {
-    spot = helpers.on_screen(tab, layout.center(place) - point(0.0, 18.0))
-    color = tab.color_at(css("#map"), spot.x, spot.y)
-    (color.r, color.g, color.b) == (255, 225, 26)
-  })
 }
 
 test "the stand that would add the most nest sites is pointed out, on either map" {
@@ -87,5 +82,5 @@ test "the stand that would add the most nest sites is pointed out, on either map
   expect cards(tab)[1].ends_with(", Yes 6/3") and birds_expected(tab)[1] == "2"
   expect advice(tab).contains("would add 2 nest sites") and arrows(tab) == [false, true, false]
   click_patch(tab, 9, 4)
-  expect tab.is_visible("230 head") and cards(tab)[3].ends_with(", Yes 5/4")
+  expect tab.is_visible("240 head") and cards(tab)[3].ends_with(", Yes 5/4")
 }

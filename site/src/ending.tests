@@ -29,7 +29,7 @@ test "ten good years win, and both books add up from first to last" {
   tab = open_ranch()
   play(tab, good_game)
   expect tab.is_visible("The hills are booming")
-  expect tab.is_visible("56 birds and $162,200, after 10 years")
+  expect tab.is_visible("56 birds and $165,200, after 10 years")
 
   tab.click("Books")
   tab.click("Birds")
@@ -48,7 +48,7 @@ test "ten good years win, and both books add up from first to last" {
     cash = left
   }
 
-  expect (birds, cash) == (56, 162_200)
+  expect (birds, cash) == (56, 165_200)
 
   // The figures are at their widest by now.
   for width in [360, 375, 390, 720] {

@@ -1,6 +1,6 @@
 // Steps and questions that the page tests share.
 import json
-import test_tabs { BrowserTab, css, open_blank_tab }
+import test_tabs { BrowserTab, css, open_blank_tab, wait }
 
 import ./rules/draft { Draft }
 import ./rules/grid { Place, at }
@@ -66,6 +66,24 @@ pub fn plan_the_opening(tab: BrowserTab) {
   for (column, row) in [(2, 4), (7, 6), (7, 0)] { click_patch(tab, column, row) }
 }
 
+pub fn clear_stands(tab: BrowserTab, stands: [(Int, Int)]) {
+  tab.click("Clear cedars")
+  for (column, row) in stands { click_patch(tab, column, row) }
+}
+
+// The forecast's line for burns, clearing and blinds.
+pub fn work_forecast(tab: BrowserTab) -> Text { tab.texts(css(".sums dd"))[0] }
+
+// Whether the yellow arrow is over each of the stands at (8, 3), (9, 4) and (6, 5).
+pub fn arrows(tab: BrowserTab) -> List<Bool> {
+  wait(300ms)
+  [at(8, 3), at(9, 4), at(6, 5)].map(place => {
+    spot = on_screen(tab, layout.center(place) - point(0.0, 18.0))
+    color = tab.color_at(css("#map"), spot.x, spot.y)
+    (color.r, color.g, color.b) == (255, 225, 26)
+  })
+}
+
 // Each card as "Yes 5/4, No 0/0": a dancing ground, its nest sites and those by chick cover, for
 // this spring and then next.
 pub fn cards(tab: BrowserTab) -> List<Text> {
@@ -89,6 +107,13 @@ pub fn run_to_dawn(tab: BrowserTab) {
 pub fn ledger(tab: BrowserTab) -> List<Text> {
   cells = tab.texts(css(".ledger tbody tr > *"))
   cells.chunks(tab.count(css(".ledger thead th"))).map(row => row.join(" "))
+}
+
+pub fn money_book(tab: BrowserTab) -> List<Text> {
+  for button in ["Books", "Money"] { tab.click(button) }
+  rows = ledger(tab)
+  tab.click("Close")
+  rows
 }
 
 // The whole numbers in a row or a sentence.
@@ -144,7 +169,8 @@ fn Turn.plan(self) -> Plan {
 
 pub const good_plans: List<Plan> = good_game.map(turn => turn.plan())
 
-// A save of the good game after this many years, with the next one planned.
+// A save of the good game after this many years, with the next one planned. Its years were run at
+// the flat price for cedars.
 pub fn good_save(years: Int) -> Text {
   next = good_plans.get(years) else Plan {}
   draft = Draft { jobs: next.jobs, bunches: next.bunches }

@@ -1,8 +1,8 @@
 // Games that were saved while every stand of cedars cost $1,500. The text is as that page wrote it,
 // and the figures are those that it showed.
-import test_tabs { BrowserTab }
+import test_tabs
 
-import ./helpers { ledger, open_save, standing }
+import ./helpers { clear_stands, money_book, open_save, run_to_dawn, standing, work_forecast }
 
 with test_tabs
 
@@ -30,13 +30,6 @@ const foreclosed = `{"seed":1,"plans":[{"jobs":[],"bunches":0},{"jobs":[],"bunch
   + `{"work":"clearing","place":41},{"work":"clearing","place":53}],"bunches":4}],`
   + `"draft":{"jobs":[]}}`
 
-fn money_book(tab: BrowserTab) -> List<Text> {
-  for button in ["Books", "Money"] { tab.click(button) }
-  rows = ledger(tab)
-  tab.click("Close")
-  rows
-}
-
 test "an old save has the cash, the birds and the books that it had" {
   tab = open_save(three_good_years)
   expect standing(tab) == ["4", "$70,900", "44"]
@@ -47,4 +40,31 @@ test "an old save has the cash, the birds and the books that it had" {
 test "a ranch that the bank took stays taken" {
   tab = open_save(foreclosed)
   expect tab.is_visible("The bank takes the ranch") and standing(tab) == ["5", "−$350", "0"]
+}
+
+test "an old game goes on at today's price, and each year keeps its own" {
+  set_time_limit(120s)
+  tab = open_save(three_good_years)
+  clear_stands(tab, [(9, 0), (10, 0)])
+  expect work_forecast(tab) == "−$2,000"
+  run_to_dawn(tab)
+  tab.reload()
+  rows = money_book(tab)
+  expect rows[..3] == three_rows and rows[3].starts_with("4 $2,000 ")
+}
+
+test "an old year that's taken back is run again at today's price" {
+  set_time_limit(120s)
+  tab = open_save(foreclosed)
+  tab.click("Take the year back")
+  expect work_forecast(tab) == "−$3,000" and tab.is_visible("40 head")
+  run_to_dawn(tab)
+  tab.reload()
+  expect standing(tab) == ["6", "$650", "0"]
+}
+
+test "an old draft gets today's price" {
+  jobs = `[{"work":"clearing","place":41},{"work":"clearing","place":53}]`
+  tab = open_save(`{"seed":1,"plans":[],"draft":{"jobs":` + jobs + "}}")
+  expect work_forecast(tab) == "−$2,000"
 }

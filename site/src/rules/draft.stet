@@ -20,17 +20,20 @@ pub fn bunches_fed(ranch: Ranch, jobs: [Job]) -> Int {
 }
 
 pub fn Draft.plan_for(self, ranch: Ranch) -> Plan {
-  spare_cash = ranch.cash - Plan { jobs: @jobs }.costs().total()
-  affordable = spare_cash / Plan { bunches: 1 }.costs().total()
+  // Only a year that has already been run keeps an old price.
+  claim result.pricing == :shared_crew and result.jobs == @jobs
+
+  spare_cash = ranch.cash - Plan(@jobs, 0).costs().total()
+  affordable = spare_cash / Plan([], 1).costs().total()
   matched = min(bunches_fed(ranch, @jobs), affordable).clamp(0, most_bunches)
-  Plan { jobs: @jobs, bunches: @bunches else matched }
+  Plan(@jobs, @bunches else matched)
 }
 
-// A draft that gives the same plan as this year had.
+// A draft that gives the same jobs and herd as this year had, at today's prices.
 pub fn behind(year: Year) -> Draft {
-  claim result.plan_for(year.before) == year.plan
+  claim result.plan_for(year.before) == Plan { ..year.plan, pricing: :shared_crew }
 
   matched = Draft { jobs: year.plan.jobs }
-  if matched.plan_for(year.before) == year.plan { return matched }
+  if matched.plan_for(year.before).bunches == year.plan.bunches { return matched }
   Draft { ..matched, bunches: year.plan.bunches }
 }

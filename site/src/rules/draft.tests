@@ -21,3 +21,12 @@ test "a burn behind cedars feeds nobody until they're cleared" {
   expect bunches_fed(ranch, [burn]) == 0
   expect bunches_fed(ranch, [burn, job_at(:clearing, at(6, 5))]) == 1
 }
+
+test "an old year that's taken back keeps its herd, though the saving would match a larger one" {
+  ranch = Ranch { seed: 1, cash: 13_000 }
+  jobs = [fire_by_the_pond, job_at(:clearing, at(8, 3)), job_at(:clearing, at(9, 4))]
+  expect Draft { jobs }.plan_for(ranch).bunches == 5
+  expect behind(ranch.run_year(Plan { jobs, bunches: 4, pricing: :flat }))
+    == Draft { jobs, bunches: 4 }
+  expect behind(ranch.run_year(Plan(jobs, 5))) == Draft { jobs }
+}

@@ -8,12 +8,22 @@ import ./herd { Bunches, steers_in_bunch }
 
 pub const cost_of_a_steer = 200
 
+// The price of clearing is that of a year's first stand, which brings the crew out.
 pub table Work | price: Size | burn: fire.Length? {
   long_burn    | 1500        | :all_day
   short_burn   | 1000        | :morning
   clearing     | 1500        | none
   blind        | 5000        | none
 }
+
+// What each stand costs after a year's first. Saved years name these rows, so a change of price
+// needs a new one.
+pub table Pricing | further_stand: Size {
+  flat            | 1500
+  shared_crew     | 500
+}
+
+pub const todays_pricing = Pricing.shared_crew
 
 pub data Job { work: Work, place: Place }
 pub Job is Json
@@ -27,8 +37,14 @@ pub fn job_at(work: Work, place: Place) -> Job {
   Job { work, place }
 }
 
-pub data Plan { jobs: List<Job> = [], bunches: Bunches = 0 }
+// A year replays at the prices that it was run at. The default is for saves that name none, so make
+// a new plan with `Plan(jobs, bunches)`.
+pub data Plan { jobs: List<Job> = [], bunches: Bunches = 0, pricing: Pricing = :flat }
 pub Plan is Json
+
+pub fn Plan.new(take jobs: List<Job>, bunches: Bunches) -> Plan {
+  Plan { jobs, bunches, pricing: todays_pricing }
+}
 
 pub fn Plan.steers(self) -> Int { @bunches * steers_in_bunch }
 
@@ -62,9 +78,21 @@ pub data Costs { burns: Int, clearing: Int, blinds: Int, steers: Int }
 pub fn Costs.work(self) -> Int { @burns + @clearing + @blinds }
 pub fn Costs.total(self) -> Int { @work() + @steers }
 
+spec fn price_of_stands(stands: Int, pricing: Pricing) -> Int {
+  match pricing {
+    :flat => 1500 * stands
+    :shared_crew => if stands == 0 { 0 } else { 1500 + 500 * (stands - 1) }
+  }
+}
+
+spec fn price_of_work(jobs: [Job], pricing: Pricing) -> Int {
+  jobs.sum(job => if job.work == :clearing { 0 } else { Int(job.work.price) })
+    + price_of_stands(jobs.count(job => job.work == :clearing), pricing)
+}
+
 // Every job and every steer is paid for once.
 pub spec fn price_of(plan: Plan) -> Int {
-  plan.jobs.sum(job => Int(job.work.price)) + plan.bunches * steers_in_bunch * cost_of_a_steer
+  price_of_work(plan.jobs, plan.pricing) + plan.bunches * steers_in_bunch * cost_of_a_steer
 }
 
 pub fn Plan.costs(self) -> Costs {
@@ -78,4 +106,11 @@ pub fn Plan.costs(self) -> Costs {
   }
 }
 
-fn Plan.spent_on(self, work: Work) -> Int { @jobs.count(job => job.work == work) * work.price }
+fn Plan.spent_on(self, work: Work) -> Int {
+  planned = @jobs.count(job => job.work == work)
+  if planned == 0 { 0 } else { work.price + (planned - 1) * @price_after_first(work) }
+}
+
+fn Plan.price_after_first(self, work: Work) -> Int {
+  if work == :clearing { @pricing.further_stand } else { work.price }
+}

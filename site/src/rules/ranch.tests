@@ -146,7 +146,7 @@ test "any run of allowed plans keeps the rules" (seed: u32, plans: [Plan; 4]) {
   var ranch = Ranch { seed, cash: 10_000_000 }
   for wished in plans {
     jobs = wished.jobs.filter(job => ranch.objection_to(job) is none)
-    year = ranch.run_year(Plan { jobs, bunches: wished.bunches })
+    year = ranch.run_year(Plan { ..wished, jobs })
     expect_rules_kept(year)
     ranch = year.after
   }

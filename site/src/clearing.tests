@@ -1,0 +1,76 @@
+// What cedars cost to clear, as the player meets it.
+import test_tabs { BrowserTab, css }
+
+import ./helpers {
+  clear_stands, click_patch, money_book, open_ranch, plan_the_opening, run_to_dawn, standing,
+  work_forecast,
+}
+
+with test_tabs
+
+fn open_with_a_blind() -> BrowserTab {
+  tab = open_ranch()
+  plan_the_opening(tab)
+  tab.click("Build a blind")
+  click_patch(tab, 2, 2)
+  tab
+}
+
+test "two stands are forecast, charged and taken back at $2,000" {
+  set_time_limit(120s)
+  tab = open_with_a_blind()
+  clear_stands(tab, [(8, 3), (9, 4)])
+  sums: List<Text> = ["−$11,500", "−$48,000", "+$72,000", "$0", "−$12,000", "+$500"]
+  expect tab.texts(css(".sums dd")) == sums and tab.is_visible("240 head")
+  run_to_dawn(tab)
+  expect standing(tab) == ["2", "$60,500", "29"]
+  tab.click("Take the year back")
+  expect standing(tab) == ["1", "$60,000", "16"] and tab.is_checked("Match the herd to the burns")
+  expect tab.texts(css(".sums dd")) == sums and tab.is_visible("240 head")
+}
+
+test "a year keeps its price through a reload, and the next starts again at $1,500" {
+  set_time_limit(120s)
+  tab = open_with_a_blind()
+  clear_stands(tab, [(8, 3), (9, 4)])
+  run_to_dawn(tab)
+  tab.click("On to year 2")
+  tab.reload()
+  expect standing(tab) == ["2", "$60,500", "29"]
+  expect money_book(tab) == ["1 $11,500 $48,000 $12,000 $72,000 $0 $60,500"]
+  clear_stands(tab, [(6, 5)])
+  expect work_forecast(tab) == "−$1,500"
+}
+
+test "eight stands can take the last dollar, but no more" {
+  set_time_limit(120s)
+  tab = open_ranch()
+  tab.click("Small burn")
+  click_patch(tab, 2, 4)
+  clear_stands(tab, [(9, 0), (10, 0), (10, 1), (8, 3), (9, 4), (6, 5), (9, 7), (0, 8)])
+  tab.type("Steers", "270")
+  expect tab.texts(css(".sums dd"))[..2] == ["−$6,000", "−$54,000"]
+  expect not tab.is_disabled("Run the year")
+  run_to_dawn(tab)
+  expect standing(tab)[0] == "2"
+  for button in ["Take the year back", "Big burn"] { tab.click(button) }
+
+  click_patch(tab, 2, 4)
+  expect tab.is_disabled("Run the year")
+    and tab.has_text(css(".advice"), "costs more than you have")
+}
+
+test "a stand is suggested with $500 to spare, and not with nothing" {
+  set_time_limit(120s)
+  tab = open_with_a_blind()
+  tab.type("Steers", "230")
+  tab.type("Steers", "240")
+  expect not tab.is_checked("Match the herd to the burns")
+  clear_stands(tab, [(8, 3), (0, 8)])
+  expect tab.texts(css(".sums dd"))[..2] == ["−$11,500", "−$48,000"]
+  expect tab.has_text(css(".advice"), "would add 2 nest sites")
+  expect helpers.arrows(tab) == [false, true, false]
+  click_patch(tab, 10, 0)
+  expect work_forecast(tab) == "−$12,000" and helpers.arrows(tab) == [false, false, false]
+  expect tab.has_text(css(".advice"), "The chicks at Coyote Mound need medium grass")
+}
