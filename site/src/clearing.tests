@@ -8,6 +8,46 @@ import ./helpers {
 
 with test_tabs
 
+// The forecast's work, and the price on the Clear cedars button.
+fn prices(tab: BrowserTab) -> List<Text> {
+  [work_forecast(tab), tab.texts(css(`[aria-label="Clear cedars"] small`))[0]]
+}
+
+test "the button shows what one more stand would cost, as stands are picked and called off" {
+  set_time_limit(120s)
+  tab = open_ranch()
+  expect prices(tab) == ["$0", "$1,500"]
+  clear_stands(tab, [(8, 3)])
+  expect prices(tab) == ["−$1,500", "$500"]
+  clear_stands(tab, [(9, 4), (6, 5)])
+  expect prices(tab) == ["−$2,500", "$500"]
+  click_patch(tab, 8, 3)
+  expect prices(tab) == ["−$2,000", "$500"]
+  clear_stands(tab, [(9, 4), (6, 5)])
+  expect prices(tab) == ["$0", "$1,500"]
+  tab.click("Undo")
+  expect prices(tab) == ["−$1,500", "$500"]
+}
+
+test "other work doesn't bring the crew, and gets no cheaper" {
+  tab = open_with_a_blind()
+  expect tab.texts(css(".tools small")) == ["$1,500", "$1,000", "$1,500", "$5,000"]
+  clear_stands(tab, [(8, 3)])
+  expect tab.texts(css(".tools small")) == ["$1,500", "$1,000", "$500", "$5,000"]
+}
+
+test "the hint and Help give both prices" {
+  tab = open_ranch()
+  tab.click("Clear cedars")
+  expect tab.has_text(css(".tools + .hint"), "$1,500 for the year’s first, then $500 each")
+  tab.click("Help")
+  tab.click(css("summary"))
+  expect tab.has_text(
+    css(".fine-print"),
+    "a year costs $1,500, and each further one that year $500",
+  )
+}
+
 fn open_with_a_blind() -> BrowserTab {
   tab = open_ranch()
   plan_the_opening(tab)
@@ -38,8 +78,9 @@ test "a year keeps its price through a reload, and the next starts again at $1,5
   tab.reload()
   expect standing(tab) == ["2", "$60,500", "29"]
   expect money_book(tab) == ["1 $11,500 $48,000 $12,000 $72,000 $0 $60,500"]
+  expect prices(tab) == ["$0", "$1,500"]
   clear_stands(tab, [(6, 5)])
-  expect work_forecast(tab) == "−$1,500"
+  expect prices(tab) == ["−$1,500", "$500"]
 }
 
 test "eight stands can take the last dollar, but no more" {

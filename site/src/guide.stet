@@ -104,7 +104,8 @@ view FinePrint() {
     <dt>"Cedars"</dt>
     <dd>
       "Saplings sprout where there’s been no fire for four years, and are trees in three more. "
-      "Hawks perch in those, so birds won’t dance or nest beside them."
+      "Hawks perch in those, so birds won’t dance or nest beside them. The first stand that you clear in a "
+      "year costs $1,500, and each further one that year $500, wherever it is."
     </dd>
     <dt>"Money"</dt>
     <dd>

@@ -40,7 +40,7 @@ view Tools() {
           on.click={game.pick_tool(work)}
         >
           <ToolIcon work={work}/>
-          <span>{words.work(work)}<small>{dollars(work.price)}</small></span>
+          <span>{words.work(work)}<small>{dollars(game.planned.price_of_another(work))}</small></span>
         </button>
       }
     </div>

@@ -26,7 +26,7 @@ pub table work(kind: Work) -> Str {
 pub table how_to(kind: Work) -> Str {
   :long_burn  => "Pick medium or tall grass. Fire runs downwind over as many as 11 patches."
   :short_burn => "Pick medium or tall grass. A morning’s fire takes 5 patches at most."
-  :clearing   => "Pick a stand of cedars. They block cattle, and birds shun the grass beside them."
+  :clearing   => "Pick a stand: $1,500 for the year’s first, then $500 each. Cedars block cattle, and birds shun the grass beside them."
   :blind      => "Pick a hill. Each bird counted there books $200 of seats for the spring after."
 }
 

@@ -106,6 +106,15 @@ pub fn Plan.costs(self) -> Costs {
   }
 }
 
+// What one more job of this kind would add to the plan's cost.
+pub fn Plan.price_of_another(self, work: Work) -> Int {
+  claim every place: Place {
+    price_of_work(@jobs + [Job { work, place }], @pricing) == price_of_work(@jobs, @pricing) + result
+  }
+
+  if @jobs.any(job => job.work == work) { @price_after_first(work) } else { work.price }
+}
+
 fn Plan.spent_on(self, work: Work) -> Int {
   planned = @jobs.count(job => job.work == work)
   if planned == 0 { 0 } else { work.price + (planned - 1) * @price_after_first(work) }
