@@ -84,3 +84,15 @@ test "the stand that would add the most nest sites is pointed out, on either map
   click_patch(tab, 9, 4)
   expect tab.is_visible("240 head") and cards(tab)[3].ends_with(", Yes 5/4")
 }
+
+test "a blind in year 9 or 10 is warned against on the page, until it's called off" {
+  set_time_limit(120s)
+
+  // This is the good game without its blind on Meadowlark Rise.
+  tab = open_save(helpers.good_save(each(8, 9)).replace(`,{"work":"blind","place":74}`, ""))
+  tab.click("Build a blind")
+  click_patch(tab, 8, 6)
+  expect advice(tab).starts_with("There aren’t enough springs left for a new blind’s visitors")
+  click_patch(tab, 8, 6)
+  expect not advice(tab).contains("blind")
+}

@@ -40,7 +40,9 @@ view Tools() {
           on.click={game.pick_tool(work)}
         >
           <ToolIcon work={work}/>
-          <span>{words.work(work)}<small>{dollars(game.planned.price_of_another(work))}</small></span>
+          <span>
+            {words.work(work)}<small>{dollars(game.planned.price_of_another(work))}</small>
+          </span>
         </button>
       }
     </div>

@@ -30,3 +30,27 @@ test "an old year that's taken back keeps its herd, though the saving would matc
     == Draft { jobs, bunches: 4 }
   expect behind(ranch.run_year(Plan(jobs, 5))) == Draft { jobs }
 }
+
+type Pick = Int where 0 <= it < 4
+
+test "however stands are picked and called off, a plan costs what those left would" (
+  picks: List<Pick>,
+  spare: u16,
+) {
+  stands = [at(8, 3), at(9, 4), at(6, 5), at(9, 7)].map(place => job_at(:clearing, place))
+  fire = job_at(:long_burn, at(7, 6))
+  var jobs: List<Job> = [fire]
+  for pick in picks { plan.toggle(edit jobs, stands[pick]) }
+
+  var left = List<Job>(), price = 0
+  for index, stand in stands {
+    if picks.count(pick => pick == index) % 2 == 0 { continue }
+    price += if left.is_empty() { 1500 } else { 500 }
+    left.push(stand)
+  }
+
+  // The cash is often short enough to limit the matched herd.
+  ranch = Ranch { seed: 1, cash: 4500 + spare % 20_000 }
+  costs = Draft { jobs }.plan_for(ranch).costs()
+  expect costs.clearing == price and costs == Draft { jobs: left + [fire] }.plan_for(ranch).costs()
+}

@@ -97,6 +97,8 @@ pub spec fn price_of(plan: Plan) -> Int {
 
 pub fn Plan.costs(self) -> Costs {
   claim result.burns + result.clearing + result.blinds + result.steers == price_of(self)
+  claim result.work() == price_of_work(@jobs, @pricing)
+  claim (result.blinds > 0) == any job in @jobs { job.work == :blind }
 
   Costs {
     burns: @spent_on(:long_burn) + @spent_on(:short_burn),
@@ -109,7 +111,8 @@ pub fn Plan.costs(self) -> Costs {
 // What one more job of this kind would add to the plan's cost.
 pub fn Plan.price_of_another(self, work: Work) -> Int {
   claim every place: Place {
-    price_of_work(@jobs + [Job { work, place }], @pricing) == price_of_work(@jobs, @pricing) + result
+    price_of_work(@jobs + [Job { work, place }], @pricing)
+      == price_of_work(@jobs, @pricing) + result
   }
 
   if @jobs.any(job => job.work == work) { @price_after_first(work) } else { work.price }
@@ -122,4 +125,11 @@ fn Plan.spent_on(self, work: Work) -> Int {
 
 fn Plan.price_after_first(self, work: Work) -> Int {
   if work == :clearing { @pricing.further_stand } else { work.price }
+}
+
+// However the player came to a list of jobs, in whatever order, it costs the same.
+pub proof fn order_is_free(one: Plan, other: Plan) {
+  require is_permutation(one.jobs, other.jobs)
+  require one.bunches == other.bunches and one.pricing == other.pricing
+  claim price_of(one) == price_of(other)
 }

@@ -171,6 +171,20 @@ spec fn has_nestless_hens(ranch: Ranch, hill: Hill) -> Bool {
 pub fn advice(ranch: Ranch, drafted: Draft) -> Advice {
   spec planned = drafted.plan_for(ranch)
 
+  // A new blind is warned against just when it would lose money, even with every seat taken.
+  spec most_takings = (last_year - ranch.year) * seats_in_a_blind * price_of_a_seat
+  claim (result == :blind_too_late)
+    == (most_takings < Work.blind.price and any job in drafted.jobs { job.work == :blind })
+
+  // Short of that, debt is warned of just when some rain would bring it, naming just those rains.
+  claim result == :blind_too_late
+    or (result is :debt(_)) == any rain: Rain { ranch.project(planned, rain).after.cash < 0 }
+  claim if result is :debt(rains) {
+    every rain: Rain {
+      rains.has(rain) == (ranch.project(planned, rain).after.cash < 0)
+    }
+  }
+
   // No plan is called sound if it leaves no birds, or if any rain would bring debt or drive the
   // birds off a hill.
   claim result != :all_is_well or ranch.project(planned, :ordinary).after.birds.sum() > 0
