@@ -193,8 +193,24 @@ pub fn advice(ranch: Ranch, drafted: Draft) -> Advice {
       and is_safe(ranch, ranch.project(planned, :ordinary).after)
       and is_safe(ranch, ranch.project(planned, :wet).after))
 
+  claim if result is :stage_at_risk(hill, rains) {
+    every rain: Rain {
+      rains.has(rain) == drives_birds_off(ranch, ranch.project(planned, rain).after, hill)
+    }
+  }
+
+  spec expected = ranch.project(planned, :ordinary).after
+  claim if result is :no_nests_next_spring(hill) {
+    ranch.year < 10 and has_nestless_hens(expected, hill)
+  }
+
   claim if result is :clear_a_stand(stand) {
     ranch.year < 10 and is_best_stand(ranch, drafted, stand, place_count)
+  }
+
+  claim if result == :all_is_well and ranch.year < 10 {
+    has_no_good_stand(ranch, drafted, place_count)
+      and every hill: Hill { not has_nestless_hens(expected, hill) }
   }
 
   plan = drafted.plan_for(ranch)
