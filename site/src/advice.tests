@@ -96,3 +96,44 @@ test "a blind in year 9 or 10 is warned against on the page, until it's called o
   click_patch(tab, 8, 6)
   expect not advice(tab).contains("blind")
 }
+
+// Three years with no work leave $24,000.
+const poor_ranch = `{"seed":1,"plans":[{},{},{}]}`
+
+const buy_steers = "Your burns would feed ten more steers, and you can pay for them. Buy steers, rather than burning more."
+
+const burn_more =
+  "It takes about 150 steers on fresh burns to cover the land payment. Burn more, and stock it."
+
+const short_of_cash = "Cash limits the herd this year, so expect a loss."
+
+test "a ranch that can't afford another steer is told so, however much it burns" {
+  set_time_limit(120s)
+  tab = open_save(poor_ranch)
+  click_patch(tab, 2, 4)
+  expect tab.is_visible("110 head") and tab.texts(css(".sums dd"))[5] == "−$2,500"
+  expect advice(tab) == short_of_cash
+  for (column, row) in [(7, 0), (3, 1), (2, 7)] {
+    click_patch(tab, column, row)
+    expect advice(tab) == short_of_cash
+  }
+
+  expect tab.texts(css(".sums dd"))[5] == "−$9,000"
+}
+
+test "a ranch whose burns would feed more steers that it can pay for is told to buy them" {
+  tab = open_save(poor_ranch)
+  click_patch(tab, 2, 4)
+  tab.type("Steers", "100")
+  expect tab.texts(css(".sums dd"))[..2] == ["−$1,500", "−$20,000"] and advice(tab) == buy_steers
+}
+
+test "another burn is asked for with $5,000 left, but not with $4,500" {
+  set_time_limit(120s)
+  tab = open_save(poor_ranch)
+  click_patch(tab, 2, 2)
+  expect tab.is_visible("90 head") and advice(tab) == short_of_cash
+  for (column, row) in [(2, 2), (0, 0), (6, 2)] { click_patch(tab, column, row) }
+
+  expect tab.texts(css(".sums dd"))[..2] == ["−$3,000", "−$16,000"] and advice(tab) == burn_more
+}
