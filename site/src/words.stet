@@ -72,8 +72,10 @@ pub fn advice(given: Advice) -> Text {
     :no_nests_next_spring(hill) => "The hens at {hill.title} will have nowhere to nest next spring. Spare some grass within two patches of where they’ll dance."
     :too_many_steers =>
       "That’s more steers than the burns will feed. The rest will eat older grass, and gain less."
-    :too_few_steers =>
+    :too_few_steers(:unstocked_burns) => "Your burns would feed ten more steers, and you can pay for them. Buy steers, rather than burning more."
+    :too_few_steers(:too_few_burns) =>
       "It takes about 150 steers on fresh burns to cover the land payment. Burn more, and stock it."
+    :too_few_steers(:too_little_cash) => "Cash limits the herd this year, so expect a loss."
     :clear_a_stand(stand) => "Clearing the cedars under the yellow arrow would add {stand.gain} nest sites next spring, with ordinary rain."
     :grow_a_nursery(hill) => "The chicks at {hill.title} need medium grass beside their nests. Short grass gets there after a summer’s rest."
     :build_a_blind(hill) => "People would pay to see the birds at {hill.title}. A blind there should pay for itself in three springs."

@@ -3,8 +3,9 @@ import ./draft { Draft }
 import ./flock
 import ./grid { Place, place_count }
 import ./habitat { Hill }
+import ./herd { steers_in_bunch }
 import ./land { Land }
-import ./plan { Job, Plan, Work }
+import ./plan { Job, Plan, Work, cost_of_a_steer, price_of }
 import ./ranch { Ranch, Year, is_allowed, last_year, price_of_a_seat, seats_in_a_blind }
 import ./seasons { Rain }
 
@@ -118,6 +119,9 @@ fn best_stand(ranch: Ranch, drafted: Draft) -> Stand? {
   best
 }
 
+// Why a herd is too small to cover the land payment.
+pub type Shortfall = unstocked_burns | too_few_burns | too_little_cash
+
 pub type Advice =
   | blind_too_late
   | debt(List<Rain>)
@@ -127,7 +131,7 @@ pub type Advice =
   | stage_at_risk(Hill, List<Rain>)
   | no_nests_next_spring(Hill)
   | too_many_steers
-  | too_few_steers
+  | too_few_steers(Shortfall)
   | clear_a_stand(Stand)
   | grow_a_nursery(Hill)
   | build_a_blind(Hill)
@@ -167,6 +171,20 @@ spec fn has_nestless_hens(ranch: Ranch, hill: Hill) -> Bool {
   ranch.birds[Int(hill)] >= 2 and offer(ranch.land, hill).sites == 0
 }
 
+spec fn can_also_buy(ranch: Ranch, plan: Plan, work: Int, steers: Int) -> Bool {
+  price_of(plan) + work + steers * cost_of_a_steer <= ranch.cash
+}
+
+spec fn is_shortfall(ranch: Ranch, plan: Plan, shortfall: Shortfall) -> Bool {
+  fed = draft.bunches_fed(ranch, plan.jobs) * steers_in_bunch
+  can_stock = fed >= plan.steers() + 10 and can_also_buy(ranch, plan, 0, 10)
+  match shortfall {
+    :unstocked_burns => can_stock
+    :too_few_burns => not can_stock and ranch.cash - price_of(plan) >= 5000
+    :too_little_cash => not can_stock and ranch.cash - price_of(plan) < 5000
+  }
+}
+
 // It isn't told which rain the player is looking at, so that can't change it.
 pub fn advice(ranch: Ranch, drafted: Draft) -> Advice {
   spec planned = drafted.plan_for(ranch)
@@ -204,6 +222,15 @@ pub fn advice(ranch: Ranch, drafted: Draft) -> Advice {
     ranch.year < 10 and has_nestless_hens(expected, hill)
   }
 
+  claim if result is :too_few_steers(shortfall) { is_shortfall(ranch, planned, shortfall) }
+
+  // The rancher can pay for the steers that are asked for, and can stock a burn of either size.
+  claim if result == :too_few_steers(:unstocked_burns) { can_also_buy(ranch, planned, 0, 10) }
+  claim if result == :too_few_steers(:too_few_burns) {
+    can_also_buy(ranch, planned, Work.short_burn.price, 20)
+      and can_also_buy(ranch, planned, Work.long_burn.price, 10)
+  }
+
   claim if result is :clear_a_stand(stand) {
     ranch.year < 10 and is_best_stand(ranch, drafted, stand, place_count)
   }
@@ -226,7 +253,7 @@ pub fn advice(ranch: Ranch, drafted: Draft) -> Advice {
 fn warning(prospects: Prospects) -> Advice? {
   spec before = prospects.ordinary.before
   spec expected = prospects.ordinary.after
-  claim result is not some(:all_is_well | :clear_a_stand(_))
+  claim result is not some(:all_is_well | :too_few_steers(_) | :clear_a_stand(_))
   claim result is not none or every rain: Rain { is_safe(before, prospects.after(rain)) }
 
   // A new blind is warned against just when it would lose money, even with every seat taken.
@@ -297,6 +324,7 @@ fn warning(prospects: Prospects) -> Advice? {
 fn suggestion(year: Year, drafted: Draft) -> Advice {
   claim result is not (:blind_too_late | :debt(_) | :stage_at_risk(_, _) | :no_nests_next_spring(_))
   claim result != :all_is_well or year.after.birds.sum() > 0
+  claim if result is :too_few_steers(shortfall) { is_shortfall(year.before, year.plan, shortfall) }
   claim if result is :clear_a_stand(stand) {
     year.before.year < 10 and is_best_stand(year.before, drafted, stand, place_count)
   }
@@ -306,7 +334,9 @@ fn suggestion(year: Year, drafted: Draft) -> Advice {
   }
 
   if year.plan.bunches > draft.bunches_fed(year.before, year.plan.jobs) { return :too_many_steers }
-  if year.profit() < 0 and year.plan.steers() < steers_to_break_even { return :too_few_steers }
+  if year.profit() < 0 and year.plan.steers() < steers_to_break_even {
+    return :too_few_steers(:too_few_burns)
+  }
 
   homes = surveys(year).filter(it => it.birds > 0)
   unwatched = homes.first_where(it => it.expected >= birds_worth_a_blind and not it.has_blind)

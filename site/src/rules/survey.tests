@@ -13,7 +13,7 @@ const east = job_at(:long_burn, at(7, 6))
 
 expect advice_on(Draft {}) == :light_a_fire
 expect advice_on(Draft { jobs: [east] }) == :keep_stage(:bluestem)
-expect advice_on(Draft { jobs: [west] }) == :too_few_steers
+expect advice_on(Draft { jobs: [west] }) == :too_few_steers(:too_few_burns)
 expect advice_on(Draft { jobs: [west], bunches: 10 }) == :too_many_steers
 expect advice_on(Draft { jobs: [west, east] }) == :build_a_blind(:bluestem)
 
@@ -59,7 +59,8 @@ test "a debt comes before all advice but a late blind's, and $0 isn't one" {
 test "a dancing ground that the rain could take is warned of only where there are birds" {
   draft = Draft { jobs: [west], bunches: 5 }
   expect advice_on(draft) == :stage_at_risk(:coyote, [:wet])
-  expect advice_on(draft, ranch: Ranch { seed: 1, birds: [10, 0, 0, 0] }) == :too_few_steers
+  expect advice_on(draft, ranch: Ranch { seed: 1, birds: [10, 0, 0, 0] })
+    == :too_few_steers(:unstocked_burns)
 }
 
 test "next spring's nests are warned of only if there'll be a hen, and a year to nest in" {
@@ -72,11 +73,12 @@ test "next spring's nests are warned of only if there'll be a hen, and a year to
   ranch.land[at(4, 2)] = land.Patch { grass: 20, saplings: 2 }
   draft = Draft { jobs: [job_at(:short_burn, at(2, 2))], bunches: 1 }
   expect advice_on(draft, ranch: ranch) == :no_nests_next_spring(:bluestem)
-  expect advice_on(draft, ranch: Ranch { ..ranch, birds: [2, 0, 0, 0] }) == :too_few_steers
+  expect advice_on(draft, ranch: Ranch { ..ranch, birds: [2, 0, 0, 0] })
+    == :too_few_steers(:too_few_burns)
   expect advice_on(draft, ranch: Ranch { ..ranch, birds: [3, 0, 0, 0] })
     == :no_nests_next_spring(:bluestem)
   expect advice_on(draft, ranch: Ranch { ..ranch, year: 9 }) == :no_nests_next_spring(:bluestem)
-  expect advice_on(draft, ranch: Ranch { ..ranch, year: 10 }) == :too_few_steers
+  expect advice_on(draft, ranch: Ranch { ..ranch, year: 10 }) == :too_few_steers(:too_few_burns)
 }
 
 const opening_with_a_blind: List<Job> = [
