@@ -20,7 +20,7 @@ test "too few steers would lose a dancing ground in a wet summer" {
   expect birds_expected(tab) == ["20", "0", "0", "0"] and advice(tab) == warning
   expect tab.texts(css(".at-risk h2")) == ["Coyote Mound"]
   tab.type("Steers", "70")
-  expect advice(tab).starts_with("It takes about 150 steers")
+  expect advice(tab) == buy_steers
 }
 
 test "a plan that leaves next spring's hens no nest site is warned against" {

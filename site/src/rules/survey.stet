@@ -143,6 +143,9 @@ const steers_to_break_even = 140
 const birds_worth_a_blind = 10
 const years_to_repay_a_blind = 3
 
+// This buys a small burn and twenty steers.
+const cash_to_burn_more = 5000
+
 // What one plan leads to in each rain.
 type Prospects { dry: Year, ordinary: Year, wet: Year }
   claim @dry.rain == :dry and @ordinary.rain == :ordinary and @wet.rain == :wet
@@ -333,9 +336,10 @@ fn suggestion(year: Year, drafted: Draft) -> Advice {
     has_no_good_stand(year.before, drafted, place_count)
   }
 
-  if year.plan.bunches > draft.bunches_fed(year.before, year.plan.jobs) { return :too_many_steers }
+  fed = draft.bunches_fed(year.before, year.plan.jobs)
+  if year.plan.bunches > fed { return :too_many_steers }
   if year.profit() < 0 and year.plan.steers() < steers_to_break_even {
-    return :too_few_steers(:too_few_burns)
+    return :too_few_steers(shortfall_of(year, fed))
   }
 
   homes = surveys(year).filter(it => it.birds > 0)
@@ -353,4 +357,13 @@ fn suggestion(year: Year, drafted: Draft) -> Advice {
   }
 
   if year.after.birds.sum() == 0 { :bring_birds_back } else { :all_is_well }
+}
+
+fn shortfall_of(year: Year, bunches_fed: Int) -> Shortfall {
+  spare_cash = year.before.cash - year.plan.costs().total()
+  if bunches_fed > year.plan.bunches and spare_cash >= steers_in_bunch * cost_of_a_steer {
+    return :unstocked_burns
+  }
+
+  if spare_cash >= cash_to_burn_more { :too_few_burns } else { :too_little_cash }
 }

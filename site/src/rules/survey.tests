@@ -17,6 +17,20 @@ expect advice_on(Draft { jobs: [west] }) == :too_few_steers(:too_few_burns)
 expect advice_on(Draft { jobs: [west], bunches: 10 }) == :too_many_steers
 expect advice_on(Draft { jobs: [west, east] }) == :build_a_blind(:bluestem)
 
+test "more steers are asked for with $2,000 left, and more burns with $5,000" {
+  // The burn costs $1,500 and feeds 90 steers, at $200 each.
+  for (bunches, cash, shortfall) in [
+    (8, 19_499, Shortfall.too_little_cash),
+    (8, 19_500, Shortfall.unstocked_burns),
+    (8, 22_500, Shortfall.unstocked_burns),
+    (9, 24_499, Shortfall.too_little_cash),
+    (9, 24_500, Shortfall.too_few_burns),
+  ] {
+    expect advice_on(Draft { jobs: [west], bunches }, ranch: Ranch { seed: 1, cash })
+      == :too_few_steers(shortfall)
+  }
+}
+
 test "a stand to clear comes after a blind, and before chick cover" {
   draft = Draft { jobs: [west, east, job_at(:blind, at(2, 2))], bunches: 18 }
   expect advice_on(draft) == :clear_a_stand(Stand { place: at(6, 5), gain: 3 })
