@@ -2,7 +2,8 @@
 import test_tabs { BrowserTab, css }
 
 import ./helpers {
-  arrows, birds_expected, cards, click_patch, open_ranch, open_save, plan_the_opening,
+  arrows, birds_expected, cards, click_patch, click_patches, open_ranch, open_save,
+  plan_the_opening,
 }
 
 with test_tabs
@@ -133,7 +134,46 @@ test "another burn is asked for with $5,000 left, but not with $4,500" {
   tab = open_save(poor_ranch)
   click_patch(tab, 2, 2)
   expect tab.is_visible("90 head") and advice(tab) == short_of_cash
-  for (column, row) in [(2, 2), (0, 0), (6, 2)] { click_patch(tab, column, row) }
-
+  click_patches(tab, [(2, 2), (0, 0), (6, 2)])
   expect tab.texts(css(".sums dd"))[..2] == ["−$3,000", "−$16,000"] and advice(tab) == burn_more
+}
+
+fn second_year_after(burns: [(Int, Int)]) -> BrowserTab {
+  tab = open_ranch()
+  click_patches(tab, burns)
+  helpers.run_to_dawn(tab)
+  tab.click("On to year 2")
+  tab
+}
+
+test "cedars are blamed when they keep this spring's hens off tall grass that's in range" {
+  set_time_limit(120s)
+  tab = second_year_after([(7, 5), (4, 0)])
+  click_patches(tab, [(7, 8), (2, 8), (3, 4)])
+  expect advice(tab)
+    == "The hens at Meadowlark Rise have nowhere to nest this spring, because cedars keep them off the tall grass in range. Clear the cedars beside it."
+}
+
+test "cedars are blamed when they'll keep next spring's hens off tall grass that's in range" {
+  set_time_limit(120s)
+  tab = second_year_after([(7, 5), (4, 0)])
+  click_patches(tab, [(6, 8), (1, 4)])
+  expect advice(tab)
+    == "The hens at Meadowlark Rise will have nowhere to nest next spring, because cedars will keep them off the tall grass in range. Clear the cedars beside it, and burn off saplings that will be trees by then."
+}
+
+test "the grass is blamed when none that's tall is in range this spring" {
+  set_time_limit(120s)
+  tab = second_year_after([(6, 3), (4, 5)])
+  click_patches(tab, [(6, 1), (8, 1)])
+  expect advice(tab)
+    == "The hens at Flint Ridge have nowhere to nest. They need tall grass within two patches of the dancing ground."
+}
+
+test "the grass is blamed when none that's tall will be in range next spring" {
+  set_time_limit(120s)
+  tab = second_year_after([(2, 5), (1, 7)])
+  click_patches(tab, [(3, 7), (3, 2), (6, 3)])
+  expect advice(tab)
+    == "The hens at Coyote Mound will have nowhere to nest next spring. Spare some grass within two patches of where they’ll dance."
 }

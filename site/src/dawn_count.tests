@@ -52,6 +52,31 @@ test "the count tells how a hill's hens did last spring, and then how its grass 
   ]
 }
 
+test "the count blames cedars that keep hens off tall grass, and clearing them gives it back" {
+  set_time_limit(120s)
+  tab = open_ranch()
+  click_patch(tab, 6, 7)
+  run_to_dawn(tab)
+  expect tab.is_visible("13 birds on the ranch") and tab.is_visible("Meadowlark Rise: 13")
+  expect report_on(tab, :meadowlark)[1]
+    == "This morning, there’s short grass to dance on, but cedars keep the hens off the tall grass."
+
+  tab.click("On to year 2")
+  expect helpers.cards(tab)[3].starts_with("Yes 0/")
+  helpers.clear_stands(tab, [(9, 7)])
+  expect helpers.cards(tab)[3].starts_with("Yes 4/")
+}
+
+test "the count blames the grass when none that's tall is in range" {
+  set_time_limit(120s)
+  tab = open_ranch()
+  helpers.click_patches(tab, [(7, 5), (8, 7), (6, 8)])
+  run_to_dawn(tab)
+  expect tab.is_visible("Meadowlark Rise: 13")
+  expect report_on(tab, :meadowlark)[1]
+    == "This morning, there’s short grass to dance on, but no tall grass near enough to nest in."
+}
+
 test "the count shows when hens went without a nest" {
   tab = open_save(good_save(1))
   run_to_dawn(tab)

@@ -61,14 +61,16 @@ pub fn click_patch(tab: BrowserTab, column: Int, row: Int) {
   tab.pointer_up()
 }
 
-// The ticket's opening, which is three big burns and 240 steers.
-pub fn plan_the_opening(tab: BrowserTab) {
-  for (column, row) in [(2, 4), (7, 6), (7, 0)] { click_patch(tab, column, row) }
+pub fn click_patches(tab: BrowserTab, patches: [(Int, Int)]) {
+  for (column, row) in patches { click_patch(tab, column, row) }
 }
+
+// The ticket's opening, which is three big burns and 240 steers.
+pub fn plan_the_opening(tab: BrowserTab) { click_patches(tab, [(2, 4), (7, 6), (7, 0)]) }
 
 pub fn clear_stands(tab: BrowserTab, stands: [(Int, Int)]) {
   tab.click("Clear cedars")
-  for (column, row) in stands { click_patch(tab, column, row) }
+  click_patches(tab, stands)
 }
 
 // The forecast's line for burns, clearing and blinds.
