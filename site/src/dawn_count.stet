@@ -22,10 +22,11 @@ fn last_spring(census: Census, hill: Hill) -> Text {
 }
 
 table finding(outlook: Outlook) -> Str {
-  :no_stage   => "Silence. This morning, the hill has no short grass that’s clear of cedars."
-  :no_nesting => "This morning, there’s short grass to dance on, but no tall grass near enough to nest in."
-  :no_nursery => "This morning, there’s ground to dance and nest on, but no medium grass beside it for chicks."
-  :complete   => "This morning, all three heights of grass lie close together, and that draws birds in."
+  :no_stage                   => "Silence. This morning, the hill has no short grass that’s clear of cedars."
+  :no_nesting(:no_tall_grass) => "This morning, there’s short grass to dance on, but no tall grass near enough to nest in."
+  :no_nesting(:cedars)        => "This morning, there’s short grass to dance on, but cedars keep the hens off the tall grass."
+  :no_nursery                 => "This morning, there’s ground to dance and nest on, but no medium grass beside it for chicks."
+  :complete                   => "This morning, all three heights of grass lie close together, and that draws birds in."
 }
 
 pub fn busiest_hill(ranch: Ranch) -> Hill {

@@ -142,11 +142,36 @@ pub spec fn is_near_a_stage(land: Land, hill: Hill, nest: Nest) -> Bool {
   }
 }
 
+// Why a hill has no nest site.
+pub type Hindrance = no_tall_grass | cedars
+
+spec fn is_tall_in_range(land: Land, hill: Hill, place: Place) -> Bool {
+  land[place].terrain == :prairie
+    and land[place].grass >= 18
+    and any stage: Place { is_stage(land, hill, stage) and distance(stage, place) <= 2 }
+}
+
+// The grass is at fault only if none that's tall is in range of anywhere that the birds could
+// dance. Cedars are at fault only if some is, and they stand beside all of it.
+pub spec fn is_at_fault(land: Land, hill: Hill, blamed: Hindrance) -> Bool {
+  has_tall_grass = any place: Place { is_tall_in_range(land, hill, place) }
+  match blamed {
+    :no_tall_grass => not has_tall_grass
+    :cedars => has_tall_grass and every place: Place {
+      if is_tall_in_range(land, hill, place) {
+        any tree: Place { land[tree].terrain == :cedars and distance(place, tree) <= 1 }
+      }
+    }
+  }
+}
+
 // The first of the three habitats that a hill lacks.
-pub type Outlook = no_stage | no_nesting | no_nursery | complete
+pub type Outlook = no_stage | no_nesting(Hindrance) | no_nursery | complete
 
 pub fn outlook(land: Land, hill: Hill) -> Outlook {
+  claim if result is :no_nesting(blamed) { is_at_fault(land, hill, blamed) }
+
   ground = ground_on(land, hill) else return :no_stage
-  if ground.sites.is_empty() { return :no_nesting }
+  if ground.sites.is_empty() { return :no_nesting(:no_tall_grass) }
   if ground.good_sites() == 0 { :no_nursery } else { :complete }
 }

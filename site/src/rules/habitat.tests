@@ -12,7 +12,7 @@ expect hill_at(at(4, 2)) is none
 
 test "a hill needs all three heights of grass" {
   expect outlook(prairie(20), :bluestem) == :no_stage
-  expect outlook(with_stage(12), :bluestem) == :no_nesting
+  expect outlook(with_stage(12), :bluestem) == :no_nesting(:no_tall_grass)
   var land = with_stage(20)
   expect outlook(land, :bluestem) == :no_nursery
   land[at(6, 2)].grass = 12
@@ -32,7 +32,7 @@ test "birds neither nest nor dance beside cedars" {
   var land = with_stage(12)
   land[at(4, 2)].grass = 18
   land[at(5, 2)].terrain = :cedars
-  expect outlook(land, :bluestem) == :no_nesting
+  expect outlook(land, :bluestem) == :no_nesting(:cedars)
   land[at(1, 2)].terrain = :cedars
   expect outlook(land, :bluestem) == :no_stage
 }

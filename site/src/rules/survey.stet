@@ -2,7 +2,7 @@
 import ./draft { Draft }
 import ./flock
 import ./grid { Place, place_count }
-import ./habitat { Hill }
+import ./habitat { Hill, Hindrance, is_at_fault }
 import ./herd { steers_in_bunch }
 import ./land { Land }
 import ./plan { Job, Plan, Work, cost_of_a_steer, price_of }
@@ -127,9 +127,9 @@ pub type Advice =
   | debt(List<Rain>)
   | light_a_fire
   | keep_stage(Hill)
-  | leave_tall_grass(Hill)
+  | no_nests_this_spring(Hill, Hindrance)
   | stage_at_risk(Hill, List<Rain>)
-  | no_nests_next_spring(Hill)
+  | no_nests_next_spring(Hill, Hindrance)
   | too_many_steers
   | too_few_steers(Shortfall)
   | clear_a_stand(Stand)
@@ -221,8 +221,14 @@ pub fn advice(ranch: Ranch, drafted: Draft) -> Advice {
   }
 
   spec expected = ranch.project(planned, :ordinary).after
-  claim if result is :no_nests_next_spring(hill) {
-    ranch.year < 10 and has_nestless_hens(expected, hill)
+  claim if result is :no_nests_next_spring(hill, blamed) {
+    ranch.year < 10
+      and has_nestless_hens(expected, hill)
+      and is_at_fault(expected.land, hill, blamed)
+  }
+
+  claim if result is :no_nests_this_spring(hill, blamed) {
+    is_at_fault(ranch.project(planned, :ordinary).spring, hill, blamed)
   }
 
   claim if result is :too_few_steers(shortfall) { is_shortfall(ranch, planned, shortfall) }
@@ -279,12 +285,18 @@ fn warning(prospects: Prospects) -> Advice? {
   }
 
   // Hens with no nest site are warned of until the last year, unless another warning comes first.
-  claim if result is some(:no_nests_next_spring(hill)) {
-    before.year < 10 and has_nestless_hens(expected, hill)
+  claim if result is some(:no_nests_next_spring(hill, blamed)) {
+    before.year < 10
+      and has_nestless_hens(expected, hill)
+      and is_at_fault(expected.land, hill, blamed)
   }
 
   claim if result is none and before.year < 10 {
     every hill: Hill { not has_nestless_hens(expected, hill) }
+  }
+
+  claim if result is some(:no_nests_this_spring(hill, blamed)) {
+    is_at_fault(prospects.ordinary.spring, hill, blamed)
   }
 
   year = prospects.ordinary
@@ -300,7 +312,7 @@ fn warning(prospects: Prospects) -> Advice? {
   }
 
   if homes.first_where(it => it.this_spring.sites == 0) is some(home) {
-    return :leave_tall_grass(home.hill)
+    return :no_nests_this_spring(home.hill, :no_tall_grass)
   }
 
   for home in homes {
@@ -320,12 +332,13 @@ fn warning(prospects: Prospects) -> Advice? {
   if year.before.year >= last_year { return none }
   nestless =
     try hills.first_where(it => habitat.hens_among(it.expected) > 0 and it.next_spring.sites == 0)
-  :no_nests_next_spring(nestless.hill)
+  :no_nests_next_spring(nestless.hill, :no_tall_grass)
 }
 
 // What would improve a plan that needs no warning. `year` is the draft's, in ordinary rain.
 fn suggestion(year: Year, drafted: Draft) -> Advice {
-  claim result is not (:blind_too_late | :debt(_) | :stage_at_risk(_, _) | :no_nests_next_spring(_))
+  claim result is not (:blind_too_late | :debt(_) | :stage_at_risk(_, _))
+  claim result is not (:no_nests_this_spring(_, _) | :no_nests_next_spring(_, _))
   claim result != :all_is_well or year.after.birds.sum() > 0
   claim if result is :too_few_steers(shortfall) { is_shortfall(year.before, year.plan, shortfall) }
   claim if result is :clear_a_stand(stand) {

@@ -41,7 +41,8 @@ test "a hill with no tall grass near it is pointed out" {
   var ranch = Ranch { seed: 1 }
   for edit patch in ranch.land { patch.grass = min(patch.grass, 12) }
 
-  expect advice_on(Draft { jobs: [west] }, ranch: ranch) == :leave_tall_grass(:bluestem)
+  expect advice_on(Draft { jobs: [west] }, ranch: ranch)
+    == :no_nests_this_spring(:bluestem, :no_tall_grass)
 }
 
 test "a blind in the last year is warned against" {
@@ -86,12 +87,13 @@ test "next spring's nests are warned of only if there'll be a hen, and a year to
   ranch.land[at(2, 2)] = land.Patch { grass: 20 }
   ranch.land[at(4, 2)] = land.Patch { grass: 20, saplings: 2 }
   draft = Draft { jobs: [job_at(:short_burn, at(2, 2))], bunches: 1 }
-  expect advice_on(draft, ranch: ranch) == :no_nests_next_spring(:bluestem)
+  expect advice_on(draft, ranch: ranch) == :no_nests_next_spring(:bluestem, :no_tall_grass)
   expect advice_on(draft, ranch: Ranch { ..ranch, birds: [2, 0, 0, 0] })
     == :too_few_steers(:too_few_burns)
   expect advice_on(draft, ranch: Ranch { ..ranch, birds: [3, 0, 0, 0] })
-    == :no_nests_next_spring(:bluestem)
-  expect advice_on(draft, ranch: Ranch { ..ranch, year: 9 }) == :no_nests_next_spring(:bluestem)
+    == :no_nests_next_spring(:bluestem, :no_tall_grass)
+  expect advice_on(draft, ranch: Ranch { ..ranch, year: 9 })
+    == :no_nests_next_spring(:bluestem, :no_tall_grass)
   expect advice_on(draft, ranch: Ranch { ..ranch, year: 10 }) == :too_few_steers(:too_few_burns)
 }
 
