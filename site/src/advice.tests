@@ -36,7 +36,10 @@ test "a plan that leaves next spring's hens no nest site is warned against" {
 
   expect tab.is_visible("180 head") and birds_expected(tab)[2] == "7"
   expect cards(tab)[2] == "Yes 4/0, Yes 0/0"
-  expect advice(tab).starts_with("The hens at Coyote Mound will have nowhere to nest next spring.")
+
+  // (0, 6) and (1, 6) will be tall, but the saplings beside them at (0, 7) will be trees.
+  expect advice(tab)
+    .starts_with("The hens at Coyote Mound will have nowhere to nest next spring, because cedars")
 }
 
 test "a debt that only a dry summer would bring is warned of, and comes" {

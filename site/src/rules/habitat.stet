@@ -103,6 +103,21 @@ fn ground_at(land: Land, stage: Place) -> Ground {
   Ground { stage, sites }
 }
 
+fn stages_on(land: Land, hill: Hill) -> List<Place> {
+  claim every place: Place { result.has(place) == is_stage(land, hill, place) }
+
+  within(hill.crown, 1).filter(place => suits_dancing(land, place))
+}
+
+// Wherever on the hill the birds danced, no hen could nest.
+pub spec fn has_no_site(land: Land, hill: Hill) -> Bool {
+  every stage: Place {
+    if is_stage(land, hill, stage) {
+      every place: Place { not is_vacant(land, stage, [], place) }
+    }
+  }
+}
+
 // The birds dance on whichever of a hill's short patches has the best nesting round it.
 pub fn ground_on(land: Land, hill: Hill) -> Ground? {
   claim (result is none) == every place: Place { not is_stage(land, hill, place) }
@@ -112,8 +127,9 @@ pub fn ground_on(land: Land, hill: Hill) -> Ground? {
       and every place: Place { not is_vacant(land, ground.stage, ground.sites, place) }
   }
 
-  stages = within(hill.crown, 1).filter(place => suits_dancing(land, place))
-  grounds = stages.map(stage => ground_at(land, stage))
+  claim if result is some(ground) and ground.sites.is_empty() { has_no_site(land, hill) }
+
+  grounds = stages_on(land, hill).map(stage => ground_at(land, stage))
   grounds.max_by(ground => (ground.good_sites(), ground.sites.size, ground.stage == hill.crown))
 }
 
@@ -165,6 +181,19 @@ pub spec fn is_at_fault(land: Land, hill: Hill, blamed: Hindrance) -> Bool {
   }
 }
 
+pub fn hindrance(land: Land, hill: Hill) -> Hindrance {
+  claim if has_no_site(land, hill) { is_at_fault(land, hill, result) }
+
+  stages = stages_on(land, hill)
+  for place, patch in land {
+    if patch.cover() == :tall and stages.any(stage => distance(stage, place) <= nesting_range) {
+      return :cedars
+    }
+  }
+
+  :no_tall_grass
+}
+
 // The first of the three habitats that a hill lacks.
 pub type Outlook = no_stage | no_nesting(Hindrance) | no_nursery | complete
 
@@ -172,6 +201,6 @@ pub fn outlook(land: Land, hill: Hill) -> Outlook {
   claim if result is :no_nesting(blamed) { is_at_fault(land, hill, blamed) }
 
   ground = ground_on(land, hill) else return :no_stage
-  if ground.sites.is_empty() { return :no_nesting(:no_tall_grass) }
+  if ground.sites.is_empty() { return :no_nesting(hindrance(land, hill)) }
   if ground.good_sites() == 0 { :no_nursery } else { :complete }
 }

@@ -37,6 +37,22 @@ test "birds neither nest nor dance beside cedars" {
   expect outlook(land, :bluestem) == :no_stage
 }
 
+test "cedars are blamed for tall grass in range of any of a hill's stages, and for no other" {
+  var land = with_stage(12)
+  land[at(5, 2)].grass = 18
+  land[at(6, 2)].terrain = :cedars
+  expect outlook(land, :bluestem) == :no_nesting(:no_tall_grass)
+
+  // Short grass that's off the hill, or beside cedars, is no stage.
+  land[at(4, 2)].grass = 2
+  expect outlook(land, :bluestem) == :no_nesting(:no_tall_grass)
+  land[at(3, 2)].grass = 2
+  expect ground_on(land, :bluestem)?.stage == at(2, 2)
+  expect outlook(land, :bluestem) == :no_nesting(:cedars)
+  land[at(3, 1)].terrain = :cedars
+  expect outlook(land, :bluestem) == :no_nesting(:no_tall_grass)
+}
+
 test "each hen has a patch of her own, and those beside a nursery go first" {
   var land = with_stage(20)
   land[at(5, 2)].grass = 12

@@ -14,6 +14,7 @@ pub data Offer { has_stage: Bool, sites: Size, good_sites: Int }
 
 fn offer(land: Land, hill: Hill) -> Offer {
   claim result.has_stage == flock.has_stage(land, hill)
+  claim result.sites > 0 or habitat.has_no_site(land, hill)
 
   ground = habitat.ground_on(land, hill)
   Offer {
@@ -312,7 +313,7 @@ fn warning(prospects: Prospects) -> Advice? {
   }
 
   if homes.first_where(it => it.this_spring.sites == 0) is some(home) {
-    return :no_nests_this_spring(home.hill, :no_tall_grass)
+    return :no_nests_this_spring(home.hill, habitat.hindrance(year.spring, home.hill))
   }
 
   for home in homes {
@@ -332,7 +333,7 @@ fn warning(prospects: Prospects) -> Advice? {
   if year.before.year >= last_year { return none }
   nestless =
     try hills.first_where(it => habitat.hens_among(it.expected) > 0 and it.next_spring.sites == 0)
-  :no_nests_next_spring(nestless.hill, :no_tall_grass)
+  :no_nests_next_spring(nestless.hill, habitat.hindrance(year.after.land, nestless.hill))
 }
 
 // What would improve a plan that needs no warning. `year` is the draft's, in ordinary rain.

@@ -97,6 +97,20 @@ test "next spring's nests are warned of only if there'll be a hen, and a year to
   expect advice_on(draft, ranch: Ranch { ..ranch, year: 10 }) == :too_few_steers(:too_few_burns)
 }
 
+test "saplings that will be trees by next spring are blamed for the grass beside them" {
+  var ranch = Ranch { seed: 1, land: helpers.prairie(3), birds: [10, 0, 0, 0] }
+  for edit patch in ranch.land { patch.terrain = :rock }
+
+  ranch.land[at(1, 2)].terrain = :water
+  for place in [at(2, 2), at(4, 2)] { ranch.land[place] = land.Patch { grass: 20 } }
+
+  draft = Draft { jobs: [job_at(:short_burn, at(2, 2))], bunches: 1 }
+  ranch.land[at(5, 2)] = land.Patch { grass: 20, saplings: 1 }
+  expect advice_on(draft, ranch: ranch) is :too_few_steers(_)
+  ranch.land[at(5, 2)].saplings = 2
+  expect advice_on(draft, ranch: ranch) == :no_nests_next_spring(:bluestem, :cedars)
+}
+
 const opening_with_a_blind: List<Job> = [
   west,
   east,
