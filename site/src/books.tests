@@ -1,4 +1,4 @@
-import test_tabs { css }
+import test_tabs { css, wait }
 
 import ./helpers { click_patch, ledger, open_ranch, run_to_dawn, standing }
 
@@ -43,4 +43,28 @@ test "starting over asks first" {
   tab.click("Start over")
   tab.click("Give it up")
   expect standing(tab) == ["1", "$60,000", "16"]
+}
+
+test "the question goes when another tab begins a ranch, and that ranch is kept" {
+  set_time_limit(120s)
+  (first, second) = (open_ranch(), open_ranch())
+  for button in ["Books", "Start over"] { first.click(button) }
+  expect first.is_visible("Give up this ranch?")
+
+  for button in ["Books", "Start over", "Give it up"] { second.click(button) }
+  for year in 2..=3 {
+    run_to_dawn(second)
+    second.click("On to year {year}")
+  }
+
+  wait(1s)
+  expect not first.is_visible("Give up this ranch?")
+  for tab in [first, second] {
+    expect standing(tab)[..2] == ["3", "$36,000"]
+    tab.reload()
+    expect standing(tab)[..2] == ["3", "$36,000"]
+  }
+
+  for button in ["Books", "Start over", "Give it up"] { first.click(button) }
+  expect standing(first)[..2] == ["1", "$60,000"]
 }
