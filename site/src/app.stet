@@ -24,18 +24,9 @@ claim before game.start_over() { dialog.confirm returned true }
 var is_guide_open = game.is_first_visit
 var are_books_open = false
 
-action ask_to_start_over() {
-  skip if running
-
+fn give_up() {
   @are_books_open = false
-  is_sure = await dialog.confirm(
-    "Give up this ranch?",
-    detail: "You’ll start again in year 1, with different weather.",
-    accept: "Give it up",
-    decline: "Keep playing",
-    is_destructive: true,
-  )
-  if is_sure { game.start_over() }
+  game.ask_to_start_over("Give up this ranch?", "Give it up", "Keep playing")
 }
 
 view Page() {
@@ -66,11 +57,7 @@ view Page() {
       />
     }
     if @are_books_open {
-      <Books
-        years={game.years}
-        on.close={@are_books_open = false}
-        on.start_over={ask_to_start_over()}
-      />
+      <Books years={game.years} on.close={@are_books_open = false} on.start_over={give_up()}/>
     }
     if @is_guide_open { <Guide on.close={@is_guide_open = false}/> }
     <dialog.ConfirmDialog/>

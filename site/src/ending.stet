@@ -1,6 +1,4 @@
 // What's shown in place of the map once the game is over.
-import widgets/dialog
-
 import ./dawn_count { busiest_hill, morning_on }
 import ./dawn_view { DawnView }
 import ./game
@@ -24,25 +22,12 @@ table moral(outcome: Verdict) -> Str {
   :foreclosed => "You couldn’t make the land payment. Steers pay best on grass that was burned that spring."
 }
 
+fn play_again() {
+  game.ask_to_start_over("Erase this ranch and its books?", "Start a new ranch", "Keep this one")
+}
+
 pub view Ending() {
-  var is_asking = false
-
   live outcome = verdict.verdict(game.now)
-
-  // A task stops when its view goes, so the answer can't erase a game that another tab has begun.
-  task ask_to_play_again {
-    run while @is_asking
-
-    is_sure = await dialog.confirm(
-      "Erase this ranch and its books?",
-      detail: "You’ll start again in year 1, with different weather.",
-      accept: "Start a new ranch",
-      decline: "Keep this one",
-      is_destructive: true,
-    )
-    @is_asking = false
-    if is_sure { game.start_over() }
-  }
 
   <main class="scene ending">
     <div class="hero">
@@ -59,7 +44,7 @@ pub view Ending() {
     <footer>
       <p>{moral(@outcome)}</p>
       <button class="ghost" on.click={game.take_back_year()}>"Take the year back"</button>
-      <button class="primary" on.click={@is_asking = true}>"Play again"</button>
+      <button class="primary" on.click={play_again()}>"Play again"</button>
     </footer>
   </main>
 }

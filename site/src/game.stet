@@ -1,6 +1,7 @@
 // The state of the game, and the player's moves.
 import storage
 import extra/undo
+import widgets/dialog
 import widgets/toasts
 
 import ./motion
@@ -154,7 +155,27 @@ pub fn take_back_year() {
   back_to_planning()
 }
 
-pub fn start_over() {
+pub action ask_to_start_over(question: Text, accept: Text, decline: Text) {
+  skip if running
+
+  is_sure = await dialog.confirm(
+    question,
+    detail: "You’ll start again in year 1, with different weather.",
+    accept: accept,
+    decline: decline,
+    is_destructive: true,
+  )
+  if is_sure { start_over() }
+}
+
+// A yes is for the game that was asked about, which another tab may replace or play on.
+task withdraw_question {
+  restart on @seed, @plans
+
+  ask_to_start_over.stop()
+}
+
+fn start_over() {
   save(Saved { seed: u32(Random.below(1_000_000_000)) })
   back_to_planning()
 }
