@@ -33,13 +33,16 @@ await withPage(acceleration, async page => {
     return last
   }
 
-  async function resetGraphics() {
-    await page.run(() => {
-      window.isRestored = false
-      document.addEventListener("contextrestored", () => { window.isRestored = true }, true)
-    })
-    await page.sendToBrowser("Browser.crashGpuProcess")
-    await until("the browser restores a canvas", () => page.run(() => window.isRestored))
+  const crash = () => page.sendToBrowser("Browser.crashGpuProcess")
+
+  // A tab that's behind another has no frames in which to notice.
+  async function crashWhileHidden() {
+    const { targetId } = await page.sendToBrowser("Target.createTarget", { url: "about:blank" })
+    await until("the tab is hidden", () => page.run(() => document.hidden))
+    await crash()
+    await sleep(1000)
+    await page.sendToBrowser("Target.closeTarget", { targetId })
+    await page.send("Page.bringToFront")
   }
 
   const expectBack = (name, picture) => until(
@@ -47,19 +50,32 @@ await withPage(acceleration, async page => {
     async () => looksLike(await page.screenshot(), picture),
   )
 
-  for (const label of ["To the ranch", "Run the year", "On to year 2", "Next spring"]) {
-    await page.click(label)
+  async function expectToSurvive(name, reset = crash) {
+    const picture = await stillPicture()
+    await page.run(() => {
+      window.isRestored = false
+      document.addEventListener("contextrestored", () => { window.isRestored = true }, true)
+    })
+    await reset()
+    await until("the browser restores a canvas", () => page.run(() => window.isRestored))
+    await expectBack(name, picture)
   }
+
+  // Each screen that has a canvas is tried. The ending's is the count's.
+  await expectToSurvive("Help")
+  for (const label of ["To the ranch", "Run the year"]) await page.click(label)
+  await expectToSurvive("the count")
+  for (const label of ["On to year 2", "Next spring"]) await page.click(label)
 
   const nextSpring = await stillPicture()
   await page.click("This spring")
-  const thisSpring = await stillPicture()
   const saved = await save()
   assert.ok(saved)
 
-  await resetGraphics()
-  await expectBack("this spring", thisSpring)
+  await expectToSurvive("this spring")
   await page.click("Next spring")
-  await expectBack("next spring", nextSpring)
+  await expectBack("next spring, which wasn't showing,", nextSpring)
+  await expectToSurvive("next spring")
+  await expectToSurvive("a hidden tab", crashWhileHidden)
   assert.equal(await save(), saved)
 })
