@@ -16,11 +16,14 @@ pub type LandLayer {
 }
 
 pub fn LandLayer.new(fade_seconds: F64 = 0.45) -> LandLayer {
-  LandLayer {
-    older: document.create_element("canvas"),
-    newer: document.create_element("canvas"),
-    fade_seconds,
-  }
+  LandLayer { older: hidden_canvas(), newer: hidden_canvas(), fade_seconds }
+}
+
+// A reset of the browser's graphics wipes a canvas. Shrinking it then has `draw` paint it again.
+fn hidden_canvas() -> HTMLCanvasElement {
+  canvas = document.create_element("canvas")
+  canvas.on_contextrestored(_ => canvas.width = 1)
+  canvas
 }
 
 pub fn LandLayer.draw(edit self, pen: Pen, land: Land, seconds: F64) {
