@@ -79,6 +79,20 @@ await withPage([], async page => {
     await sleep(300)
   }
 
+  // The browser leaves the colors of whatever is chosen to the page, with or without the pointer on it.
+  async function checkChosen(where, scope) {
+    const selector = `${scope} :is([aria-pressed="true"], [aria-selected="true"])`
+    await checkTexts(where, selector)
+    for (const { x, y } of await boxesOf(selector)) {
+      await page.send("Input.dispatchMouseEvent", { type: "mouseMoved", x: x + 6, y: y + 6 })
+      await sleep(300)
+      await checkTexts(`${where}, under the pointer`, `${selector}:hover`)
+    }
+
+    await page.send("Input.dispatchMouseEvent", { type: "mouseMoved", x: 0, y: 0 })
+  }
+
+  await click("Listen")
   await click("To the ranch")
   for (const scheme of ["light", "dark"]) {
     await page.setMedia({ "forced-colors": "active", "prefers-color-scheme": scheme })
@@ -89,6 +103,19 @@ await withPage([], async page => {
 
     await checkSwatches(`${scheme} legend`, ".caption")
     await checkSwatches(`${scheme} cards`, ".hills")
+    await checkChosen(`${scheme} planner`, ".game")
+
+    await click("Help")
+    await checkSwatches(`${scheme} Help`, ".guide")
+    await checkChosen(`${scheme} Help`, ".guide")
+    await click("To the ranch")
+
+    await click("Run the year")
+    await checkChosen(`${scheme} count`, ".dawn-count")
+    await click(scheme === "light" ? "On to year 2" : "On to year 3")
+    await click("Books")
+    await checkChosen(`${scheme} books`, ".books")
+    await click("Close")
   }
 
   assert.equal(faults.length, 0, faults.join("\n"))
