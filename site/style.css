@@ -181,3 +181,11 @@ canvas.dawn { display: block; width: 100%; aspect-ratio: 1000 / 400; background:
 @media (max-height: 45rem) {
   dialog.scene { width: min(50rem, 100vw - 1rem); }
 }
+
+/* In high contrast, swatches keep the map's colors. The look exempts a pressed button from the
+   theme, so the chosen tool has to ask for the theme's colors itself. */
+@media (forced-colors: active) {
+  .swatch { forced-color-adjust: none; }
+  .tools [aria-pressed="true"] { border-color: Highlight; background: Highlight; box-shadow: none; }
+  .tools [aria-pressed="true"], .tools [aria-pressed="true"] * { color: HighlightText; }
+}
