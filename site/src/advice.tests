@@ -2,13 +2,11 @@
 import test_tabs { BrowserTab, css }
 
 import ./helpers {
-  arrows, birds_expected, cards, click_patch, click_patches, open_ranch, open_save,
-  plan_the_opening,
+  advice, arrows, bird_counts, birds_expected, cards, click_patch, click_patches, open_ranch,
+  open_save, plan_the_opening, sums, three_blinds_save,
 }
 
 with test_tabs
-
-fn advice(tab: BrowserTab) -> Text { tab.texts(css(".advice"))[0] }
 
 test "too few steers would lose a dancing ground in a wet summer" {
   tab = open_ranch()
@@ -91,14 +89,25 @@ test "the stand that would add the most nest sites is pointed out, on either map
 
 test "a blind in year 9 or 10 is warned against on the page, until it's called off" {
   set_time_limit(120s)
-
-  // This is the good game without its blind on Meadowlark Rise.
-  tab = open_save(helpers.good_save(each(8, 9)).replace(`,{"work":"blind","place":74}`, ""))
+  tab = open_save(three_blinds_save(each(8, 9)))
   tab.click("Build a blind")
   click_patch(tab, 8, 6)
   expect advice(tab).starts_with("There aren’t enough springs left for a new blind’s visitors")
   click_patch(tab, 8, 6)
   expect not advice(tab).contains("blind")
+}
+
+test "a blind is suggested in year 7, but not in year 8" {
+  set_time_limit(120s)
+  seventh = open_save(three_blinds_save(6))
+  expect bird_counts(seventh)[3] == "10 → 12"
+  expect advice(seventh).starts_with("People would pay to see the birds at Meadowlark Rise.")
+  seventh.close()
+
+  eighth = open_save(three_blinds_save(7))
+  expect bird_counts(eighth)[3] == "12 → 13"
+  expect advice(eighth)
+    == "Clearing the cedars under the yellow arrow would add 2 nest sites next spring, with ordinary rain."
 }
 
 // Three years with no work leave $24,000.
@@ -110,6 +119,20 @@ const burn_more =
   "It takes about 150 steers on fresh burns to cover the land payment. Burn more, and stock it."
 
 const short_of_cash = "Cash limits the herd this year, so expect a loss."
+
+test "130 steers are too few, 140 will do at a small loss, and 190 are too many for two burns" {
+  set_time_limit(120s)
+  tab = open_ranch()
+  click_patches(tab, [(2, 4), (7, 6)])
+  tab.type("Steers", "130")
+  expect sums(tab).profit == "−$2,000" and advice(tab) == buy_steers
+  tab.type("Steers", "140")
+  expect sums(tab).profit == "−$1,000"
+  expect advice(tab).starts_with("People would pay to see the birds at Bluestem Knob.")
+  tab.type("Steers", "190")
+  expect advice(tab)
+    == "That’s more steers than the burns will feed. The rest will eat older grass, and gain less."
+}
 
 test "a ranch that can't afford another steer is told so, however much it burns" {
   set_time_limit(120s)

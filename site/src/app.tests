@@ -1,6 +1,8 @@
 import test_tabs { css, open_tab, wait }
 
-import ./helpers { click_patch, open_ranch, run_to_dawn }
+import ./helpers {
+  advice, click_patch, open_ranch, plan_the_opening, run_to_dawn, standing, takings_told,
+}
 
 with test_tabs
 
@@ -12,6 +14,20 @@ test "the guide greets a new player, but not one who has begun" {
   expect not tab.is_visible("To the ranch")
   tab.click("Help")
   expect tab.is_visible("To the ranch")
+}
+
+test "a new player's first year, from the three opening burns to year 2" {
+  tab = open_ranch()
+  plan_the_opening(tab)
+  expect tab.is_visible("240 head")
+  expect advice(tab)
+    == "People would pay to see the birds at Bluestem Knob. A blind there should pay for itself in three springs."
+  run_to_dawn(tab)
+  expect tab.is_visible("25 birds on the ranch")
+  expect takings_told(tab)
+    == "The ranch cleared $7,500, with $72,000 from beef and $0 from birdwatchers."
+  tab.click("On to year 2")
+  expect standing(tab) == ["2", "$67,500", "25"]
 }
 
 test "Help explains looking ahead, and lists its key" {
@@ -59,7 +75,7 @@ test "a year can be played on a phone" {
 test "at 1280 by 800, the map, its choices, the cards and Run the year are in view together" {
   tab = open_ranch()
   tab.resize(1280, 800)
-  helpers.plan_the_opening(tab)
+  plan_the_opening(tab)
   tab.press("n")
 
   // This patch has the longest description.

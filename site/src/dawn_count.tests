@@ -84,6 +84,19 @@ test "the count shows when hens went without a nest" {
     == "Last spring, Bluestem Knob had 9 hens and 6 nests, 2 with chick cover."
 }
 
+test "hens go without a nest, if the ground with the most chick cover has few sites" {
+  set_time_limit(120s)
+  tab = open_ranch()
+  helpers.click_patches(tab, [(1, 3), (1, 7)])
+  run_to_dawn(tab)
+  tab.click("On to year 2")
+  helpers.click_patches(tab, [(3, 3), (1, 5)])
+  expect helpers.cards(tab)[0].starts_with("Yes 3/3,")
+  run_to_dawn(tab)
+  expect report_on(tab, :bluestem)[0]
+    == "Last spring, Bluestem Knob had 9 hens and 3 nests, 3 with chick cover."
+}
+
 // Of ten chicks, six die with cover and nine without.
 test "through a whole game, what's said of each hill explains its row's chicks" {
   set_time_limit(240s)

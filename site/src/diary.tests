@@ -1,6 +1,6 @@
 import test_tabs { css, wait }
 
-import ./helpers { click_patch, open_ranch, shade_of, standing }
+import ./helpers { advice, click_patch, open_ranch, open_save, run_to_dawn, shade_of, standing }
 
 with test_tabs
 
@@ -20,6 +20,25 @@ test "the year plays out on the map and in the diary, and the result waits for t
   expect standing(tab) == ["1", "$60,000", "16"]
   wait(1s)
   expect standing(tab) == ["2", "$55,500", "25"]
+}
+
+test "an idle year has a diary too, and five of them leave nothing for the land payment" {
+  set_time_limit(120s)
+  tab = open_save(`{"seed":1,"plans":[{},{},{}]}`)
+  tab.click("Run the year")
+  wait(3s)
+  expect tab.texts(css(".diary dd")) == [
+    "No fires this year.",
+    "Not a nest on the place.",
+    "It was wet, and the grass grew more. No steers to eat the grass.",
+  ]
+
+  for button in ["Skip to dawn", "On to year 5"] { tab.click(button) }
+  run_to_dawn(tab)
+  tab.click("On to year 6")
+  expect standing(tab)[..2] == ["6", "$0"]
+  expect advice(tab)
+    == "This plan would end the year in debt in a dry, ordinary or wet summer, and the bank would take the ranch."
 }
 
 test "clicks on the map do nothing while the year plays, and it can be skipped" {

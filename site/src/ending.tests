@@ -60,6 +60,42 @@ test "ten good years win, and both books add up from first to last" {
   }
 }
 
+fn open_last_year() -> BrowserTab {
+  tab = open_save(helpers.three_blinds_save(9))
+  expect standing(tab) == ["10", "$148,100", "54"]
+  tab
+}
+
+fn expect_ending(tab: BrowserTab, title: Str, result: Str) {
+  run_to_dawn(tab)
+  tab.click("See how you did")
+  expect tab.is_visible(title) and tab.is_visible("{result}, after 10 years")
+}
+
+test "a last year with no steers misses both goals" {
+  set_time_limit(120s)
+  tab = open_last_year()
+  tab.type("Steers", "0")
+  expect_ending(tab, "Still here", "0 birds and $139,600")
+}
+
+test "a last year with 20 steers meets only the goal for cash" {
+  set_time_limit(120s)
+  tab = open_last_year()
+  tab.type("Steers", "20")
+  expect_ending(tab, "Fat cattle, quiet mornings", "32 birds and $141,600")
+}
+
+test "a last year with no burns, 400 steers and a blind meets only the goal for birds" {
+  set_time_limit(120s)
+  tab = open_last_year()
+  use_tool(tab, "Big burn", good_game[9].big)
+  tab.type("Steers", "400")
+  tab.click("Build a blind")
+  click_patch(tab, 8, 6)
+  expect_ending(tab, "Rich in birds", "71 birds and $137,500")
+}
+
 test "an idle rancher is foreclosed on, and can play again" {
   set_time_limit(120s)
   tab = open_ranch()

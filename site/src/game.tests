@@ -1,7 +1,7 @@
 import json
 import test_tabs { BrowserTab, css, wait }
 
-import ./helpers { click_patch, open_ranch, open_save, run_to_dawn, standing }
+import ./helpers { click_patch, open_ranch, open_save, run_to_dawn, standing, sums }
 
 with test_tabs
 
@@ -14,6 +14,31 @@ test "a reload keeps a half-made plan, and a year that was still playing" {
   wait(1s)
   tab.reload()
   expect standing(tab) == ["2", "$55,500", "25"] and tab.is_visible("0 head")
+}
+
+const second_spring = `{"seed":1,"plans":[{"jobs":[{"work":"long_burn","place":46},`
+  + `{"work":"blind","place":24},{"work":"clearing","place":41},{"work":"clearing","place":53}],`
+  + `"bunches":9,"pricing":"shared_crew"}],`
+  + `"draft":{"jobs":[{"work":"short_burn","place":50}],"bunches":3}}`
+
+test "a save is written as exactly this text" {
+  set_time_limit(120s)
+  tab = open_ranch()
+  click_patch(tab, 2, 4)
+  tab.click("Build a blind")
+  click_patch(tab, 2, 2)
+  helpers.clear_stands(tab, [(8, 3), (9, 4)])
+  run_to_dawn(tab)
+  tab.click("On to year 2")
+  tab.click("Small burn")
+  click_patch(tab, 6, 4)
+  tab.type("Steers", "30")
+  expect tab.stored(:local, "ranch") == second_spring
+}
+
+test "a browser that's given that text opens the same game" {
+  tab = open_save(second_spring)
+  expect standing(tab) == ["2", "$48,500", "25"] and sums(tab).profit == "−$6,400"
 }
 
 test "a year can be taken back, with its plan as it was" {

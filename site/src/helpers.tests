@@ -73,6 +73,21 @@ pub fn clear_stands(tab: BrowserTab, stands: [(Int, Int)]) {
   click_patches(tab, stands)
 }
 
+pub data Sums { work: Text, steers: Text, beef: Text, visitors: Text, land: Text, profit: Text }
+
+// The lines of the money forecast.
+pub fn sums(tab: BrowserTab) -> Sums {
+  [work, steers, beef, visitors, land, profit] =
+    tab.texts(css(".sums dd")) else panic("the forecast has six lines")
+  Sums { work, steers, beef, visitors, land, profit }
+}
+
+// The advice, or else why the plan is refused.
+pub fn advice(tab: BrowserTab) -> Text { tab.texts(css(".advice"))[0] }
+
+// What the count says of the year's money.
+pub fn takings_told(tab: BrowserTab) -> Text { tab.texts(css(".takings"))[0] }
+
 // The forecast's line for burns, clearing and blinds.
 pub fn work_forecast(tab: BrowserTab) -> Text { tab.texts(css(".sums dd"))[0] }
 
@@ -93,6 +108,9 @@ pub fn cards(tab: BrowserTab) -> List<Text> {
     .chunks(6)
     .map(it => "{it[0]} {it[2]}/{it[4]}, {it[1]} {it[3]}/{it[5]}")
 }
+
+// Each card's birds now and at the next count, as "10 → 18".
+pub fn bird_counts(tab: BrowserTab) -> List<Text> { tab.texts(css(".hills .count")) }
 
 pub fn birds_expected(tab: BrowserTab) -> List<Text> { tab.texts(css(".hills .count b")) }
 pub fn chosen(tab: BrowserTab) -> List<Text> { tab.texts(css(`.choices [aria-pressed="true"]`)) }
@@ -177,4 +195,9 @@ pub fn good_save(years: Int) -> Text {
   next = good_plans.get(years) else Plan {}
   draft = Draft { jobs: next.jobs, bunches: next.bunches }
   json.encode(Saved { plans: good_plans[..years], draft })
+}
+
+// The good game without its blind on Meadowlark Rise.
+pub fn three_blinds_save(years: Int) -> Text {
+  good_save(years).replace(`,{"work":"blind","place":74}`, "")
 }

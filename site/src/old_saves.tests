@@ -68,3 +68,23 @@ test "an old draft gets today's price" {
   tab = open_save(`{"seed":1,"plans":[],"draft":{"jobs":` + jobs + "}}")
   expect work_forecast(tab) == "−$2,000"
 }
+
+// Each year clears two stands. They name no pricing, today's and the old one.
+const three_pricings = `{"seed":1,"plans":[`
+  + `{"jobs":[{"work":"clearing","place":41},{"work":"clearing","place":53}]},`
+  + `{"jobs":[{"work":"clearing","place":61},{"work":"clearing","place":86}],`
+  + `"pricing":"shared_crew"},`
+  + `{"jobs":[{"work":"clearing","place":9},{"work":"clearing","place":10}],"pricing":"flat"}]}`
+
+test "a saved year pays the price that it names, or the old one if it names none" {
+  tab = open_save(three_pricings)
+  expect standing(tab)[..2] == ["4", "$16,000"]
+  expect money_book(tab).map(row => helpers.figures(row)[1]) == [3000, 2000, 3000]
+}
+
+test "the next move writes the old price's name into a year that had none" {
+  tab = open_save(`{"seed":1,"plans":[{}]}`)
+  tab.type("Steers", "10")
+  expect tab.stored(:local, "ranch")
+    == `{"seed":1,"plans":[{"jobs":[],"bunches":0,"pricing":"flat"}],"draft":{"jobs":[],"bunches":1}}`
+}

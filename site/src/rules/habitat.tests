@@ -1,4 +1,7 @@
+import ./draft { Draft }
 import ./helpers { prairie }
+import ./plan { job_at }
+import ./ranch { Ranch, Year }
 
 // Bluestem Knob's crown is short, and everything else is as tall as `grass`.
 fn with_stage(grass: Int) -> Land {
@@ -68,4 +71,19 @@ test "the birds choose the stage that has the best nesting" {
   land[at(3, 2)].grass = 2
   land[at(5, 2)].grass = 18
   expect ground_on(land, :bluestem)?.stage == at(3, 2)
+}
+
+fn year_of_burns(ranch: Ranch, places: [Place]) -> Year {
+  ranch.run_year(Draft { jobs: places.map(place => job_at(:long_burn, place)) }.plan_for(ranch))
+}
+
+test "three sites that all have chick cover beat eight, of which two do" {
+  first = year_of_burns(Ranch { seed: 1 }, [at(1, 3), at(1, 7)])
+  spring = year_of_burns(first.after, [at(3, 3), at(1, 5)]).spring
+  chosen = ground_on(spring, :bluestem) else panic("the birds have somewhere to dance")
+  expect (chosen.stage, chosen.sites.size, chosen.good_sites()) == (at(2, 3), 3, 3)
+
+  passed_over = ground_at(spring, at(1, 2))
+  expect stages_on(spring, :bluestem).has(at(1, 2))
+  expect (passed_over.sites.size, passed_over.good_sites()) == (8, 2)
 }
