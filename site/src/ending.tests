@@ -116,7 +116,7 @@ test "Play again asks first, and declining changes nothing" {
   tab.click("Play again")
   tab.click("Keep this one")
   for _ in 0..2 {
-    expect tab.is_visible("56 birds and $162,200, after 10 years")
+    expect tab.is_visible("56 birds and $165,200, after 10 years")
     for button in ["Books", "Birds"] { tab.click(button) }
     expect ledger(tab).size == 10 and tab.stored(:local, "ranch") == won
     tab.reload()

@@ -5,7 +5,7 @@ import test_tabs { BrowserTab, css, open_blank_tab, wait }
 import ./rules/draft { Draft }
 import ./rules/grid { Place, at }
 import ./rules/herd { steers_in_bunch }
-import ./rules/plan { Plan, job_at }
+import ./rules/plan { Plan, Pricing, job_at, todays_pricing }
 import ./rules/saved { Saved }
 import ./scene/layout { Point, point }
 
@@ -189,15 +189,14 @@ fn Turn.plan(self) -> Plan {
 
 pub const good_plans: List<Plan> = good_game.map(turn => turn.plan())
 
-// A save of the good game after this many years, with the next one planned. Its years were run at
-// the flat price for cedars.
-pub fn good_save(years: Int) -> Text {
+// A save of the good game after this many years, with the next one planned.
+pub fn good_save(years: Int, pricing: Pricing = todays_pricing) -> Text {
   next = good_plans.get(years) else Plan {}
   draft = Draft { jobs: next.jobs, bunches: next.bunches }
-  json.encode(Saved { plans: good_plans[..years], draft })
+  json.encode(Saved { plans: good_plans[..years].map(played => Plan { ..played, pricing }), draft })
 }
 
-// The good game without its blind on Meadowlark Rise.
+// The good game at the old price of cedars, and without its blind on Meadowlark Rise.
 pub fn three_blinds_save(years: Int) -> Text {
-  good_save(years).replace(`,{"work":"blind","place":74}`, "")
+  good_save(years, pricing: :flat).replace(`,{"work":"blind","place":74}`, "")
 }

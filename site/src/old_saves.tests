@@ -37,6 +37,12 @@ test "an old save has the cash, the birds and the books that it had" {
   expect tab.stored(:local, "ranch") == three_good_years
 }
 
+// At today's price, the same moves end with $165,200.
+test "a whole game at the old price ends with the cash that it had" {
+  tab = open_save(helpers.good_save(10, pricing: :flat))
+  expect tab.is_visible("56 birds and $162,200, after 10 years")
+}
+
 test "a ranch that the bank took stays taken" {
   tab = open_save(foreclosed)
   expect tab.is_visible("The bank takes the ranch") and standing(tab) == ["5", "−$350", "0"]

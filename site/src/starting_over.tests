@@ -15,8 +15,9 @@ table Question | years: Int | buttons: List<Text>     | yes: Str {
   play_again   | 6          | ["Play again"]          | "Start a new ranch"
 }
 
+// These years have the old price, so one that's taken back and run again differs only in that.
 fn idle_save(years: Int, seed: u32 = 1) -> Saved {
-  Saved { seed, plans: List.filled(years, Plan {}) }
+  Saved { seed, plans: List.filled(years, Plan { pricing: :flat }) }
 }
 
 fn ask(question: Question) -> BrowserTab {
@@ -39,7 +40,7 @@ fn save_after(moves: Elsewhere, years: Int) -> Saved {
     :begun_and_played_as_far => idle_save(years, seed: 2)
     :run => idle_save(years + 1)
     :taken_back => idle_save(years - 1)
-    :taken_back_and_run => Saved { plans: idle_save(years - 1).plans + [Plan([], 0)] }
+    :taken_back_and_run => Saved { plans: idle_save(years - 1).plans + [Plan {}] }
   }
 }
 

@@ -23,10 +23,10 @@ pub fn Draft.plan_for(self, ranch: Ranch) -> Plan {
   // Only a year that has already been run keeps an old price.
   claim result.pricing == :shared_crew and result.jobs == @jobs
 
-  spare_cash = ranch.cash - Plan(@jobs, 0).costs().total()
-  affordable = spare_cash / Plan([], 1).costs().total()
+  spare_cash = ranch.cash - Plan { jobs: @jobs }.costs().total()
+  affordable = spare_cash / Plan { bunches: 1 }.costs().total()
   matched = min(bunches_fed(ranch, @jobs), affordable).clamp(0, most_bunches)
-  Plan(@jobs, @bunches else matched)
+  Plan { jobs: @jobs, bunches: @bunches else matched }
 }
 
 // A draft that gives the same jobs and herd as this year had, at today's prices.

@@ -28,7 +28,7 @@ test "an old year that's taken back keeps its herd, though the saving would matc
   expect Draft { jobs }.plan_for(ranch).bunches == 5
   expect behind(ranch.run_year(Plan { jobs, bunches: 4, pricing: :flat }))
     == Draft { jobs, bunches: 4 }
-  expect behind(ranch.run_year(Plan(jobs, 5))) == Draft { jobs }
+  expect behind(ranch.run_year(Plan { jobs, bunches: 5 })) == Draft { jobs }
 }
 
 type Pick = Int where 0 <= it < 4

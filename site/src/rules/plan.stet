@@ -16,8 +16,8 @@ pub table Work | price: Size | burn: fire.Length? {
   blind        | 5000        | none
 }
 
-// What each stand costs after a year's first. Saved years name these rows, so a change of price
-// needs a new one.
+// What each stand costs after a year's first. `flat` is the old price, which only saved years pay.
+// They name these rows, so a change of price needs a new one.
 pub table Pricing | further_stand: Size {
   flat            | 1500
   shared_crew     | 500
@@ -37,14 +37,25 @@ pub fn job_at(work: Work, place: Place) -> Job {
   Job { work, place }
 }
 
-// A year replays at the prices that it was run at. The default is for saves that name none, so make
-// a new plan with `Plan(jobs, bunches)`.
-pub data Plan { jobs: List<Job> = [], bunches: Bunches = 0, pricing: Pricing = :flat }
-pub Plan is Json
+// A year replays at the prices that it was run at, so each plan has its own pricing.
+pub data Plan { jobs: List<Job> = [], bunches: Bunches = 0, pricing: Pricing = todays_pricing }
 
-pub fn Plan.new(take jobs: List<Job>, bunches: Bunches) -> Plan {
-  Plan { jobs, bunches, pricing: todays_pricing }
+// A plan as it's written in a save. One that names no pricing was run before the price was cut.
+data SavedPlan { jobs: List<Job> = [], bunches: Bunches = 0, pricing: Pricing = :flat }
+pub SavedPlan is Json
+
+pub Plan is StandIn {
+  fn stand_in(self) -> SavedPlan {
+    SavedPlan { jobs: @jobs, bunches: @bunches, pricing: @pricing }
+  }
+
+  fn from_stand_in(take saved: SavedPlan) -> Plan? {
+    Plan { jobs: saved.jobs, bunches: saved.bunches, pricing: saved.pricing }
+  }
 }
+
+// Writing a plan down and reading it back changes nothing, least of all its price.
+pub proof fn saving_keeps_a_plan(plan: Plan) { claim Plan.from_stand_in(plan.stand_in()) == plan }
 
 pub fn Plan.steers(self) -> Int { @bunches * steers_in_bunch }
 

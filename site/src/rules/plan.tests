@@ -13,14 +13,14 @@ expect job_at(:blind, at(1, 2)) == job_at(:blind, at(3, 2))
 
 test "each job is charged under its own heading" {
   jobs = Work.all.map(work => job_at(work, 0)) + [job_at(:clearing, 1)]
-  costs = Plan(jobs, 7).costs()
+  costs = Plan { jobs, bunches: 7 }.costs()
   expect costs == Costs { burns: 2500, clearing: 2000, blinds: 5000, steers: 14_000 }
   expect costs.total() == 23_500
   expect Plan { jobs, bunches: 7, pricing: :flat }.costs() == Costs { ..costs, clearing: 3000 }
 }
 
 fn cost_of_doing(work: Work, times: Size) -> Int {
-  Plan(List.filled_by(times, place => Job { work, place }), 0).costs().work()
+  Plan { jobs: List.filled_by(times, place => Job { work, place }) }.costs().work()
 }
 
 test cost_of_doing {
@@ -32,4 +32,10 @@ test cost_of_doing {
   :long_burn, 2  => 3000
   :short_burn, 2 => 2000
   :blind, 2      => 10_000
+}
+
+test "a plan has the old price only if it's asked for by name, or read from a save with no name" {
+  expect Plan {}.pricing == :shared_crew
+  expect json.decode<Plan>(`{}`) == Plan { pricing: :flat }
+  expect json.decode<Plan>(json.encode(Plan {})) == Plan {}
 }

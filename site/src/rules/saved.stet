@@ -16,7 +16,7 @@ pub Saved is Json
 pub fn Saved.draft_on(self, ranch: Ranch) -> Draft {
   // Whatever was saved, only its cost or the end of the game can hold up the year.
   claim every bunches: Bunches {
-    ranch.refusal(Plan(result.jobs, bunches)) is none | some(:too_costly | :game_over)
+    ranch.refusal(Plan { jobs: result.jobs, bunches }) is none | some(:too_costly | :game_over)
   }
 
   // Nothing that could be done is lost, and nothing is added.

@@ -30,5 +30,5 @@ test "a replay stops at a job that an earlier year has already done" {
 test "a plan that cost too much at its own price doesn't replay at today's" {
   jobs = [job_at(:clearing, at(8, 3)), job_at(:clearing, at(9, 4))]
   expect replay(1, [Plan { jobs, bunches: 29, pricing: :flat }]).is_empty()
-  expect replay(1, [Plan(jobs, 29)]).size == 1
+  expect replay(1, [Plan { jobs, bunches: 29 }]).size == 1
 }

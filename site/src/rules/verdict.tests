@@ -22,8 +22,8 @@ fn Rancher.stocked(self, ranch: Ranch, take jobs: List<Job>) -> Plan {
     if hour is not none and reached[place] { fresh += 1 }
   }
 
-  affordable = (ranch.cash - Plan(jobs, 0).costs().total()) / 2000
-  Plan(jobs, min(fresh, affordable).clamp(0, @most_bunches))
+  affordable = (ranch.cash - Plan { jobs }.costs().total()) / 2000
+  Plan { jobs, bunches: min(fresh, affordable).clamp(0, @most_bunches) }
 }
 
 fn Rancher.worth(self, ranch: Ranch, plan: Plan) -> Int {
