@@ -37,6 +37,20 @@ test "Help explains looking ahead, and lists its key" {
   expect tab.has_text(css(".shortcuts"), "This spring or next")
 }
 
+test "the blind's hint and Help give the prices of seats and steers" {
+  tab = open_ranch()
+  tab.click("Build a blind")
+  expect tab.has_text(css(".tools + .hint"), "books $200 of seats for the spring after.")
+  tab.click("Help")
+  tab.click(css("summary"))
+  for words in [
+    "A steer costs $200 for the summer. It earns $300 on this spring’s burn, $220 on last year’s and $160 on older grass.",
+    "A blind books two $100 seats for each bird counted on its hill, up to 40 seats, and",
+  ] {
+    expect tab.has_text(css(".fine-print"), words)
+  }
+}
+
 test "keys pick a tool and undo, but not once the year is running" {
   tab = open_ranch()
   tab.press("2")

@@ -5,9 +5,12 @@ import widgets/shortcuts
 import ./dawn_view { DawnView }
 import ./hill_cards { Swatch }
 import ./keys
+import ./rules/herd { Forage, months_on_grass }
+import ./rules/plan { cost_of_a_steer }
+import ./rules/ranch { price_of_a_seat, seats_in_a_blind }
 import ./rules/verdict { bird_goal, cash_goal }
 import ./scene/dawn { Morning }
-import ./words { dollars }
+import ./words { dollars, first_stand_price, further_stand_price }
 
 pub view Guide(on.close) {
   <dialog.Dialog class="scene guide" aria-label="How to play" on.close={on.close()}>
@@ -56,6 +59,9 @@ view Cycle() {
   </ol>
 }
 
+// Each pound that a steer gains sells for a dollar.
+fn earnings(forage: Forage) -> Text { dollars(forage.pounds * months_on_grass) }
+
 view FinePrint() {
   <dl class="fine-print">
     <dt>"The map"</dt>
@@ -92,8 +98,9 @@ view FinePrint() {
     <dd>"It runs with the wind, and stops at short grass, water, rock and cedars."</dd>
     <dt>"Cattle"</dt>
     <dd>
-      "A steer costs $200 for the summer. It earns $300 on this spring’s burn, $220 on last year’s and "
-      "$160 on older grass. A struck-out drop marks grass that it can’t walk to from water."
+      "A steer costs {dollars(cost_of_a_steer)} for the summer. It earns {earnings(:fresh)} on this "
+      "spring’s burn, {earnings(:last_years)} on last year’s and {earnings(:rank)} on older grass. "
+      "A struck-out drop marks grass that it can’t walk to from water."
     </dd>
     <dt>"Birds"</dt>
     <dd>
@@ -105,12 +112,13 @@ view FinePrint() {
     <dd>
       "Saplings sprout where there’s been no fire for four years, and are trees in three more. "
       "Hawks perch in those, so birds won’t dance or nest beside them. The first stand that you clear in a "
-      "year costs $1,500, and each further one that year $500, wherever it is."
+      "year costs {first_stand_price}, and each further one that year {further_stand_price}, wherever it is."
     </dd>
     <dt>"Money"</dt>
     <dd>
-      "Beef pays the same fall. A blind books two $100 seats for each bird counted on its hill, up to 40 "
-      "seats, and they’re paid for a year later. End a year in debt, and the bank takes the ranch."
+      "Beef pays the same fall. A blind books two {dollars(price_of_a_seat)} seats for each bird counted "
+      "on its hill, up to {seats_in_a_blind} seats, and they’re paid for a year later. "
+      "End a year in debt, and the bank takes the ranch."
     </dd>
   </dl>
 }

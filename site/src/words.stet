@@ -1,7 +1,7 @@
 // How the page puts the game's terms into English.
 import ./rules/land { Cover, Patch }
-import ./rules/plan { Work }
-import ./rules/ranch { Refusal }
+import ./rules/plan { Work, todays_pricing }
+import ./rules/ranch { Refusal, price_of_a_seat, visitors_a_bird }
 import ./rules/saved { Loss }
 import ./rules/seasons { Rain, years_to_a_tree }
 import ./rules/survey { Advice }
@@ -23,11 +23,16 @@ pub table work(kind: Work) -> Str {
   :blind      => "Build a blind"
 }
 
-pub table how_to(kind: Work) -> Str {
-  :long_burn  => "Pick medium or tall grass. Fire runs downwind over as many as 11 patches."
-  :short_burn => "Pick medium or tall grass. A morning’s fire takes 5 patches at most."
-  :clearing   => "Pick a stand: $1,500 for the year’s first, then $500 each. Cedars block cattle, and birds shun the grass beside them."
-  :blind      => "Pick a hill. Each bird counted there books $200 of seats for the spring after."
+pub const first_stand_price = dollars(Work.clearing.price)
+pub const further_stand_price = dollars(todays_pricing.further_stand)
+
+pub fn how_to(kind: Work) -> Text {
+  match kind {
+    :long_burn => "Pick medium or tall grass. Fire runs downwind over as many as 11 patches."
+    :short_burn => "Pick medium or tall grass. A morning’s fire takes 5 patches at most."
+    :clearing => "Pick a stand: {first_stand_price} for the year’s first, then {further_stand_price} each. Cedars block cattle, and birds shun the grass beside them."
+    :blind => "Pick a hill. Each bird counted there books {dollars(visitors_a_bird * price_of_a_seat)} of seats for the spring after."
+  }
 }
 
 pub table refusal(reason: Refusal) -> Str {
