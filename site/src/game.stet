@@ -5,6 +5,7 @@ import widgets/dialog
 import widgets/toasts
 
 import ./motion
+import ./rules/advice
 import ./rules/draft { Draft }
 import ./rules/grid { Place }
 import ./rules/herd { Bunches }
@@ -12,7 +13,6 @@ import ./rules/plan { Job, Work, job_at }
 import ./rules/ranch { Ranch, Year }
 import ./rules/saved { Loss, Saved }
 import ./rules/seasons { Rain }
-import ./rules/survey
 import ./story { Act }
 import ./words
 
@@ -36,7 +36,7 @@ pub live is_planning = @phase == :planning and not @now.is_over()
 pub live drafted = @slot.value.draft_on(@now)
 pub live planned = @drafted.plan_for(@now)
 pub live refusal = @now.refusal(@planned)
-pub live advice = survey.advice(@now, @drafted)
+pub live advice = advice.advice(@now, @drafted)
 pub live is_looking_ahead = @is_planning and @chosen_spring == :next
 
 live watched: Year? = if @phase is :watching(_) { @years.last() } else { none }

@@ -1,10 +1,10 @@
 // How the page puts the game's terms into English.
+import ./rules/advice { Advice }
 import ./rules/land { Cover, Patch }
 import ./rules/plan { Work, todays_pricing }
 import ./rules/ranch { Refusal, price_of_a_seat, visitors_a_bird }
 import ./rules/saved { Loss }
 import ./rules/seasons { Rain, years_to_a_tree }
-import ./rules/survey { Advice }
 
 pub fn dollars(amount: Int) -> Text {
   if amount < 0 { "−${(-amount).with_commas()}" } else { "${amount.with_commas()}" }

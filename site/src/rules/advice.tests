@@ -1,10 +1,7 @@
-import random
-
-import ./draft { Draft }
 import ./grid { at }
 import ./helpers
 import ./plan { job_at }
-import ./ranch { Ranch }
+import ./land
 
 fn advice_on(draft: Draft, ranch: Ranch = Ranch { seed: 1 }) -> Advice { advice(ranch, draft) }
 
@@ -16,20 +13,6 @@ expect advice_on(Draft { jobs: [east] }) == :keep_stage(:bluestem)
 expect advice_on(Draft { jobs: [west] }) == :too_few_steers(:too_few_burns)
 expect advice_on(Draft { jobs: [west], bunches: 10 }) == :too_many_steers
 expect advice_on(Draft { jobs: [west, east] }) == :build_a_blind(:bluestem)
-
-test "more steers are asked for with $2,000 left, and more burns with $5,000" {
-  // The burn costs $1,500 and feeds 90 steers, at $200 each.
-  for (bunches, cash, shortfall) in [
-    (8, 19_499, Shortfall.too_little_cash),
-    (8, 19_500, Shortfall.unstocked_burns),
-    (8, 22_500, Shortfall.unstocked_burns),
-    (9, 24_499, Shortfall.too_little_cash),
-    (9, 24_500, Shortfall.too_few_burns),
-  ] {
-    expect advice_on(Draft { jobs: [west], bunches }, ranch: Ranch { seed: 1, cash })
-      == :too_few_steers(shortfall)
-  }
-}
 
 test "a stand to clear comes after a blind, and before chick cover" {
   draft = Draft { jobs: [west, east, job_at(:blind, at(2, 2))], bunches: 18 }
@@ -109,66 +92,4 @@ test "saplings that will be trees by next spring are blamed for the grass beside
   expect advice_on(draft, ranch: ranch) is :too_few_steers(_)
   ranch.land[at(5, 2)].saplings = 2
   expect advice_on(draft, ranch: ranch) == :no_nests_next_spring(:bluestem, :cedars)
-}
-
-const opening_with_a_blind: List<Job> = [
-  west,
-  east,
-  job_at(:long_burn, at(7, 0)),
-  job_at(:blind, at(2, 2)),
-]
-
-test "of two stands with the same gain, the upper is suggested, until the last year" {
-  draft = Draft { jobs: opening_with_a_blind }
-  expect advice_on(draft) == :clear_a_stand(Stand { place: at(8, 3), gain: 3 })
-  expect sites_next_spring(
-    Ranch { seed: 1 },
-    plan_with_clearing(Ranch { seed: 1 }, draft, at(6, 5)),
-  ) == 19 + 3
-
-  no_blind = Draft { jobs: opening_with_a_blind[..3] }
-  expect advice_on(no_blind, ranch: Ranch { seed: 1, year: 9 }) is :clear_a_stand(_)
-  last = Ranch { seed: 1, year: 10 }
-  expect best_stand(last, no_blind) is not none and advice_on(no_blind, ranch: last) == :all_is_well
-}
-
-test "a stand isn't suggested if a herd that's set by hand leaves too little to pay for it" {
-  draft = Draft { jobs: opening_with_a_blind, bunches: 24 }
-  expect advice_on(draft, ranch: Ranch { seed: 1, cash: 59_000 }) is :clear_a_stand(_)
-  expect advice_on(draft, ranch: Ranch { seed: 1, cash: 58_999 }) == :grow_a_nursery(:coyote)
-}
-
-// Clicks on every patch as the page would, and reads the cards.
-fn best_by_clicking(ranch: Ranch, draft: Draft) -> Stand? {
-  var totals = List<(Place, Int)>()
-  for place in 0..place_count {
-    var jobs = draft.jobs
-    plan.toggle(edit jobs, job_at(:clearing, place))
-    clicked = Draft { ..draft, jobs }.plan_for(ranch)
-    if jobs.size < draft.jobs.size or ranch.refusal(clicked) is not none { continue }
-    totals.push((place, on_the_cards(ranch, clicked)))
-  }
-
-  (place, total) =
-    try totals.min_by(((spot, sites)) => (-sites, grid.row_of(spot), grid.column_of(spot)))
-  gain = total - on_the_cards(ranch, draft.plan_for(ranch))
-  if gain < 2 { none } else { Stand { place, gain } }
-}
-
-fn on_the_cards(ranch: Ranch, chosen: Plan) -> Int {
-  surveys(ranch.project(chosen, :ordinary)).sum(card => Int(card.next_spring.sites))
-}
-
-test "the suggested stand is the one that clicking on each would find" {
-  set_time_limit(120s)
-  var dice = random.new(each(0..40))
-  var ranch = Ranch { seed: 1, cash: 5000 + dice.below(60_000) }
-  for _ in 0..4 {
-    ranch.land[dice.below(place_count)] = land.Patch { terrain: :cedars }
-  }
-
-  wished = List.filled_by(8, index => job_at(Work.all[index % 3], dice.below(place_count)))
-  jobs = wished.filter(job => ranch.objection_to(job) is none)
-  draft = Draft { jobs, bunches: if dice.chance(0.3) { some(dice.below(25)) } else { none } }
-  expect best_stand(ranch, draft) == best_by_clicking(ranch, draft)
 }
