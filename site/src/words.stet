@@ -5,6 +5,7 @@ import ./rules/plan { Work, todays_pricing }
 import ./rules/ranch { Refusal, price_of_a_seat, visitors_a_bird }
 import ./rules/saved { Loss }
 import ./rules/seasons { Rain, years_to_a_tree }
+import ./rules/shortfall { steers_to_break_even }
 
 pub fn dollars(amount: Int) -> Text {
   if amount < 0 { "−${(-amount).with_commas()}" } else { "${amount.with_commas()}" }
@@ -81,11 +82,11 @@ pub fn advice(given: Advice) -> Text {
       "That’s more steers than the burns will feed. The rest will eat older grass, and gain less."
     :too_few_steers(:unstocked_burns) => "Your burns would feed ten more steers, and you can pay for them. Buy steers, rather than burning more."
     :too_few_steers(:too_few_burns) =>
-      "It takes about 150 steers on fresh burns to cover the land payment. Burn more, and stock it."
+      "It takes about {steers_to_break_even} steers on fresh burns to cover the land payment. Burn more, and stock it."
     :too_few_steers(:too_little_cash) => "Cash limits the herd this year, so expect a loss."
+    :build_a_blind(hill) => "People would pay to see the birds at {hill.title}. A blind there should pay for itself in three springs."
     :clear_a_stand(stand) => "Clearing the cedars under the yellow arrow would add {stand.gain} nest sites next spring, with ordinary rain."
     :grow_a_nursery(hill) => "The chicks at {hill.title} need medium grass beside their nests. Short grass gets there after a summer’s rest."
-    :build_a_blind(hill) => "People would pay to see the birds at {hill.title}. A blind there should pay for itself in three springs."
     :bring_birds_back => "The next count will find no birds. Newcomers settle on a hill that has short, tall and medium grass close together."
     :all_is_well => "That looks sound. Keep some grass tall near each hill, and burn off saplings before they’re trees."
   }

@@ -17,3 +17,9 @@ test "more steers are asked for with $2,000 left, and more burns with $5,000" {
       == :too_few_steers(shortfall)
   }
 }
+
+test "the herd that the advice names just breaks even on two big burns" {
+  jobs = [at(2, 4), at(7, 6)].map(place => job_at(:long_burn, place))
+  plan = Plan { jobs, bunches: steers_to_break_even / steers_in_bunch }
+  expect Ranch { seed: 1 }.project(plan, :ordinary).profit() == 0
+}
