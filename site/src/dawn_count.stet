@@ -16,16 +16,16 @@ fn last_spring(census: Census, hill: Hill) -> Text {
   if hens == 0 { return "Last spring, {hill.title} had no hens." }
   start = "Last spring, {hill.title} had {hens.with_noun("hen", "hens")}"
   if nests.is_empty() { return "{start} and no nests." }
-  covered = nests.count(nest => nest.nursery is not none)
+  covered = habitat.count_with_chick_cover(nests)
   how_many = if covered == 0 { "none" } else { "{covered}" }
   "{start} and {nests.size.with_noun("nest", "nests")}, {how_many} with chick cover."
 }
 
 table finding(outlook: Outlook) -> Str {
-  :no_stage                   => "Silence. This morning, the hill has no short grass that’s clear of cedars."
+  :no_dancing_ground          => "Silence. This morning, the hill has no short grass that’s clear of cedars."
   :no_nesting(:no_tall_grass) => "This morning, there’s short grass to dance on, but no tall grass near enough to nest in."
   :no_nesting(:cedars)        => "This morning, there’s short grass to dance on, but cedars keep the hens off the tall grass."
-  :no_nursery                 => "This morning, there’s ground to dance and nest on, but no medium grass beside it for chicks."
+  :no_chick_cover             => "This morning, there’s ground to dance and nest on, but no medium grass beside it for chicks."
   :complete                   => "This morning, all three heights of grass lie close together, and that draws birds in."
 }
 
@@ -36,7 +36,7 @@ pub fn busiest_hill(ranch: Ranch) -> Hill {
 pub fn morning_on(ranch: Ranch, hill: Hill) -> Morning {
   Morning {
     birds: ranch.birds[Int(hill)],
-    has_stage: flock.has_stage(ranch.land, hill),
+    has_dancing_ground: flock.has_dancing_ground(ranch.land, hill),
     has_blind: ranch.blinds.has(hill),
   }
 }

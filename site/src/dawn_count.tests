@@ -236,7 +236,7 @@ test "one bird is no hen, and a hen may have no nest" {
 }
 
 expect finding(:no_nesting(:no_tall_grass)).contains("no tall grass")
-expect finding(:no_nursery).contains("no medium grass")
+expect finding(:no_chick_cover).contains("no medium grass")
 
 test "a blind is in the picture of its own hill alone" {
   ranch = Ranch { seed: 1, blinds: [:flint] }

@@ -28,15 +28,15 @@ fn needs(found: Survey) -> List<Need> {
     Need {
       name: "Dancing ground",
       cover: :short,
-      this_spring: Int(now.has_stage),
-      next_spring: Int(next.has_stage),
+      this_spring: Int(now.has_dancing_ground),
+      next_spring: Int(next.has_dancing_ground),
     },
     Need { name: "Nest sites", cover: :tall, this_spring: now.sites, next_spring: next.sites },
     Need {
       name: "By chick cover",
       cover: :medium,
-      this_spring: now.good_sites,
-      next_spring: next.good_sites,
+      this_spring: now.with_chick_cover,
+      next_spring: next.with_chick_cover,
     },
   ]
 }
@@ -50,7 +50,7 @@ pub view HillCards(forecast: Year) {
 view HillCard(found: Survey, rain: Rain) {
   live table = data_table.table(needs(found), need => need.name, columns)
 
-  <article class.at-risk={found.birds > 0 and not found.next_spring.has_stage}>
+  <article class.at-risk={found.birds > 0 and not found.next_spring.has_dancing_ground}>
     <header>
       <h2>{found.hill.title}</h2>
       <span

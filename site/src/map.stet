@@ -5,6 +5,7 @@ import ./game
 import ./hill_cards { Swatch }
 import ./motion
 import ./rules/grid { Place }
+import ./rules/habitat
 import ./rules/herd
 import ./rules/plan { job_at }
 import ./scene/brush { Pen }
@@ -142,7 +143,7 @@ pub view RanchMap() {
 view ForecastLabel() {
   live hens = game.forecast.after.hens().with_noun("hen", "hens")
   live nests = @preview.nests.size.with_noun("nest", "nests")
-  live covered = @preview.nests.count(nest => nest.nursery is not none)
+  live covered = habitat.count_with_chick_cover(@preview.nests)
 
   <p class="forecast-label" role="status">
     <b>"Forecast for next spring, {words.assuming(game.forecast.rain)}"</b>

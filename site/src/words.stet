@@ -72,21 +72,20 @@ pub fn advice(given: Advice) -> Text {
     :debt(rains) =>
       "This plan would end the year in debt in {summers(rains)}, and the bank would take the ranch."
     :light_a_fire => "Start with a burn. Light it so that it runs onto a hill where birds dance, and the steers will keep that grass short."
-    :keep_stage(hill) => "{hill.title} will lose its dancing ground. Burn part of that hill, clear of cedars, and have steers graze it short."
+    :keep_dancing_ground(hill) => "{hill.title} will lose its dancing ground. Burn part of that hill, clear of cedars, and have steers graze it short."
     :no_nests_this_spring(hill, :no_tall_grass) => "The hens at {hill.title} have nowhere to nest. They need tall grass within two patches of the dancing ground."
     :no_nests_this_spring(hill, :cedars) => "The hens at {hill.title} have nowhere to nest this spring, because cedars keep them off the tall grass in range. Clear the cedars beside it."
-    :stage_at_risk(hill, rains) => "{hill.title} would lose its dancing ground in {summers(rains)}. It needs steers on its burn to keep the grass short."
+    :dancing_ground_at_risk(hill, rains) => "{hill.title} would lose its dancing ground in {summers(rains)}. It needs steers on its burn to keep the grass short."
     :no_nests_next_spring(hill, :no_tall_grass) => "The hens at {hill.title} will have nowhere to nest next spring. Spare some grass within two patches of where they’ll dance."
     :no_nests_next_spring(hill, :cedars) => "The hens at {hill.title} will have nowhere to nest next spring, because cedars will keep them off the tall grass in range. Clear the cedars beside it, and burn off saplings that will be trees by then."
     :too_many_steers =>
       "That’s more steers than the burns will feed. The rest will eat older grass, and gain less."
     :too_few_steers(:unstocked_burns) => "Your burns would feed ten more steers, and you can pay for them. Buy steers, rather than burning more."
-    :too_few_steers(:too_few_burns) =>
-      "It takes about {steers_to_break_even} steers on fresh burns to cover the land payment. Burn more, and stock it."
+    :too_few_steers(:too_few_burns) => "It takes about {steers_to_break_even} steers on fresh burns to cover the land payment. Burn more, and stock it."
     :too_few_steers(:too_little_cash) => "Cash limits the herd this year, so expect a loss."
     :build_a_blind(hill) => "People would pay to see the birds at {hill.title}. A blind there should pay for itself in three springs."
     :clear_a_stand(stand) => "Clearing the cedars under the yellow arrow would add {stand.gain} nest sites next spring, with ordinary rain."
-    :grow_a_nursery(hill) => "The chicks at {hill.title} need medium grass beside their nests. Short grass gets there after a summer’s rest."
+    :grow_chick_cover(hill) => "The chicks at {hill.title} need medium grass beside their nests. Short grass gets there after a summer’s rest."
     :bring_birds_back => "The next count will find no birds. Newcomers settle on a hill that has short, tall and medium grass close together."
     :all_is_well => "That looks sound. Keep some grass tall near each hill, and burn off saplings before they’re trees."
   }

@@ -14,15 +14,15 @@ pub type Advice =
   | blind_too_late
   | debt(List<Rain>)
   | light_a_fire
-  | keep_stage(Hill)
+  | keep_dancing_ground(Hill)
   | no_nests_this_spring(Hill, Hindrance)
-  | stage_at_risk(Hill, List<Rain>)
+  | dancing_ground_at_risk(Hill, List<Rain>)
   | no_nests_next_spring(Hill, Hindrance)
   | too_many_steers
   | too_few_steers(Shortfall)
   | build_a_blind(Hill)
   | clear_a_stand(Stand)
-  | grow_a_nursery(Hill)
+  | grow_chick_cover(Hill)
   | bring_birds_back
   | all_is_well
 
@@ -47,8 +47,8 @@ pub fn advice(ranch: Ranch, drafted: Draft) -> Advice {
 
   hills = surveys(year)
   homes = hills.filter(it => it.birds > 0)
-  if homes.first_where(it => not it.next_spring.has_stage) is some(home) {
-    return :keep_stage(home.hill)
+  if homes.first_where(it => not it.next_spring.has_dancing_ground) is some(home) {
+    return :keep_dancing_ground(home.hill)
   }
 
   if homes.first_where(it => it.this_spring.sites == 0) is some(home) {
@@ -56,15 +56,21 @@ pub fn advice(ranch: Ranch, drafted: Draft) -> Advice {
   }
 
   for home in homes {
-    prove ranch.birds[Int(home.hill)] > 0 and flock.has_stage(year.after.land, home.hill)
-    risky = Rain.all.filter(rain => not flock.has_stage(prospects.after(rain).land, home.hill))
-    if not risky.is_empty() { return :stage_at_risk(home.hill, risky) }
+    prove ranch.birds[Int(home.hill)] > 0 and flock.has_dancing_ground(year.after.land, home.hill)
+    risky =
+      Rain.all.filter(rain => not flock.has_dancing_ground(prospects.after(rain).land, home.hill))
+    if not risky.is_empty() { return :dancing_ground_at_risk(home.hill, risky) }
   }
 
   // A hill with birds is among the homes, and each of those has kept its ground in every rain.
-  prove every hill: Hill { ranch.birds[Int(hill)] == 0 or any home in homes { home.hill == hill } }
+  prove every hill: Hill {
+    ranch.birds[Int(hill)] == 0 or any home in homes { home.hill == hill }
+  }
+
   prove every home in homes {
-    every rain: Rain { flock.has_stage(prospects.after(rain).land, home.hill) }
+    every rain: Rain {
+      flock.has_dancing_ground(prospects.after(rain).land, home.hill)
+    }
   }
 
   if ranch.year < last_year and hills.first_where(will_lack_nests) is some(home) {
@@ -85,8 +91,8 @@ pub fn advice(ranch: Ranch, drafted: Draft) -> Advice {
     return :clear_a_stand(stand)
   }
 
-  if homes.first_where(it => it.this_spring.good_sites == 0) is some(home) {
-    return :grow_a_nursery(home.hill)
+  if homes.first_where(it => it.this_spring.with_chick_cover == 0) is some(home) {
+    return :grow_chick_cover(home.hill)
   }
 
   if year.after.birds.sum() == 0 { :bring_birds_back } else { :all_is_well }
@@ -131,7 +137,7 @@ spec fn is_warranted(ranch: Ranch, drafted: Draft, given: Advice) -> Bool {
     :debt(rains) => not rains.is_empty()
       and every rain: Rain { rains.has(rain) == brings_debt(ranch, plan, rain) }
     :no_nests_this_spring(hill, blamed) => is_at_fault(year.spring, hill, blamed)
-    :stage_at_risk(hill, rains) => not rains.is_empty()
+    :dancing_ground_at_risk(hill, rains) => not rains.is_empty()
       and not rains.has(:ordinary)
       and every rain: Rain { rains.has(rain) == drives_birds_off(ranch, plan, rain, hill) }
     :no_nests_next_spring(hill, blamed) => ranch.year < 10
@@ -143,8 +149,8 @@ spec fn is_warranted(ranch: Ranch, drafted: Draft, given: Advice) -> Bool {
     :all_is_well => is_sound(ranch, drafted)
 
     // When these are given is only tested.
-    :light_a_fire | :keep_stage(_) | :too_many_steers => true
-    :build_a_blind(_) | :grow_a_nursery(_) | :bring_birds_back => true
+    :light_a_fire | :keep_dancing_ground(_) | :too_many_steers => true
+    :build_a_blind(_) | :grow_chick_cover(_) | :bring_birds_back => true
   }
 }
 
@@ -181,7 +187,8 @@ spec fn brings_debt(ranch: Ranch, plan: Plan, rain: Rain) -> Bool {
 }
 
 spec fn drives_birds_off(ranch: Ranch, plan: Plan, rain: Rain, hill: Hill) -> Bool {
-  ranch.birds[Int(hill)] > 0 and not flock.has_stage(ranch.project(plan, rain).after.land, hill)
+  ranch.birds[Int(hill)] > 0
+    and not flock.has_dancing_ground(ranch.project(plan, rain).after.land, hill)
 }
 
 spec fn has_nestless_hens(ranch: Ranch, hill: Hill) -> Bool {

@@ -9,7 +9,7 @@ const west = job_at(:long_burn, at(2, 4))
 const east = job_at(:long_burn, at(7, 6))
 
 expect advice_on(Draft {}) == :light_a_fire
-expect advice_on(Draft { jobs: [east] }) == :keep_stage(:bluestem)
+expect advice_on(Draft { jobs: [east] }) == :keep_dancing_ground(:bluestem)
 expect advice_on(Draft { jobs: [west] }) == :too_few_steers(:too_few_burns)
 expect advice_on(Draft { jobs: [west], bunches: 10 }) == :too_many_steers
 expect advice_on(Draft { jobs: [west, east] }) == :build_a_blind(:bluestem)
@@ -17,7 +17,7 @@ expect advice_on(Draft { jobs: [west, east] }) == :build_a_blind(:bluestem)
 test "a stand to clear comes after a blind, and before chick cover" {
   draft = Draft { jobs: [west, east, job_at(:blind, at(2, 2))], bunches: 18 }
   expect advice_on(draft) == :clear_a_stand(Stand { place: at(6, 5), gain: 3 })
-  expect advice_on(draft, ranch: Ranch { seed: 1, cash: 44_000 }) == :grow_a_nursery(:coyote)
+  expect advice_on(draft, ranch: Ranch { seed: 1, cash: 44_000 }) == :grow_chick_cover(:coyote)
 }
 
 test "a hill with no tall grass near it is pointed out" {
@@ -56,7 +56,7 @@ test "a debt comes before all advice but a late blind's, and $0 isn't one" {
 
 test "a dancing ground that the rain could take is warned of only where there are birds" {
   draft = Draft { jobs: [west], bunches: 5 }
-  expect advice_on(draft) == :stage_at_risk(:coyote, [:wet])
+  expect advice_on(draft) == :dancing_ground_at_risk(:coyote, [:wet])
   expect advice_on(draft, ranch: Ranch { seed: 1, birds: [10, 0, 0, 0] })
     == :too_few_steers(:unstocked_burns)
 }

@@ -76,12 +76,14 @@ pub fn live_a_year(before: Counts, spring: Land, next_spring: Land) -> Census {
   }
 
   claim every hill: Hill {
-    every nest in result.breeding[Int(hill)].nests { habitat.is_near_a_stage(spring, hill, nest) }
+    every nest in result.breeding[Int(hill)].nests {
+      habitat.is_near_a_dancing_ground(spring, hill, nest)
+    }
   }
 
   // No bird is counted on a hill that has nowhere to dance.
   claim every hill: Hill {
-    result.counted[Int(hill)] == 0 or has_stage(next_spring, hill)
+    result.counted[Int(hill)] == 0 or has_dancing_ground(next_spring, hill)
   }
 
   breeding = Hill.all.map(hill => breed(before[Int(hill)], spring, hill))
@@ -102,8 +104,8 @@ fn breed(birds: Size, land: Land, hill: Hill) -> Breeding {
   Breeding { nests, chicks_lost, winter_lost: ((birds + raised) * 2).ceil_div(5) }
 }
 
-pub fn has_stage(land: Land, hill: Hill) -> Bool {
-  claim result == any place: grid.Place { habitat.is_stage(land, hill, place) }
+pub fn has_dancing_ground(land: Land, hill: Hill) -> Bool {
+  claim result == any place: grid.Place { habitat.is_dancing_ground(land, hill, place) }
 
   grid.within(hill.crown, 1).any(place => habitat.suits_dancing(land, place))
 }
@@ -130,23 +132,23 @@ fn Flock.move(edit self, from: Hill?, to: Hill?, birds: Size) {
 
 fn Flock.settle(edit self, land: Land) {
   claim @wintered == old @wintered
-  claim every hill: Hill { @birds[Int(hill)] == 0 or has_stage(land, hill) }
+  claim every hill: Hill { @birds[Int(hill)] == 0 or has_dancing_ground(land, hill) }
 
   for done, hill in Hill.all {
-    // Birds move only to hills with a stage, so a hill that has been left stays empty.
+    // Birds move only to hills with a dancing ground, so a hill that has been left stays empty.
     invariant every other: Hill {
-      Int(other) >= done or @birds[Int(other)] == 0 or has_stage(land, other)
+      Int(other) >= done or @birds[Int(other)] == 0 or has_dancing_ground(land, other)
     }
 
-    if has_stage(land, hill) { @spread_out(land, hill) } else { @abandon(land, hill) }
+    if has_dancing_ground(land, hill) { @spread_out(land, hill) } else { @abandon(land, hill) }
   }
 }
 
-// The other hill with a stage that has the fewest birds, or of those the nearest.
+// The other hill with a dancing ground that has the fewest birds, or of those the nearest.
 fn Flock.refuge(self, land: Land, home: Hill) -> Hill? {
-  claim if result is some(hill) { hill != home and has_stage(land, hill) }
+  claim if result is some(hill) { hill != home and has_dancing_ground(land, hill) }
 
-  open = Hill.all.filter(hill => hill != home and has_stage(land, hill))
+  open = Hill.all.filter(hill => hill != home and has_dancing_ground(land, hill))
   open.min_by(hill => (@birds[Int(hill)], distance(home.crown, hill.crown)))
 }
 

@@ -31,22 +31,26 @@ fn suits_nesting(land: Land, place: Place) -> Bool {
   land[place].cover() == :tall and not is_under_hawks(land, place)
 }
 
-// `nursery` is the medium grass next door, where the hen takes her chicks.
-pub data Nest { place: Place, nursery: Place? }
+// `chick_cover` is the medium grass next door, where the hen takes her chicks.
+pub data Nest { place: Place, chick_cover: Place? }
 
 pub fn Nest.chicks_raised(self) -> Int {
-  if @nursery is none { 1 } else { 4 }
+  if @chick_cover is none { 1 } else { 4 }
+}
+
+pub fn count_with_chick_cover(nests: [Nest]) -> Int {
+  nests.count(nest => nest.chick_cover is not none)
 }
 
 // A dancing ground, and the nests that hens could make round it, with the best first.
-pub data Ground { stage: Place, sites: List<Nest> }
+pub data Habitat { dancing_ground: Place, sites: List<Nest> }
 
-pub fn Ground.good_sites(self) -> Int { @sites.count(site => site.nursery is not none) }
+pub fn Habitat.with_chick_cover(self) -> Int { count_with_chick_cover(@sites) }
 
 pub fn hens_among(birds: Size) -> Size { birds / 2 }
 
 // Each hen takes the best site that's left, if there is one.
-pub fn Ground.nests_of(self, birds: Size) -> List<Nest> {
+pub fn Habitat.nests_of(self, birds: Size) -> List<Nest> {
   @sites[..min(hens_among(birds), @sites.size)]
 }
 
@@ -56,105 +60,109 @@ pub spec fn is_open_grass(land: Land, place: Place, low: Int, high: Int) -> Bool
     and every tree: Place { land[tree].terrain != :cedars or distance(place, tree) > 1 }
 }
 
-pub spec fn is_stage(land: Land, hill: Hill, place: Place) -> Bool {
+pub spec fn is_dancing_ground(land: Land, hill: Hill, place: Place) -> Bool {
   distance(hill.crown, place) <= 1 and is_open_grass(land, place, 0, 6)
 }
 
-spec fn is_nursery(land: Land, nest: Place, place: Place) -> Bool {
+spec fn is_chick_cover(land: Land, nest: Place, place: Place) -> Bool {
   distance(nest, place) <= 1 and land[place].terrain == :prairie and 7 <= land[place].grass <= 17
 }
 
-pub spec fn is_sound_nest(land: Land, stage: Place, nest: Nest) -> Bool {
-  distance(stage, nest.place) <= 2
+pub spec fn is_sound_nest(land: Land, ground: Place, nest: Nest) -> Bool {
+  distance(ground, nest.place) <= 2
     and is_open_grass(land, nest.place, 18, 30)
-    and match nest.nursery {
-      some(nursery) => is_nursery(land, nest.place, nursery)
-      none => every place: Place { not is_nursery(land, nest.place, place) }
+    and match nest.chick_cover {
+      some(cover) => is_chick_cover(land, nest.place, cover)
+      none => every place: Place { not is_chick_cover(land, nest.place, place) }
     }
 }
 
 // Each nest is sound, and has a patch to itself.
-spec fn are_sound_nests(land: Land, stage: Place, nests: [Nest]) -> Bool {
+spec fn are_sound_nests(land: Land, ground: Place, nests: [Nest]) -> Bool {
   every later, nest in nests {
-    is_sound_nest(land, stage, nest)
+    is_sound_nest(land, ground, nest)
       and every earlier in 0..later { nests[earlier].place != nest.place }
   }
 }
 
-spec fn is_vacant(land: Land, stage: Place, nests: [Nest], place: Place) -> Bool {
-  distance(stage, place) <= 2
+spec fn is_vacant(land: Land, ground: Place, nests: [Nest], place: Place) -> Bool {
+  distance(ground, place) <= 2
     and is_open_grass(land, place, 18, 30)
     and every nest in nests { nest.place != place }
 }
 
-fn ground_at(land: Land, stage: Place) -> Ground {
-  claim result.stage == stage
-  claim are_sound_nests(land, stage, result.sites)
-  claim every place: Place { not is_vacant(land, stage, result.sites, place) }
+fn habitat_round(land: Land, ground: Place) -> Habitat {
+  claim result.dancing_ground == ground
+  claim are_sound_nests(land, ground, result.sites)
+  claim every place: Place { not is_vacant(land, ground, result.sites, place) }
 
   var sites = List<Nest>()
-  for place in within(stage, nesting_range) {
+  for place in within(ground, nesting_range) {
     if not suits_nesting(land, place) { continue }
-    nursery = within(place, 1).first_where(other => land[other].cover() == :medium)
-    sites.push(Nest { place, nursery })
+    chick_cover = within(place, 1).first_where(other => land[other].cover() == :medium)
+    sites.push(Nest { place, chick_cover })
   }
 
-  sites.sort_by(site => (-site.chicks_raised(), distance(stage, site.place)))
-  Ground { stage, sites }
+  sites.sort_by(site => (-site.chicks_raised(), distance(ground, site.place)))
+  Habitat { dancing_ground: ground, sites }
 }
 
-fn stages_on(land: Land, hill: Hill) -> List<Place> {
-  claim every place: Place { result.has(place) == is_stage(land, hill, place) }
+fn dancing_grounds_on(land: Land, hill: Hill) -> List<Place> {
+  claim every place: Place { result.has(place) == is_dancing_ground(land, hill, place) }
 
   within(hill.crown, 1).filter(place => suits_dancing(land, place))
 }
 
 // Wherever on the hill the birds danced, no hen could nest.
 pub spec fn has_no_site(land: Land, hill: Hill) -> Bool {
-  every stage: Place {
-    if is_stage(land, hill, stage) {
-      every place: Place { not is_vacant(land, stage, [], place) }
+  every ground: Place {
+    if is_dancing_ground(land, hill, ground) {
+      every place: Place { not is_vacant(land, ground, [], place) }
     }
   }
 }
 
 // The birds dance on whichever of a hill's short patches has the best nesting round it.
-pub fn ground_on(land: Land, hill: Hill) -> Ground? {
-  claim (result is none) == every place: Place { not is_stage(land, hill, place) }
-  claim if result is some(ground) {
-    is_stage(land, hill, ground.stage)
-      and are_sound_nests(land, ground.stage, ground.sites)
-      and every place: Place { not is_vacant(land, ground.stage, ground.sites, place) }
+pub fn habitat_on(land: Land, hill: Hill) -> Habitat? {
+  claim (result is none) == every place: Place { not is_dancing_ground(land, hill, place) }
+  claim if result is some(found) {
+    is_dancing_ground(land, hill, found.dancing_ground)
+      and are_sound_nests(land, found.dancing_ground, found.sites)
+      and every place: Place {
+        not is_vacant(land, found.dancing_ground, found.sites, place)
+      }
   }
 
-  claim if result is some(ground) and ground.sites.is_empty() { has_no_site(land, hill) }
+  claim if result is some(found) and found.sites.is_empty() { has_no_site(land, hill) }
 
-  grounds = stages_on(land, hill).map(stage => ground_at(land, stage))
-  grounds.max_by(ground => (ground.good_sites(), ground.sites.size, ground.stage == hill.crown))
+  choices = dancing_grounds_on(land, hill).map(ground => habitat_round(land, ground))
+  choices.max_by(
+    found => (found.with_chick_cover(), found.sites.size, found.dancing_ground == hill.crown)
+  )
 }
 
-// A hill's hens all nest round one stage, and one goes without only if every site there is taken.
+// A hill's hens all nest round one ground, and one goes without only if every site there is taken.
 pub spec fn is_nesting(land: Land, hill: Hill, hens: Int, nests: [Nest]) -> Bool {
-  if every place: Place { not is_stage(land, hill, place) } { return nests.is_empty() }
-  nests.size <= hens and any stage: Place {
-    is_stage(land, hill, stage)
-      and are_sound_nests(land, stage, nests)
-      and (nests.size == hens or every place: Place { not is_vacant(land, stage, nests, place) })
+  if every place: Place { not is_dancing_ground(land, hill, place) } { return nests.is_empty() }
+  nests.size <= hens and any ground: Place {
+    is_dancing_ground(land, hill, ground)
+      and are_sound_nests(land, ground, nests)
+      and (nests.size == hens or every place: Place { not is_vacant(land, ground, nests, place) })
   }
 }
 
 pub fn nests_on(land: Land, hill: Hill, birds: Size) -> List<Nest> {
   claim is_nesting(land, hill, birds / 2, result)
   claim result.size <= birds / 2
-  claim every nest in result { is_near_a_stage(land, hill, nest) }
+  claim every nest in result { is_near_a_dancing_ground(land, hill, nest) }
 
-  ground = ground_on(land, hill) else return []
-  ground.nests_of(birds)
+  found = habitat_on(land, hill) else return []
+  found.nests_of(birds)
 }
 
-pub spec fn is_near_a_stage(land: Land, hill: Hill, nest: Nest) -> Bool {
-  any stage: Place {
-    is_stage(land, hill, stage) and is_sound_nest(land, stage, nest)
+pub spec fn is_near_a_dancing_ground(land: Land, hill: Hill, nest: Nest) -> Bool {
+  any ground: Place {
+    is_dancing_ground(land, hill, ground) and is_sound_nest(land, ground, nest)
   }
 }
 
@@ -162,9 +170,9 @@ pub spec fn is_near_a_stage(land: Land, hill: Hill, nest: Nest) -> Bool {
 pub type Hindrance = no_tall_grass | cedars
 
 spec fn is_tall_in_range(land: Land, hill: Hill, place: Place) -> Bool {
-  land[place].terrain == :prairie
-    and land[place].grass >= 18
-    and any stage: Place { is_stage(land, hill, stage) and distance(stage, place) <= 2 }
+  land[place].terrain == :prairie and land[place].grass >= 18 and any ground: Place {
+    is_dancing_ground(land, hill, ground) and distance(ground, place) <= 2
+  }
 }
 
 // The grass is at fault only if none that's tall is in range of anywhere that the birds could
@@ -184,9 +192,9 @@ pub spec fn is_at_fault(land: Land, hill: Hill, blamed: Hindrance) -> Bool {
 pub fn hindrance(land: Land, hill: Hill) -> Hindrance {
   claim if has_no_site(land, hill) { is_at_fault(land, hill, result) }
 
-  stages = stages_on(land, hill)
+  grounds = dancing_grounds_on(land, hill)
   for place, patch in land {
-    if patch.cover() == :tall and stages.any(stage => distance(stage, place) <= nesting_range) {
+    if patch.cover() == :tall and grounds.any(ground => distance(ground, place) <= nesting_range) {
       return :cedars
     }
   }
@@ -195,12 +203,12 @@ pub fn hindrance(land: Land, hill: Hill) -> Hindrance {
 }
 
 // The first of the three habitats that a hill lacks.
-pub type Outlook = no_stage | no_nesting(Hindrance) | no_nursery | complete
+pub type Outlook = no_dancing_ground | no_nesting(Hindrance) | no_chick_cover | complete
 
 pub fn outlook(land: Land, hill: Hill) -> Outlook {
   claim if result is :no_nesting(blamed) { is_at_fault(land, hill, blamed) }
 
-  ground = ground_on(land, hill) else return :no_stage
-  if ground.sites.is_empty() { return :no_nesting(hindrance(land, hill)) }
-  if ground.good_sites() == 0 { :no_nursery } else { :complete }
+  found = habitat_on(land, hill) else return :no_dancing_ground
+  if found.sites.is_empty() { return :no_nesting(hindrance(land, hill)) }
+  if found.with_chick_cover() == 0 { :no_chick_cover } else { :complete }
 }

@@ -4,7 +4,7 @@ import ./plan { job_at }
 import ./ranch { Ranch, Year }
 
 // Bluestem Knob's crown is short, and everything else is as tall as `grass`.
-fn with_stage(grass: Int) -> Land {
+fn with_dancing_ground(grass: Int) -> Land {
   var land = prairie(grass)
   land[at(2, 2)].grass = 2
   land
@@ -14,63 +14,63 @@ expect hill_at(at(3, 2)) == :bluestem
 expect hill_at(at(4, 2)) is none
 
 test "a hill needs all three heights of grass" {
-  expect outlook(prairie(20), :bluestem) == :no_stage
-  expect outlook(with_stage(12), :bluestem) == :no_nesting(:no_tall_grass)
-  var land = with_stage(20)
-  expect outlook(land, :bluestem) == :no_nursery
+  expect outlook(prairie(20), :bluestem) == :no_dancing_ground
+  expect outlook(with_dancing_ground(12), :bluestem) == :no_nesting(:no_tall_grass)
+  var land = with_dancing_ground(20)
+  expect outlook(land, :bluestem) == :no_chick_cover
   land[at(6, 2)].grass = 12
-  expect outlook(land, :bluestem) == :no_nursery
+  expect outlook(land, :bluestem) == :no_chick_cover
   land[at(5, 2)].grass = 12
   expect outlook(land, :bluestem) == :complete
 }
 
-test "hens nest two patches from the stage, but not three" {
-  var land = with_stage(12)
+test "hens nest two patches from the dancing ground, but not three" {
+  var land = with_dancing_ground(12)
   land[at(4, 2)].grass = 18
   land[at(5, 2)].grass = 18
   expect nests_on(land, :bluestem, 20).map(nest => nest.place) == [at(4, 2)]
 }
 
 test "birds neither nest nor dance beside cedars" {
-  var land = with_stage(12)
+  var land = with_dancing_ground(12)
   land[at(4, 2)].grass = 18
   land[at(5, 2)].terrain = :cedars
   expect outlook(land, :bluestem) == :no_nesting(:cedars)
   land[at(1, 2)].terrain = :cedars
-  expect outlook(land, :bluestem) == :no_stage
+  expect outlook(land, :bluestem) == :no_dancing_ground
 }
 
-test "cedars are blamed for tall grass in range of any of a hill's stages, and for no other" {
-  var land = with_stage(12)
+test "cedars are blamed for tall grass in range of any of a hill's dancing grounds, and for no other" {
+  var land = with_dancing_ground(12)
   land[at(5, 2)].grass = 18
   land[at(6, 2)].terrain = :cedars
   expect outlook(land, :bluestem) == :no_nesting(:no_tall_grass)
 
-  // Short grass that's off the hill, or beside cedars, is no stage.
+  // Short grass that's off the hill, or beside cedars, is no dancing ground.
   land[at(4, 2)].grass = 2
   expect outlook(land, :bluestem) == :no_nesting(:no_tall_grass)
   land[at(3, 2)].grass = 2
-  expect ground_on(land, :bluestem)?.stage == at(2, 2)
+  expect habitat_on(land, :bluestem)?.dancing_ground == at(2, 2)
   expect outlook(land, :bluestem) == :no_nesting(:cedars)
   land[at(3, 1)].terrain = :cedars
   expect outlook(land, :bluestem) == :no_nesting(:no_tall_grass)
 }
 
-test "each hen has a patch of her own, and those beside a nursery go first" {
-  var land = with_stage(20)
+test "each hen has a patch of her own, and those with chick cover go first" {
+  var land = with_dancing_ground(20)
   land[at(5, 2)].grass = 12
   nests = nests_on(land, :bluestem, 7)
   expect nests.map(nest => nest.chicks_raised()) == [4, 1, 1]
-  expect nests[0] == Nest { place: at(4, 2), nursery: at(5, 2) }
+  expect nests[0] == Nest { place: at(4, 2), chick_cover: at(5, 2) }
   expect Set.of(nests_on(land, :bluestem, 99).map(nest => nest.place)).size == 18
   expect nests_on(land, :bluestem, 99).size == 18
 }
 
-test "the birds choose the stage that has the best nesting" {
-  var land = with_stage(12)
+test "the birds choose the dancing ground that has the best nesting" {
+  var land = with_dancing_ground(12)
   land[at(3, 2)].grass = 2
   land[at(5, 2)].grass = 18
-  expect ground_on(land, :bluestem)?.stage == at(3, 2)
+  expect habitat_on(land, :bluestem)?.dancing_ground == at(3, 2)
 }
 
 fn year_of_burns(ranch: Ranch, places: [Place]) -> Year {
@@ -80,10 +80,10 @@ fn year_of_burns(ranch: Ranch, places: [Place]) -> Year {
 test "three sites that all have chick cover beat eight, of which two do" {
   first = year_of_burns(Ranch { seed: 1 }, [at(1, 3), at(1, 7)])
   spring = year_of_burns(first.after, [at(3, 3), at(1, 5)]).spring
-  chosen = ground_on(spring, :bluestem) else panic("the birds have somewhere to dance")
-  expect (chosen.stage, chosen.sites.size, chosen.good_sites()) == (at(2, 3), 3, 3)
+  chosen = habitat_on(spring, :bluestem) else panic("the birds have somewhere to dance")
+  expect (chosen.dancing_ground, chosen.sites.size, chosen.with_chick_cover()) == (at(2, 3), 3, 3)
 
-  passed_over = ground_at(spring, at(1, 2))
-  expect stages_on(spring, :bluestem).has(at(1, 2))
-  expect (passed_over.sites.size, passed_over.good_sites()) == (8, 2)
+  passed_over = habitat_round(spring, at(1, 2))
+  expect dancing_grounds_on(spring, :bluestem).has(at(1, 2))
+  expect (passed_over.sites.size, passed_over.with_chick_cover()) == (8, 2)
 }

@@ -165,7 +165,9 @@ pub type Year {
   // The census is of this ranch's birds, which nest on the land as the spring's work left it.
   claim @census.before == @before.birds and @census.counted == @after.birds
   claim every hill: Hill {
-    every nest in @census.breeding[Int(hill)].nests { habitat.is_near_a_stage(@spring, hill, nest) }
+    every nest in @census.breeding[Int(hill)].nests {
+      habitat.is_near_a_dancing_ground(@spring, hill, nest)
+    }
   }
   claim every hill: Hill {
     habitat.is_nesting(
@@ -181,7 +183,8 @@ pub type Year {
   }
   // The birds that are counted have somewhere to dance, on the land that the year ends with.
   claim every hill: Hill {
-    @after.birds[Int(hill)] == 0 or any stage: Place { habitat.is_stage(@after.land, hill, stage) }
+    @after.birds[Int(hill)] == 0
+      or any place: Place { habitat.is_dancing_ground(@after.land, hill, place) }
   }
   // The money adds up, and the beef that's sold is what the summer's meals put on.
   claim @after.cash == @before.cash - price_of(@plan) + @beef_sales + @visitor_fees - land_payment

@@ -57,7 +57,7 @@ test "cattle graze this spring's burn through a gap cleared the same spring" {
   expect year.beef_sales == 4 * 750 + 4 * 400
 }
 
-test "birds leave a stage when a sapling beside it becomes a tree over the winter" {
+test "birds leave a dancing ground when a sapling beside it becomes a tree over the winter" {
   var ranch = Ranch { seed: 1, land: helpers.prairie(3), birds: [10, 0, 0, 0] }
   ranch.land[at(1, 2)] = Patch { terrain: :water }
   ranch.land[at(2, 2)] = Patch { grass: 20 }
@@ -137,7 +137,7 @@ fn expect_rules_kept(year: Year) {
   }
 
   for hill in Hill.all {
-    expect year.before.birds[Int(hill)] == 0 or flock.has_stage(year.spring, hill)
+    expect year.before.birds[Int(hill)] == 0 or flock.has_dancing_ground(year.spring, hill)
   }
 }
 

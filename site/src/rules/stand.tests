@@ -30,7 +30,7 @@ test "of two stands with the same gain, the upper is suggested, until the last y
 test "a stand isn't suggested if a herd that's set by hand leaves too little to pay for it" {
   draft = Draft { jobs: opening_with_a_blind, bunches: 24 }
   expect advice(Ranch { seed: 1, cash: 59_000 }, draft) is :clear_a_stand(_)
-  expect advice(Ranch { seed: 1, cash: 58_999 }, draft) == :grow_a_nursery(:coyote)
+  expect advice(Ranch { seed: 1, cash: 58_999 }, draft) == :grow_chick_cover(:coyote)
 }
 
 // Clicks on every patch as the page would, and reads the cards.

@@ -5,17 +5,17 @@ import ./land { Land }
 import ./ranch { Year }
 
 // What a hill offers the birds in one spring.
-pub data Offer { has_stage: Bool, sites: Size, good_sites: Int }
+pub data Offer { has_dancing_ground: Bool, sites: Size, with_chick_cover: Int }
 
 pub fn offer(land: Land, hill: Hill) -> Offer {
-  claim result.has_stage == flock.has_stage(land, hill)
+  claim result.has_dancing_ground == flock.has_dancing_ground(land, hill)
   claim result.sites > 0 or habitat.has_no_site(land, hill)
 
-  ground = habitat.ground_on(land, hill)
+  ground = habitat.habitat_on(land, hill)
   Offer {
-    has_stage: ground is not none,
+    has_dancing_ground: ground is not none,
     sites: ground?.sites.size else 0,
-    good_sites: ground?.good_sites() else 0,
+    with_chick_cover: ground?.with_chick_cover() else 0,
   }
 }
 

@@ -10,12 +10,12 @@ import ./sky
 pub const height = 400.0
 const horizon = 150.0
 
-pub data Morning { birds: Size, has_stage: Bool = true, has_blind: Bool = false }
+pub data Morning { birds: Size, has_dancing_ground: Bool = true, has_blind: Bool = false }
 
 pub fn draw(pen: Pen, morning: Morning, seconds: F64) {
   sunrise(pen, seconds)
   if morning.has_blind { blind(pen) }
-  length = if morning.has_stage { 9.0 } else { 70.0 }
+  length = if morning.has_dancing_ground { 9.0 } else { 70.0 }
   grass(pen, "#5f5a2c", 1, length, seconds)
   grass(pen, "#dcae5e", 2, length, seconds)
   for bird in gathering(morning.birds) { bird.draw(pen, seconds) }

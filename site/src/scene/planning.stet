@@ -10,7 +10,7 @@ import ./brush { Pen }
 import ./hills
 import ./layout { center, point }
 import ./marks
-import ./wildlife { Lek }
+import ./wildlife { DancingGround }
 
 // What a forecast puts on the map. It's worked out once, and drawn in every frame.
 pub data Preview {
@@ -19,7 +19,7 @@ pub data Preview {
   out_of_reach: List<Place>,
   grazed: Set<Place>,
   nests: List<Nest>,
-  leks: List<Lek>,
+  dancing_grounds: List<DancingGround>,
   blinds: List<Hill>,
 }
 
@@ -39,7 +39,7 @@ pub fn preview(year: Year) -> Preview {
     out_of_reach: out_of_reach(year.spring),
     grazed: Set.of(year.summer.flat_map(month => month.meals.map(meal => meal.place))),
     nests: year.census.nests(),
-    leks: wildlife.leks(year.spring, year.before.birds),
+    dancing_grounds: wildlife.dancing_grounds(year.spring, year.before.birds),
     blinds: year.after.blinds,
   }
 }
@@ -52,7 +52,7 @@ pub fn next_spring(year: Year) -> Preview {
     out_of_reach: out_of_reach(year.after.land),
     grazed: Set(),
     nests: year.after.nests(),
-    leks: wildlife.leks(year.after.land, year.after.birds),
+    dancing_grounds: wildlife.dancing_grounds(year.after.land, year.after.birds),
     blinds: year.after.blinds,
   }
 }
@@ -69,7 +69,7 @@ pub fn Preview.draw(self, pen: Pen, suggested: Place?, seconds: F64) {
   }
 
   hills.blinds(pen, @blinds)
-  for lek in @leks { lek.draw(pen, seconds) }
+  for ground in @dancing_grounds { ground.draw(pen, seconds) }
 
   if suggested is some(place) { marks.suggestion(pen, place) }
   hills.names(pen)

@@ -8,7 +8,7 @@ test "the map puts cattle on the burn, birds on short grass and nests in tall gr
   year = Ranch { seed: 1 }.run_year(Plan { jobs: [job_at(:short_burn, at(1, 4))], bunches: 5 })
   shown = preview(year)
   expect shown.grazed == Set.of([at(1, 4), at(2, 4), at(3, 4), at(1, 3), at(1, 5)])
-  expect shown.leks.map(lek => (lek.birds, year.spring[lek.stage].cover()))
+  expect shown.dancing_grounds.map(ground => (ground.birds, year.spring[ground.place].cover()))
     == [(10, :short), (6, :short)]
   expect shown.nests.size == 8 and shown.nests.all(nest => year.spring[nest.place].grass >= 18)
   expect shown.out_of_reach.has(at(0, 0)) and not shown.out_of_reach.has(at(2, 0))
@@ -25,7 +25,8 @@ test "next spring has the opening's ten nests and its marks, but no steers or sc
     at(0, 1), at(1, 1), at(2, 1), at(0, 2), at(1, 2), at(0, 3), at(0, 4), at(2, 6), at(4, 6),
     at(1, 7),
   ]
-  expect shown.leks.map(lek => lek.birds) == [18, 0, 7, 0] and shown.jobs == opening.jobs
+  expect shown.dancing_grounds.map(ground => ground.birds) == [18, 0, 7, 0]
+    and shown.jobs == opening.jobs
   expect shown.grazed.is_empty() and shown.fires.all(hour => hour is none)
 }
 

@@ -64,7 +64,9 @@ fn smoke(pen: Pen, place: Place, downwind: Point, strength: F64, seconds: F64) {
 fn birds(pen: Pen, year: Year, seconds: F64) {
   for brood in wildlife.broods(year.census.nests()) { brood.draw(pen) }
 
-  for lek in wildlife.leks(year.spring, year.before.birds) { lek.draw(pen, seconds) }
+  for ground in wildlife.dancing_grounds(year.spring, year.before.birds) {
+    ground.draw(pen, seconds)
+  }
 }
 
 fn cattle(pen: Pen, year: Year, month: Int, progress: F64, seconds: F64) {

@@ -8,11 +8,12 @@ import ./brush { Pen, box, line, oval, placed }
 import ./chicken
 import ./layout { Point, center, point }
 
-pub data Lek { stage: Place, birds: Int }
+// Where a hill's birds are drawn.
+pub data DancingGround { place: Place, birds: Int }
 
-pub fn leks(land: Land, birds: [Size]) -> List<Lek> {
-  Hill.all.filter_map(hill => Lek {
-    stage: (try habitat.ground_on(land, hill)).stage,
+pub fn dancing_grounds(land: Land, birds: [Size]) -> List<DancingGround> {
+  Hill.all.filter_map(hill => DancingGround {
+    place: (try habitat.habitat_on(land, hill)).dancing_ground,
     birds: birds[Int(hill)],
   })
 }
@@ -22,12 +23,12 @@ const dancing_spots = [
 ]
 
 // There's only room to draw one cock for every four birds.
-pub fn Lek.draw(self, pen: Pen, seconds: F64) {
+pub fn DancingGround.draw(self, pen: Pen, seconds: F64) {
   if @birds == 0 { return }
-  oval(pen, "rgb(255 246 205 / 0.7)", center(@stage).x, center(@stage).y + 2.0, 37.0, 24.0)
+  oval(pen, "rgb(255 246 205 / 0.7)", center(@place).x, center(@place).y + 2.0, 37.0, 24.0)
   for index, spot in dancing_spots[..min(@birds.ceil_div(4), dancing_spots.size)] {
-    pose = chicken.dance(@stage + index, seconds)
-    at = center(@stage) + spot + point(7.0 * pose.drift, 0.0)
+    pose = chicken.dance(@place + index, seconds)
+    at = center(@place) + spot + point(7.0 * pose.drift, 0.0)
     placed(pen, at, 0.26, pose.faces_left, () => chicken.cock(pen, pose))
   }
 }
@@ -48,10 +49,10 @@ pub fn broods(nests: [Nest]) -> List<Brood> {
   })
 }
 
-// Chicks file out of a nest toward its nursery, if it has one.
+// Chicks file out of a nest toward its chick cover, if it has any.
 fn brood_at(site: Nest, nest: Point) -> Brood {
-  nursery = site.nursery else return Brood { nest, chicks: [] }
-  toward = center(nursery) - center(site.place)
+  cover = site.chick_cover else return Brood { nest, chicks: [] }
+  toward = center(cover) - center(site.place)
   Brood { nest, chicks: [0.38, 0.56, 0.74].map(along => nest + toward * along) }
 }
 

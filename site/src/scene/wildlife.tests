@@ -18,9 +18,9 @@ fn expect_all_seen(nests: [Nest]) {
       expect layout.place_at(rim) == nests[index].place
     }
 
-    expect brood.chicks.size == if nests[index].nursery is none { 0 } else { 3 }
-    if nests[index].nursery is some(nursery) {
-      expect brood.chicks.all(at => gap(at, center(nursery)) < gap(brood.nest, center(nursery)))
+    expect brood.chicks.size == if nests[index].chick_cover is none { 0 } else { 3 }
+    if nests[index].chick_cover is some(cover) {
+      expect brood.chicks.all(at => gap(at, center(cover)) < gap(brood.nest, center(cover)))
     }
 
     for other in drawn[..index] {
@@ -35,8 +35,8 @@ test "any nests that can share a patch are drawn apart inside it, each with its 
   for place in 0..place_count {
     hills_near = Hill.all.count(hill => distance(hill.crown, place) <= 3)
     for next_door in within(place, 1) {
-      nest = Nest { place, nursery: if next_door == place { none } else { next_door } }
-      elsewhere = Nest { place: (place + 50) % place_count, nursery: none }
+      nest = Nest { place, chick_cover: if next_door == place { none } else { next_door } }
+      elsewhere = Nest { place: (place + 50) % place_count, chick_cover: none }
       for others in 0..hills_near {
         expect_all_seen([nest, elsewhere] + List.filled(others, nest))
       }
