@@ -5,7 +5,8 @@ import widgets/tabs
 import ./bird_table { BirdRow, BirdTable }
 import ./dawn_view { DawnView }
 import ./rules/flock { Census }
-import ./rules/habitat { Hill, Outlook }
+import ./rules/habitat { Hill, Hindrance }
+import ./rules/land { Land }
 import ./rules/ranch { Ranch, Year, price_of_a_seat }
 import ./scene/dawn { Morning }
 import ./words { dollars }
@@ -21,12 +22,23 @@ fn last_spring(census: Census, hill: Hill) -> Text {
   "{start} and {nests.size.with_noun("nest", "nests")}, {how_many} with chick cover."
 }
 
-table finding(outlook: Outlook) -> Str {
-  :no_dancing_ground          => "Silence. This morning, the hill has no short grass that’s clear of cedars."
-  :no_nesting(:no_tall_grass) => "This morning, there’s short grass to dance on, but no tall grass near enough to nest in."
-  :no_nesting(:cedars)        => "This morning, there’s short grass to dance on, but cedars keep the hens off the tall grass."
-  :no_chick_cover             => "This morning, there’s ground to dance and nest on, but no medium grass beside it for chicks."
-  :complete                   => "This morning, all three heights of grass lie close together, and that draws birds in."
+// Tells of the first of the three heights of grass that the hill lacks.
+fn this_morning(land: Land, hill: Hill) -> Str {
+  found = habitat.habitat_on(land, hill)
+  if found.dancing_ground is none {
+    "Silence. This morning, the hill has no short grass that’s clear of cedars."
+  } else if found.sites.is_empty() {
+    without_sites(habitat.hindrance(land, hill))
+  } else if found.is_complete() {
+    "This morning, all three heights of grass lie close together, and that draws birds in."
+  } else {
+    "This morning, there’s ground to dance and nest on, but no medium grass beside it for chicks."
+  }
+}
+
+table without_sites(blamed: Hindrance) -> Str {
+  :no_tall_grass => "This morning, there’s short grass to dance on, but no tall grass near enough to nest in."
+  :cedars        => "This morning, there’s short grass to dance on, but cedars keep the hens off the tall grass."
 }
 
 pub fn busiest_hill(ranch: Ranch) -> Hill {
@@ -36,7 +48,7 @@ pub fn busiest_hill(ranch: Ranch) -> Hill {
 pub fn morning_on(ranch: Ranch, hill: Hill) -> Morning {
   Morning {
     birds: ranch.birds[Int(hill)],
-    has_dancing_ground: flock.has_dancing_ground(ranch.land, hill),
+    has_dancing_ground: habitat.has_dancing_ground(ranch.land, hill),
     has_blind: ranch.blinds.has(hill),
   }
 }
@@ -82,7 +94,7 @@ pub view DawnCount(year: Year, on.close, on.take_back) {
       </tabs.Tabs>
       <tabs.Panel id="hills">
         <p>{last_spring(year.census, @chosen)}</p>
-        <p>{finding(habitat.outlook(year.after.land, @chosen))}</p>
+        <p>{this_morning(year.after.land, @chosen)}</p>
       </tabs.Panel>
       <BirdTable heading="Hill" rows={@rows}/>
       <p class="hint">"The whole ranch’s row leaves out moves between hills."</p>

@@ -3,6 +3,8 @@ import test_tabs { BrowserTab, css, wait }
 import ./helpers {
   click_patch, figures, good_save, ledger, open_ranch, open_save, run_to_dawn, standing,
 }
+import ./rules/grid { at }
+import ./rules/helpers as rule_helpers { prairie }
 import ./rules/plan { Plan }
 
 with test_tabs
@@ -235,8 +237,17 @@ test "one bird is no hen, and a hen may have no nest" {
   ]
 }
 
-expect finding(:no_nesting(:no_tall_grass)).contains("no tall grass")
-expect finding(:no_chick_cover).contains("no medium grass")
+test "the count names the first height of grass that a hill lacks" {
+  var grass = prairie(12)
+  grass[at(2, 2)].grass = 2
+  expect this_morning(grass, :bluestem).contains("no tall grass")
+  grass = prairie(20)
+  expect this_morning(grass, :bluestem).starts_with("Silence.")
+  grass[at(2, 2)].grass = 2
+  expect this_morning(grass, :bluestem).contains("no medium grass")
+  grass[at(5, 2)].grass = 12
+  expect this_morning(grass, :bluestem).contains("all three heights")
+}
 
 test "a blind is in the picture of its own hill alone" {
   ranch = Ranch { seed: 1, blinds: [:flint] }

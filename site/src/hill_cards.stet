@@ -28,15 +28,20 @@ fn needs(found: Survey) -> List<Need> {
     Need {
       name: "Dancing ground",
       cover: :short,
-      this_spring: Int(now.has_dancing_ground),
-      next_spring: Int(next.has_dancing_ground),
+      this_spring: Int(now.dancing_ground is not none),
+      next_spring: Int(next.dancing_ground is not none),
     },
-    Need { name: "Nest sites", cover: :tall, this_spring: now.sites, next_spring: next.sites },
+    Need {
+      name: "Nest sites",
+      cover: :tall,
+      this_spring: now.sites.size,
+      next_spring: next.sites.size,
+    },
     Need {
       name: "By chick cover",
       cover: :medium,
-      this_spring: now.with_chick_cover,
-      next_spring: next.with_chick_cover,
+      this_spring: now.sites_with_chick_cover(),
+      next_spring: next.sites_with_chick_cover(),
     },
   ]
 }
@@ -50,7 +55,7 @@ pub view HillCards(forecast: Year) {
 view HillCard(found: Survey, rain: Rain) {
   live table = data_table.table(needs(found), need => need.name, columns)
 
-  <article class.at-risk={found.birds > 0 and not found.next_spring.has_dancing_ground}>
+  <article class.at-risk={found.birds > 0 and found.next_spring.dancing_ground is none}>
     <header>
       <h2>{found.hill.title}</h2>
       <span

@@ -1,14 +1,13 @@
 // What most needs the rancher's attention in a plan.
 import ./draft { Draft }
-import ./flock
 import ./grid { place_count }
-import ./habitat { Hill, Hindrance, is_at_fault }
+import ./habitat { Hill, Hindrance, habitat_on, has_dancing_ground, hindrance, is_at_fault }
 import ./plan { Plan, Work }
 import ./ranch { Ranch, Year, last_year, price_of_a_seat, seats_in_a_blind }
 import ./seasons { Rain }
 import ./shortfall { Shortfall, can_mend, is_shortfall, shortfall_of }
 import ./stand { Stand, best_stand, has_no_good_stand, is_best_stand }
-import ./survey { Survey, offer, surveys }
+import ./survey { Survey, surveys }
 
 pub type Advice =
   | blind_too_late
@@ -47,18 +46,17 @@ pub fn advice(ranch: Ranch, drafted: Draft) -> Advice {
 
   hills = surveys(year)
   homes = hills.filter(it => it.birds > 0)
-  if homes.first_where(it => not it.next_spring.has_dancing_ground) is some(home) {
+  if homes.first_where(it => it.next_spring.dancing_ground is none) is some(home) {
     return :keep_dancing_ground(home.hill)
   }
 
-  if homes.first_where(it => it.this_spring.sites == 0) is some(home) {
-    return :no_nests_this_spring(home.hill, habitat.hindrance(year.spring, home.hill))
+  if homes.first_where(it => it.this_spring.sites.is_empty()) is some(home) {
+    return :no_nests_this_spring(home.hill, hindrance(year.spring, home.hill))
   }
 
   for home in homes {
-    prove ranch.birds[Int(home.hill)] > 0 and flock.has_dancing_ground(year.after.land, home.hill)
-    risky =
-      Rain.all.filter(rain => not flock.has_dancing_ground(prospects.after(rain).land, home.hill))
+    prove ranch.birds[Int(home.hill)] > 0 and has_dancing_ground(year.after.land, home.hill)
+    risky = Rain.all.filter(rain => not has_dancing_ground(prospects.after(rain).land, home.hill))
     if not risky.is_empty() { return :dancing_ground_at_risk(home.hill, risky) }
   }
 
@@ -68,13 +66,11 @@ pub fn advice(ranch: Ranch, drafted: Draft) -> Advice {
   }
 
   prove every home in homes {
-    every rain: Rain {
-      flock.has_dancing_ground(prospects.after(rain).land, home.hill)
-    }
+    every rain: Rain { has_dancing_ground(prospects.after(rain).land, home.hill) }
   }
 
   if ranch.year < last_year and hills.first_where(will_lack_nests) is some(home) {
-    return :no_nests_next_spring(home.hill, habitat.hindrance(year.after.land, home.hill))
+    return :no_nests_next_spring(home.hill, hindrance(year.after.land, home.hill))
   }
 
   fed = draft.bunches_fed(ranch, year.plan.jobs)
@@ -91,7 +87,7 @@ pub fn advice(ranch: Ranch, drafted: Draft) -> Advice {
     return :clear_a_stand(stand)
   }
 
-  if homes.first_where(it => it.this_spring.with_chick_cover == 0) is some(home) {
+  if homes.first_where(it => it.this_spring.sites_with_chick_cover() == 0) is some(home) {
     return :grow_chick_cover(home.hill)
   }
 
@@ -99,7 +95,7 @@ pub fn advice(ranch: Ranch, drafted: Draft) -> Advice {
 }
 
 fn will_lack_nests(hill: Survey) -> Bool {
-  habitat.hens_among(hill.expected) > 0 and hill.next_spring.sites == 0
+  habitat.hens_among(hill.expected) > 0 and hill.next_spring.sites.is_empty()
 }
 
 fn is_worth_a_blind(hill: Survey) -> Bool {
@@ -187,10 +183,9 @@ spec fn brings_debt(ranch: Ranch, plan: Plan, rain: Rain) -> Bool {
 }
 
 spec fn drives_birds_off(ranch: Ranch, plan: Plan, rain: Rain, hill: Hill) -> Bool {
-  ranch.birds[Int(hill)] > 0
-    and not flock.has_dancing_ground(ranch.project(plan, rain).after.land, hill)
+  ranch.birds[Int(hill)] > 0 and not has_dancing_ground(ranch.project(plan, rain).after.land, hill)
 }
 
 spec fn has_nestless_hens(ranch: Ranch, hill: Hill) -> Bool {
-  ranch.birds[Int(hill)] >= 2 and offer(ranch.land, hill).sites == 0
+  ranch.birds[Int(hill)] >= 2 and habitat_on(ranch.land, hill).sites.is_empty()
 }

@@ -2,7 +2,7 @@
 import fields
 
 import ./grid { distance }
-import ./habitat { Hill, Nest, clutch, hill_count }
+import ./habitat { Habitat, Hill, Nest, clutch, hill_count }
 import ./land { Land }
 
 const newcomers = 2
@@ -83,7 +83,7 @@ pub fn live_a_year(before: Counts, spring: Land, next_spring: Land) -> Census {
 
   // No bird is counted on a hill that has nowhere to dance.
   claim every hill: Hill {
-    result.counted[Int(hill)] == 0 or has_dancing_ground(next_spring, hill)
+    result.counted[Int(hill)] == 0 or habitat.has_dancing_ground(next_spring, hill)
   }
 
   breeding = Hill.all.map(hill => breed(before[Int(hill)], spring, hill))
@@ -91,7 +91,7 @@ pub fn live_a_year(before: Counts, spring: Land, next_spring: Land) -> Census {
     survivors(before[0], breeding[0]), survivors(before[1], breeding[1]),
     survivors(before[2], breeding[2]), survivors(before[3], breeding[3]),
   ])
-  flock.settle(next_spring)
+  flock.settle(Hill.all.map(hill => habitat.habitat_on(next_spring, hill)))
   Census { before, breeding, moves: flock.moves, counted: flock.birds }
 }
 
@@ -102,12 +102,6 @@ fn breed(birds: Size, land: Land, hill: Hill) -> Breeding {
 
   // Winter takes two birds in five.
   Breeding { nests, chicks_lost, winter_lost: ((birds + raised) * 2).ceil_div(5) }
-}
-
-pub fn has_dancing_ground(land: Land, hill: Hill) -> Bool {
-  claim result == any place: grid.Place { habitat.is_dancing_ground(land, hill, place) }
-
-  grid.within(hill.crown, 1).any(place => habitat.suits_dancing(land, place))
 }
 
 // The birds that came through the winter, as they sort themselves among the hills.
@@ -130,41 +124,48 @@ fn Flock.move(edit self, from: Hill?, to: Hill?, birds: Size) {
   @moves.push(Move { from, to, birds })
 }
 
-fn Flock.settle(edit self, land: Land) {
+// Each hill's habitat, in the order of `Hill.all`.
+type Habitats = List<Habitat> where it.size == hill_count
+
+fn can_dance(habitats: Habitats, hill: Hill) -> Bool {
+  habitats[Int(hill)].dancing_ground is not none
+}
+
+fn Flock.settle(edit self, habitats: Habitats) {
   claim @wintered == old @wintered
-  claim every hill: Hill { @birds[Int(hill)] == 0 or has_dancing_ground(land, hill) }
+  claim every hill: Hill { @birds[Int(hill)] == 0 or can_dance(habitats, hill) }
 
   for done, hill in Hill.all {
     // Birds move only to hills with a dancing ground, so a hill that has been left stays empty.
     invariant every other: Hill {
-      Int(other) >= done or @birds[Int(other)] == 0 or has_dancing_ground(land, other)
+      Int(other) >= done or @birds[Int(other)] == 0 or can_dance(habitats, other)
     }
 
-    if has_dancing_ground(land, hill) { @spread_out(land, hill) } else { @abandon(land, hill) }
+    if can_dance(habitats, hill) { @spread_out(habitats, hill) } else { @abandon(habitats, hill) }
   }
 }
 
 // The other hill with a dancing ground that has the fewest birds, or of those the nearest.
-fn Flock.refuge(self, land: Land, home: Hill) -> Hill? {
-  claim if result is some(hill) { hill != home and has_dancing_ground(land, hill) }
+fn Flock.refuge(self, habitats: Habitats, home: Hill) -> Hill? {
+  claim if result is some(hill) { hill != home and can_dance(habitats, hill) }
 
-  open = Hill.all.filter(hill => hill != home and has_dancing_ground(land, hill))
+  open = Hill.all.filter(hill => hill != home and can_dance(habitats, hill))
   open.min_by(hill => (@birds[Int(hill)], distance(home.crown, hill.crown)))
 }
 
 // Half of the birds find another of the ranch's hills, if any will do, and the rest leave.
-fn Flock.abandon(edit self, land: Land, hill: Hill) {
-  if @refuge(land, hill) is some(refuge) { @move(hill, refuge, @birds[Int(hill)] / 2) }
+fn Flock.abandon(edit self, habitats: Habitats, hill: Hill) {
+  if @refuge(habitats, hill) is some(refuge) { @move(hill, refuge, @birds[Int(hill)] / 2) }
   @move(hill, none, @birds[Int(hill)])
 }
 
-fn Flock.spread_out(edit self, land: Land, hill: Hill) {
+fn Flock.spread_out(edit self, habitats: Habitats, hill: Hill) {
   surplus = @birds[Int(hill)] - crowded
-  if surplus > 0 and @refuge(land, hill) is some(refuge) and @birds[Int(refuge)] < crowded {
+  if surplus > 0 and @refuge(habitats, hill) is some(refuge) and @birds[Int(refuge)] < crowded {
     @move(hill, refuge, surplus / 2)
   }
 
-  if habitat.outlook(land, hill) == :complete { @move(none, hill, newcomers) }
+  if habitats[Int(hill)].is_complete() { @move(none, hill, newcomers) }
 }
 
 pub fn Census.nests(self) -> List<Nest> { @breeding.flat_map(hill => hill.nests) }

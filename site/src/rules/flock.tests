@@ -97,8 +97,8 @@ test "on any patchwork, birds die, arrive and leave as Help says" (
 
     arrived = census.moves.filter(move => move.from is none and move.to == hill)
     expect arrived.sum(move => Int(move.birds))
-      == if habitat.outlook(next_spring, hill) == :complete { 2 } else { 0 }
-    if has_dancing_ground(next_spring, hill) {
+      == if habitat.habitat_on(next_spring, hill).is_complete() { 2 } else { 0 }
+    if habitat.has_dancing_ground(next_spring, hill) {
       expect not census.moves.any(move => move.from == hill and move.to is none)
     }
   }

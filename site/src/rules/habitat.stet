@@ -23,7 +23,7 @@ pub fn is_under_hawks(land: Land, place: Place) -> Bool {
   within(place, 1).any(other => land[other].terrain == :cedars)
 }
 
-pub fn suits_dancing(land: Land, place: Place) -> Bool {
+fn suits_dancing(land: Land, place: Place) -> Bool {
   land[place].cover() == :short and not is_under_hawks(land, place)
 }
 
@@ -42,17 +42,16 @@ pub fn count_with_chick_cover(nests: [Nest]) -> Int {
   nests.count(nest => nest.chick_cover is not none)
 }
 
-// A dancing ground, and the nests that hens could make round it, with the best first.
-pub data Habitat { dancing_ground: Place, sites: List<Nest> }
+// What a hill has for its birds in one spring: where they dance, if anywhere, and the nests that
+// hens could make round that, with the best first.
+pub data Habitat { dancing_ground: Place? = none, sites: List<Nest> = [] }
 
-pub fn Habitat.with_chick_cover(self) -> Int { count_with_chick_cover(@sites) }
+pub fn Habitat.sites_with_chick_cover(self) -> Int { count_with_chick_cover(@sites) }
+
+// Chick cover is beside a site, which is near a dancing ground, so that makes all three heights.
+pub fn Habitat.is_complete(self) -> Bool { @sites_with_chick_cover() > 0 }
 
 pub fn hens_among(birds: Size) -> Size { birds / 2 }
-
-// Each hen takes the best site that's left, if there is one.
-pub fn Habitat.nests_of(self, birds: Size) -> List<Nest> {
-  @sites[..min(hens_among(birds), @sites.size)]
-}
 
 pub spec fn is_open_grass(land: Land, place: Place, low: Int, high: Int) -> Bool {
   land[place].terrain == :prairie
@@ -107,10 +106,18 @@ fn habitat_round(land: Land, ground: Place) -> Habitat {
   Habitat { dancing_ground: ground, sites }
 }
 
+// Every patch of the hill that would do to dance on.
 fn dancing_grounds_on(land: Land, hill: Hill) -> List<Place> {
   claim every place: Place { result.has(place) == is_dancing_ground(land, hill, place) }
 
   within(hill.crown, 1).filter(place => suits_dancing(land, place))
+}
+
+// This is quicker than working out the hill's whole habitat.
+pub fn has_dancing_ground(land: Land, hill: Hill) -> Bool {
+  claim result == any place: Place { is_dancing_ground(land, hill, place) }
+
+  not dancing_grounds_on(land, hill).is_empty()
 }
 
 // Wherever on the hill the birds danced, no hen could nest.
@@ -123,22 +130,21 @@ pub spec fn has_no_site(land: Land, hill: Hill) -> Bool {
 }
 
 // The birds dance on whichever of a hill's short patches has the best nesting round it.
-pub fn habitat_on(land: Land, hill: Hill) -> Habitat? {
-  claim (result is none) == every place: Place { not is_dancing_ground(land, hill, place) }
-  claim if result is some(found) {
-    is_dancing_ground(land, hill, found.dancing_ground)
-      and are_sound_nests(land, found.dancing_ground, found.sites)
-      and every place: Place {
-        not is_vacant(land, found.dancing_ground, found.sites, place)
-      }
+pub fn habitat_on(land: Land, hill: Hill) -> Habitat {
+  claim match result.dancing_ground {
+    none => result.sites.is_empty()
+      and every place: Place { not is_dancing_ground(land, hill, place) }
+    some(ground) => is_dancing_ground(land, hill, ground)
+      and are_sound_nests(land, ground, result.sites)
+      and every place: Place { not is_vacant(land, ground, result.sites, place) }
   }
 
-  claim if result is some(found) and found.sites.is_empty() { has_no_site(land, hill) }
+  claim if result.sites.is_empty() { has_no_site(land, hill) }
 
   choices = dancing_grounds_on(land, hill).map(ground => habitat_round(land, ground))
   choices.max_by(
-    found => (found.with_chick_cover(), found.sites.size, found.dancing_ground == hill.crown)
-  )
+    it => (it.sites_with_chick_cover(), it.sites.size, it.dancing_ground == hill.crown)
+  ) else Habitat {}
 }
 
 // A hill's hens all nest round one ground, and one goes without only if every site there is taken.
@@ -151,13 +157,14 @@ pub spec fn is_nesting(land: Land, hill: Hill, hens: Int, nests: [Nest]) -> Bool
   }
 }
 
+// Each hen takes the best site that's left, if there is one.
 pub fn nests_on(land: Land, hill: Hill, birds: Size) -> List<Nest> {
   claim is_nesting(land, hill, birds / 2, result)
   claim result.size <= birds / 2
   claim every nest in result { is_near_a_dancing_ground(land, hill, nest) }
 
-  found = habitat_on(land, hill) else return []
-  found.nests_of(birds)
+  sites = habitat_on(land, hill).sites
+  sites[..min(hens_among(birds), sites.size)]
 }
 
 pub spec fn is_near_a_dancing_ground(land: Land, hill: Hill, nest: Nest) -> Bool {
@@ -189,8 +196,11 @@ pub spec fn is_at_fault(land: Land, hill: Hill, blamed: Hindrance) -> Bool {
   }
 }
 
+// There's no need to look for cedars. Tall grass in range is a nest site unless they stand beside
+// it, and this is asked only of a hill that has no site.
 pub fn hindrance(land: Land, hill: Hill) -> Hindrance {
-  claim if has_no_site(land, hill) { is_at_fault(land, hill, result) }
+  proved require has_no_site(land, hill)
+  claim is_at_fault(land, hill, result)
 
   grounds = dancing_grounds_on(land, hill)
   for place, patch in land {
@@ -200,15 +210,4 @@ pub fn hindrance(land: Land, hill: Hill) -> Hindrance {
   }
 
   :no_tall_grass
-}
-
-// The first of the three habitats that a hill lacks.
-pub type Outlook = no_dancing_ground | no_nesting(Hindrance) | no_chick_cover | complete
-
-pub fn outlook(land: Land, hill: Hill) -> Outlook {
-  claim if result is :no_nesting(blamed) { is_at_fault(land, hill, blamed) }
-
-  found = habitat_on(land, hill) else return :no_dancing_ground
-  if found.sites.is_empty() { return :no_nesting(hindrance(land, hill)) }
-  if found.with_chick_cover() == 0 { :no_chick_cover } else { :complete }
 }

@@ -13,15 +13,22 @@ fn with_dancing_ground(grass: Int) -> Land {
 expect hill_at(at(3, 2)) == :bluestem
 expect hill_at(at(4, 2)) is none
 
+// Why the birds of Bluestem Knob can dance but not nest, if that's so.
+fn blamed(land: Land) -> Hindrance? {
+  found = habitat_on(land, :bluestem)
+  if found.dancing_ground is none or not found.sites.is_empty() { return none }
+  hindrance(land, :bluestem)
+}
+
 test "a hill needs all three heights of grass" {
-  expect outlook(prairie(20), :bluestem) == :no_dancing_ground
-  expect outlook(with_dancing_ground(12), :bluestem) == :no_nesting(:no_tall_grass)
+  expect habitat_on(prairie(20), :bluestem) == Habitat { dancing_ground: none, sites: [] }
+  expect blamed(with_dancing_ground(12)) == :no_tall_grass
   var land = with_dancing_ground(20)
-  expect outlook(land, :bluestem) == :no_chick_cover
-  land[at(6, 2)].grass = 12
-  expect outlook(land, :bluestem) == :no_chick_cover
-  land[at(5, 2)].grass = 12
-  expect outlook(land, :bluestem) == :complete
+  for (medium, is_complete) in [(at(0, 8), false), (at(6, 2), false), (at(5, 2), true)] {
+    land[medium].grass = 12
+    found = habitat_on(land, :bluestem)
+    expect not found.sites.is_empty() and found.is_complete() == is_complete
+  }
 }
 
 test "hens nest two patches from the dancing ground, but not three" {
@@ -35,25 +42,25 @@ test "birds neither nest nor dance beside cedars" {
   var land = with_dancing_ground(12)
   land[at(4, 2)].grass = 18
   land[at(5, 2)].terrain = :cedars
-  expect outlook(land, :bluestem) == :no_nesting(:cedars)
+  expect blamed(land) == :cedars
   land[at(1, 2)].terrain = :cedars
-  expect outlook(land, :bluestem) == :no_dancing_ground
+  expect habitat_on(land, :bluestem).dancing_ground is none
 }
 
 test "cedars are blamed for tall grass in range of any of a hill's dancing grounds, and for no other" {
   var land = with_dancing_ground(12)
   land[at(5, 2)].grass = 18
   land[at(6, 2)].terrain = :cedars
-  expect outlook(land, :bluestem) == :no_nesting(:no_tall_grass)
+  expect blamed(land) == :no_tall_grass
 
   // Short grass that's off the hill, or beside cedars, is no dancing ground.
   land[at(4, 2)].grass = 2
-  expect outlook(land, :bluestem) == :no_nesting(:no_tall_grass)
+  expect blamed(land) == :no_tall_grass
   land[at(3, 2)].grass = 2
-  expect habitat_on(land, :bluestem)?.dancing_ground == at(2, 2)
-  expect outlook(land, :bluestem) == :no_nesting(:cedars)
+  expect habitat_on(land, :bluestem).dancing_ground == at(2, 2)
+  expect blamed(land) == :cedars
   land[at(3, 1)].terrain = :cedars
-  expect outlook(land, :bluestem) == :no_nesting(:no_tall_grass)
+  expect blamed(land) == :no_tall_grass
 }
 
 test "each hen has a patch of her own, and those with chick cover go first" {
@@ -70,7 +77,7 @@ test "the birds choose the dancing ground that has the best nesting" {
   var land = with_dancing_ground(12)
   land[at(3, 2)].grass = 2
   land[at(5, 2)].grass = 18
-  expect habitat_on(land, :bluestem)?.dancing_ground == at(3, 2)
+  expect habitat_on(land, :bluestem).dancing_ground == at(3, 2)
 }
 
 fn year_of_burns(ranch: Ranch, places: [Place]) -> Year {
@@ -80,10 +87,11 @@ fn year_of_burns(ranch: Ranch, places: [Place]) -> Year {
 test "three sites that all have chick cover beat eight, of which two do" {
   first = year_of_burns(Ranch { seed: 1 }, [at(1, 3), at(1, 7)])
   spring = year_of_burns(first.after, [at(3, 3), at(1, 5)]).spring
-  chosen = habitat_on(spring, :bluestem) else panic("the birds have somewhere to dance")
-  expect (chosen.dancing_ground, chosen.sites.size, chosen.with_chick_cover()) == (at(2, 3), 3, 3)
+  chosen = habitat_on(spring, :bluestem)
+  expect chosen.dancing_ground == at(2, 3)
+  expect (chosen.sites.size, chosen.sites_with_chick_cover()) == (3, 3)
 
   passed_over = habitat_round(spring, at(1, 2))
   expect dancing_grounds_on(spring, :bluestem).has(at(1, 2))
-  expect (passed_over.sites.size, passed_over.with_chick_cover()) == (8, 2)
+  expect (passed_over.sites.size, passed_over.sites_with_chick_cover()) == (8, 2)
 }

@@ -137,7 +137,7 @@ fn expect_rules_kept(year: Year) {
   }
 
   for hill in Hill.all {
-    expect year.before.birds[Int(hill)] == 0 or flock.has_dancing_ground(year.spring, hill)
+    expect year.before.birds[Int(hill)] == 0 or habitat.has_dancing_ground(year.spring, hill)
   }
 }
 

@@ -1,10 +1,9 @@
 // The search for the stand of cedars that's most worth clearing.
 import ./draft { Draft }
 import ./grid { Place, place_count }
-import ./habitat { Hill }
+import ./habitat { Hill, habitat_on }
 import ./plan { Job, Plan }
 import ./ranch { Ranch, is_allowed }
-import ./survey { offer }
 
 // A stand of cedars, and the nest sites that clearing it would add next spring.
 pub data Stand { place: Place, gain: Int }
@@ -13,7 +12,7 @@ const gain_worth_clearing = 2
 
 fn sites_next_spring(ranch: Ranch, plan: Plan) -> Int {
   land = ranch.project(plan, :ordinary).after.land
-  Hill.all.sum(hill => Int(offer(land, hill).sites))
+  Hill.all.sum(hill => Int(habitat_on(land, hill).sites.size))
 }
 
 // The plan after a click on this stand. A matched herd follows the cash and the reach that it

@@ -51,7 +51,7 @@ fn best_by_clicking(ranch: Ranch, draft: Draft) -> Stand? {
 }
 
 fn on_the_cards(ranch: Ranch, chosen: Plan) -> Int {
-  surveys(ranch.project(chosen, :ordinary)).sum(card => Int(card.next_spring.sites))
+  surveys(ranch.project(chosen, :ordinary)).sum(card => Int(card.next_spring.sites.size))
 }
 
 test "the suggested stand is the one that clicking on each would find" {

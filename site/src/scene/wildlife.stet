@@ -13,7 +13,7 @@ pub data DancingGround { place: Place, birds: Int }
 
 pub fn dancing_grounds(land: Land, birds: [Size]) -> List<DancingGround> {
   Hill.all.filter_map(hill => DancingGround {
-    place: (try habitat.habitat_on(land, hill)).dancing_ground,
+    place: try habitat.habitat_on(land, hill).dancing_ground,
     birds: birds[Int(hill)],
   })
 }
