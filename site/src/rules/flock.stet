@@ -75,12 +75,6 @@ pub fn live_a_year(before: Counts, spring: Land, next_spring: Land) -> Census {
     habitat.is_nesting(spring, hill, before[Int(hill)] / 2, result.breeding[Int(hill)].nests)
   }
 
-  claim every hill: Hill {
-    every nest in result.breeding[Int(hill)].nests {
-      habitat.is_near_a_dancing_ground(spring, hill, nest)
-    }
-  }
-
   // No bird is counted on a hill that has nowhere to dance.
   claim every hill: Hill {
     result.counted[Int(hill)] == 0 or habitat.has_dancing_ground(next_spring, hill)

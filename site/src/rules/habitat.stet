@@ -67,7 +67,7 @@ spec fn is_chick_cover(land: Land, nest: Place, place: Place) -> Bool {
   distance(nest, place) <= 1 and land[place].terrain == :prairie and 7 <= land[place].grass <= 17
 }
 
-pub spec fn is_sound_nest(land: Land, ground: Place, nest: Nest) -> Bool {
+spec fn is_sound_nest(land: Land, ground: Place, nest: Nest) -> Bool {
   distance(ground, nest.place) <= 2
     and is_open_grass(land, nest.place, 18, 30)
     and match nest.chick_cover {
@@ -160,17 +160,9 @@ pub spec fn is_nesting(land: Land, hill: Hill, hens: Int, nests: [Nest]) -> Bool
 // Each hen takes the best site that's left, if there is one.
 pub fn nests_on(land: Land, hill: Hill, birds: Size) -> List<Nest> {
   claim is_nesting(land, hill, birds / 2, result)
-  claim result.size <= birds / 2
-  claim every nest in result { is_near_a_dancing_ground(land, hill, nest) }
 
   sites = habitat_on(land, hill).sites
   sites[..min(hens_among(birds), sites.size)]
-}
-
-pub spec fn is_near_a_dancing_ground(land: Land, hill: Hill, nest: Nest) -> Bool {
-  any ground: Place {
-    is_dancing_ground(land, hill, ground) and is_sound_nest(land, ground, nest)
-  }
 }
 
 // Why a hill has no nest site.

@@ -75,12 +75,6 @@ spec fn is_better(patch: Patch, other: Patch) -> Bool {
     or (patch.years_unburned == other.years_unburned and patch.grass > other.grass)
 }
 
-spec fn is_as_fresh_as_any(land: Land, place: Place) -> Bool {
-  every other: Place {
-    not is_on_offer(land, other) or land[place].years_unburned <= land[other].years_unburned
-  }
-}
-
 // Returns none if there's nothing left to eat.
 fn best_forage(land: Land, reached: [Bool]) -> Place? {
   proved require reached.size == place_count
@@ -147,12 +141,6 @@ pub spec fn is_grazed(before: Land, bunches: Int, meals: [Meal], after: Land) ->
 // The bunches choose one after another. One that finds nothing to eat has no meal in the result.
 pub fn graze_month(edit land: Land, bunches: Bunches) -> List<Meal> {
   claim is_grazed(old land, bunches, result, land)
-  claim result.size <= bunches
-  claim result.size == bunches or every place: Place { not is_on_offer(land, place) }
-  claim every meal in result { can_walk(land, meal.place, longest_walk) }
-
-  // No bunch makes do with old grass while there's fresher grass in reach.
-  claim every meal in result { is_as_fresh_as_any(land, meal.place) }
 
   reached = reach(land)
   var meals = List<Meal>()

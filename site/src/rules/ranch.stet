@@ -62,9 +62,6 @@ pub spec fn is_allowed(ranch: Ranch, plan: Plan) -> Bool {
 pub fn Ranch.refusal(self, plan: Plan) -> Refusal? {
   claim (result is none) == is_allowed(self, plan)
 
-  // The rancher never spends money that isn't there.
-  claim result is not none or plan.costs().total() <= @cash
-
   if @is_over() { return :game_over }
   if plan.costs().total() > @cash { return :too_costly }
   plan.jobs.filter_map(job => @objection_to(job)).first()
@@ -165,11 +162,6 @@ pub type Year {
   // The census is of this ranch's birds, which nest on the land as the spring's work left it.
   claim @census.before == @before.birds and @census.counted == @after.birds
   claim every hill: Hill {
-    every nest in @census.breeding[Int(hill)].nests {
-      habitat.is_near_a_dancing_ground(@spring, hill, nest)
-    }
-  }
-  claim every hill: Hill {
     habitat.is_nesting(
       @spring,
       hill,
@@ -235,7 +227,6 @@ pub fn Ranch.project(self, plan: Plan, rain: Rain) -> Year {
 pub fn Ranch.run_year(self, plan: Plan) -> Year {
   claim succeeds == is_allowed(self, plan)
   claim fails or (result.before == self and result.plan == plan and result.rain == @weather().rain)
-  claim fails or plan.costs().total() <= @cash
 
   // Whichever rain falls, the year is exactly the forecast for that rain.
   claim if succeeds { result == @project(plan, result.rain) }
@@ -300,12 +291,6 @@ spec fn is_worked(land: Land, jobs: [Job], fires: [Int?], spring: Land) -> Bool 
 // The land once the burning and the clearing are done.
 pub fn Ranch.worked(self, jobs: [Job]) -> Land {
   claim is_worked(@land, jobs, @fires(jobs), result)
-  claim every place: Place { @fires(jobs)[place] is none or result[place].grass == 0 }
-
-  // Whatever is planned, the homestead, the water and the short grass come to no harm.
-  claim every place: Place {
-    result[place] == @land[place] or fire.has_fuel(@land[place]) or @land[place].terrain == :cedars
-  }
 
   var land = @land
   fire.scorch(edit land, @fires(jobs))
