@@ -1,9 +1,9 @@
 // The advice that looks ahead, as the player meets it.
-import test_tabs { BrowserTab, css }
+import test_tabs { BrowserTab }
 
 import ./helpers {
-  advice, arrows, bird_counts, birds_expected, cards, click_patch, click_patches, open_ranch,
-  open_save, plan_the_opening, sums, three_blinds_save,
+  advice, arrows, bird_counts, birds_expected, cards, click_patch, click_patches, hills_at_risk,
+  open_ranch, open_save, plan_the_opening, run_to_dawn, standing, sums, three_blinds_save,
 }
 
 with test_tabs
@@ -17,7 +17,7 @@ test "too few steers would lose a dancing ground in a wet summer" {
   expect birds_expected(tab) == ["18", "0", "7", "0"]
   tab.click("Wet")
   expect birds_expected(tab) == ["20", "0", "0", "0"] and advice(tab) == warning
-  expect tab.texts(css(".at-risk h2")) == ["Coyote Mound"]
+  expect hills_at_risk(tab) == ["Coyote Mound"]
   tab.type("Steers", "70")
   expect advice(tab) == buy_steers
 }
@@ -28,7 +28,7 @@ test "a plan that leaves next spring's hens no nest site is warned against" {
   plan_the_opening(tab)
   tab.click("Build a blind")
   click_patch(tab, 2, 2)
-  helpers.run_to_dawn(tab)
+  run_to_dawn(tab)
   tab.click("On to year 2")
   for (column, row) in [(3, 1), (2, 7), (3, 7)] { click_patch(tab, column, row) }
 
@@ -50,20 +50,20 @@ test "a debt that only a dry summer would bring is warned of, and comes" {
   for (column, row) in [(8, 3), (9, 4)] { click_patch(tab, column, row) }
 
   tab.click("Dry")
-  expect tab.texts(css(".sums dd"))[0] == "−$3,000" and tab.is_visible("40 head")
-  expect tab.texts(css(".sums dd"))[5] == "−$11,350" and not advice(tab).contains("debt")
+  expect sums(tab).work == "−$3,000" and tab.is_visible("40 head")
+  expect sums(tab).profit == "−$11,350" and not advice(tab).contains("debt")
   for (column, row) in [(6, 5), (9, 7)] { click_patch(tab, column, row) }
 
-  expect tab.texts(css(".sums dd"))[0] == "−$4,000" and tab.is_visible("40 head")
+  expect sums(tab).work == "−$4,000" and tab.is_visible("40 head")
   for (rain, loss) in [("Dry", "−$12,350"), ("Ordinary", "−$12,000"), ("Wet", "−$12,000")] {
     tab.click(rain)
-    expect tab.texts(css(".sums dd"))[5] == loss
+    expect sums(tab).profit == loss
     expect advice(tab).starts_with("This plan would end the year in debt in a dry summer,")
   }
 
-  helpers.run_to_dawn(tab)
+  run_to_dawn(tab)
   tab.click("See how you did")
-  expect tab.is_visible("The bank takes the ranch") and helpers.standing(tab)[1] == "−$350"
+  expect tab.is_visible("The bank takes the ranch") and standing(tab)[1] == "−$350"
 }
 
 test "the stand that would add the most nest sites is pointed out, on either map" {
@@ -138,21 +138,23 @@ test "a ranch that can't afford another steer is told so, however much it burns"
   set_time_limit(120s)
   tab = open_save(poor_ranch)
   click_patch(tab, 2, 4)
-  expect tab.is_visible("110 head") and tab.texts(css(".sums dd"))[5] == "−$2,500"
+  expect tab.is_visible("110 head") and sums(tab).profit == "−$2,500"
   expect advice(tab) == short_of_cash
   for (column, row) in [(7, 0), (3, 1), (2, 7)] {
     click_patch(tab, column, row)
     expect advice(tab) == short_of_cash
   }
 
-  expect tab.texts(css(".sums dd"))[5] == "−$9,000"
+  expect sums(tab).profit == "−$9,000"
 }
 
 test "a ranch whose burns would feed more steers that it can pay for is told to buy them" {
   tab = open_save(poor_ranch)
   click_patch(tab, 2, 4)
   tab.type("Steers", "100")
-  expect tab.texts(css(".sums dd"))[..2] == ["−$1,500", "−$20,000"] and advice(tab) == buy_steers
+  expect sums(tab).work == "−$1,500"
+    and sums(tab).steers == "−$20,000"
+    and advice(tab) == buy_steers
 }
 
 test "another burn is asked for with $5,000 left, but not with $4,500" {
@@ -161,13 +163,13 @@ test "another burn is asked for with $5,000 left, but not with $4,500" {
   click_patch(tab, 2, 2)
   expect tab.is_visible("90 head") and advice(tab) == short_of_cash
   click_patches(tab, [(2, 2), (0, 0), (6, 2)])
-  expect tab.texts(css(".sums dd"))[..2] == ["−$3,000", "−$16,000"] and advice(tab) == burn_more
+  expect sums(tab).work == "−$3,000" and sums(tab).steers == "−$16,000" and advice(tab) == burn_more
 }
 
 fn second_year_after(burns: [(Int, Int)]) -> BrowserTab {
   tab = open_ranch()
   click_patches(tab, burns)
-  helpers.run_to_dawn(tab)
+  run_to_dawn(tab)
   tab.click("On to year 2")
   tab
 }

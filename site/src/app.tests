@@ -1,7 +1,8 @@
 import test_tabs { css, open_tab, wait }
 
 import ./helpers {
-  advice, click_patch, open_ranch, plan_the_opening, run_to_dawn, standing, takings_told,
+  advice, click_patch, fine_print, open_ranch, plan_the_opening, point_at_patch, run_to_dawn,
+  standing, sums, takings_told, tool_hint,
 }
 
 with test_tabs
@@ -40,15 +41,11 @@ test "Help explains looking ahead, and lists its key" {
 test "the blind's hint and Help give the prices of seats and steers" {
   tab = open_ranch()
   tab.click("Build a blind")
-  expect tab.has_text(css(".tools + .hint"), "books $200 of seats for the spring after.")
-  tab.click("Help")
-  tab.click(css("summary"))
-  for words in [
-    "A steer costs $200 for the summer. It earns $300 on this spring’s burn, $220 on last year’s and $160 on older grass.",
-    "A blind books two $100 seats for each bird counted on its hill, up to 40 seats, and",
-  ] {
-    expect tab.has_text(css(".fine-print"), words)
-  }
+  expect tool_hint(tab).contains("books $200 of seats for the spring after.")
+  help = fine_print(tab)
+  expect help.contains("A steer costs $200 for the summer. It earns $300 on this spring’s burn,")
+  expect help.contains("$220 on last year’s and $160 on older grass.")
+  expect help.contains("books two $100 seats for each bird counted on its hill, up to 40 seats,")
 }
 
 test "keys pick a tool and undo, but not once the year is running" {
@@ -63,7 +60,7 @@ test "keys pick a tool and undo, but not once the year is running" {
   tab.press("ctrl+z")
   tab.click("Skip to dawn")
   tab.click("On to year 2")
-  expect tab.texts(css(".sums dd"))[0] == "$0"
+  expect sums(tab).work == "$0"
 }
 
 test "on each screen, whatever has a tooltip can take the focus" {
@@ -93,7 +90,7 @@ test "at 1280 by 800, the map, its choices, the cards and Run the year are in vi
   tab.press("n")
 
   // This patch has the longest description.
-  helpers.point_at_patch(tab, 9, 1)
+  point_at_patch(tab, 9, 1)
   for part in [css(".top"), css("#map"), css(".choices"), css(".hills"), css(".go")] {
     box = tab.bounding_box(part)
     expect box.y >= 0.0 and box.y + box.height <= 800.0 and box.x + box.width <= 1280.0

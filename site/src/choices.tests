@@ -1,6 +1,8 @@
-import test_tabs { css, wait }
+import test_tabs { wait }
 
-import ./helpers { birds_expected, chosen, click_patch, open_ranch, plan_the_opening, standing }
+import ./helpers {
+  Sums, advice, birds_expected, chosen, click_patch, open_ranch, plan_the_opening, standing, sums,
+}
 
 with test_tabs
 
@@ -8,14 +10,23 @@ test "a dry summer changes the forecast, but not the plan, the advice, the save 
   tab = open_ranch()
   plan_the_opening(tab)
   expect tab.is_visible("with ordinary rain")
-  expect tab.texts(css(".sums dd"))[2..] == ["+$72,000", "$0", "−$12,000", "+$7,500"]
-  (advice, save) = (tab.texts(css(".advice")), tab.stored(:local, "ranch"))
+  ordinary = Sums {
+    work: "−$4,500",
+    steers: "−$48,000",
+    beef: "+$72,000",
+    visitors: "$0",
+    land: "−$12,000",
+    profit: "+$7,500",
+  }
+
+  expect sums(tab) == ordinary
+  (advised, save) = (advice(tab), tab.stored(:local, "ranch"))
 
   tab.click("Dry")
   expect tab.is_visible("in a dry summer") and tab.is_visible("240 head")
-  expect tab.texts(css(".sums dd"))[2..] == ["+$66,600", "$0", "−$12,000", "+$2,100"]
+  expect sums(tab) == Sums { ..ordinary, beef: "+$66,600", profit: "+$2,100" }
   expect birds_expected(tab) == ["16", "0", "5", "0"]
-  expect tab.texts(css(".advice")) == advice and tab.stored(:local, "ranch") == save
+  expect advice(tab) == advised and tab.stored(:local, "ranch") == save
 
   tab.click("Run the year")
   expect chosen(tab) == ["This spring", "Ordinary"] and tab.is_disabled("Dry")

@@ -2,15 +2,15 @@
 import test_tabs { BrowserTab, css }
 
 import ./helpers {
-  clear_stands, click_patch, money_book, open_ranch, plan_the_opening, run_to_dawn, standing,
-  work_forecast,
+  Sums, advice, arrows, clear_stands, click_patch, fine_print, money_book, open_ranch,
+  plan_the_opening, run_to_dawn, standing, sums, tool_hint,
 }
 
 with test_tabs
 
 // The forecast's work, and the price on the Clear cedars button.
 fn prices(tab: BrowserTab) -> List<Text> {
-  [work_forecast(tab), tab.texts(css(`[aria-label="Clear cedars"] small`))[0]]
+  [sums(tab).work, tab.texts(css(`[aria-label="Clear cedars"] small`))[0]]
 }
 
 test "the button shows what one more stand would cost, as stands are picked and called off" {
@@ -39,13 +39,8 @@ test "other work doesn't bring the crew, and gets no cheaper" {
 test "the hint and Help give both prices" {
   tab = open_ranch()
   tab.click("Clear cedars")
-  expect tab.has_text(css(".tools + .hint"), "$1,500 for the year’s first, then $500 each")
-  tab.click("Help")
-  tab.click(css("summary"))
-  expect tab.has_text(
-    css(".fine-print"),
-    "a year costs $1,500, and each further one that year $500",
-  )
+  expect tool_hint(tab).contains("$1,500 for the year’s first, then $500 each")
+  expect fine_print(tab).contains("a year costs $1,500, and each further one that year $500")
 }
 
 fn open_with_a_blind() -> BrowserTab {
@@ -60,13 +55,21 @@ test "two stands are forecast, charged and taken back at $2,000" {
   set_time_limit(120s)
   tab = open_with_a_blind()
   clear_stands(tab, [(8, 3), (9, 4)])
-  sums: List<Text> = ["−$11,500", "−$48,000", "+$72,000", "$0", "−$12,000", "+$500"]
-  expect tab.texts(css(".sums dd")) == sums and tab.is_visible("240 head")
+  forecast = Sums {
+    work: "−$11,500",
+    steers: "−$48,000",
+    beef: "+$72,000",
+    visitors: "$0",
+    land: "−$12,000",
+    profit: "+$500",
+  }
+
+  expect sums(tab) == forecast and tab.is_visible("240 head")
   run_to_dawn(tab)
   expect standing(tab) == ["2", "$60,500", "29"]
   tab.click("Take the year back")
   expect standing(tab) == ["1", "$60,000", "16"] and tab.is_checked("Match the herd to the burns")
-  expect tab.texts(css(".sums dd")) == sums and tab.is_visible("240 head")
+  expect sums(tab) == forecast and tab.is_visible("240 head")
 }
 
 test "a year keeps its price through a reload, and the next starts again at $1,500" {
@@ -90,15 +93,14 @@ test "eight stands can take the last dollar, but no more" {
   click_patch(tab, 2, 4)
   clear_stands(tab, [(9, 0), (10, 0), (10, 1), (8, 3), (9, 4), (6, 5), (9, 7), (0, 8)])
   tab.type("Steers", "270")
-  expect tab.texts(css(".sums dd"))[..2] == ["−$6,000", "−$54,000"]
+  expect sums(tab).work == "−$6,000" and sums(tab).steers == "−$54,000"
   expect not tab.is_disabled("Run the year")
   run_to_dawn(tab)
   expect standing(tab)[0] == "2"
   for button in ["Take the year back", "Big burn"] { tab.click(button) }
 
   click_patch(tab, 2, 4)
-  expect tab.is_disabled("Run the year")
-    and tab.has_text(css(".advice"), "costs more than you have")
+  expect tab.is_disabled("Run the year") and advice(tab).contains("costs more than you have")
 }
 
 test "a stand is suggested with $500 to spare, and not with nothing" {
@@ -108,10 +110,10 @@ test "a stand is suggested with $500 to spare, and not with nothing" {
   tab.type("Steers", "240")
   expect not tab.is_checked("Match the herd to the burns")
   clear_stands(tab, [(8, 3), (0, 8)])
-  expect tab.texts(css(".sums dd"))[..2] == ["−$11,500", "−$48,000"]
-  expect tab.has_text(css(".advice"), "would add 2 nest sites")
-  expect helpers.arrows(tab) == [false, true, false]
+  expect sums(tab).work == "−$11,500" and sums(tab).steers == "−$48,000"
+  expect advice(tab).contains("would add 2 nest sites")
+  expect arrows(tab) == [false, true, false]
   click_patch(tab, 10, 0)
-  expect work_forecast(tab) == "−$12,000" and helpers.arrows(tab) == [false, false, false]
-  expect tab.has_text(css(".advice"), "The chicks at Coyote Mound need medium grass")
+  expect sums(tab).work == "−$12,000" and arrows(tab) == [false, false, false]
+  expect advice(tab).contains("The chicks at Coyote Mound need medium grass")
 }

@@ -1,7 +1,8 @@
 import test_tabs { BrowserTab, css, wait }
 
 import ./helpers {
-  click_patch, figures, good_save, ledger, open_ranch, open_save, run_to_dawn, standing,
+  cards, clear_stands, click_patch, click_patches, expect_whole_ledger, figures, good_save, ledger,
+  open_ranch, open_save, run_to_dawn, standing, sums, takings_told,
 }
 import ./rules/grid { at }
 import ./rules/helpers as rule_helpers { prairie }
@@ -64,15 +65,15 @@ test "the count blames cedars that keep hens off tall grass, and clearing them g
     == "This morning, there’s short grass to dance on, but cedars keep the hens off the tall grass."
 
   tab.click("On to year 2")
-  expect helpers.cards(tab)[3].starts_with("Yes 0/")
-  helpers.clear_stands(tab, [(9, 7)])
-  expect helpers.cards(tab)[3].starts_with("Yes 4/")
+  expect cards(tab)[3].starts_with("Yes 0/")
+  clear_stands(tab, [(9, 7)])
+  expect cards(tab)[3].starts_with("Yes 4/")
 }
 
 test "the count blames the grass when none that's tall is in range" {
   set_time_limit(120s)
   tab = open_ranch()
-  helpers.click_patches(tab, [(7, 5), (8, 7), (6, 8)])
+  click_patches(tab, [(7, 5), (8, 7), (6, 8)])
   run_to_dawn(tab)
   expect tab.is_visible("Meadowlark Rise: 13")
   expect report_on(tab, :meadowlark)[1]
@@ -89,11 +90,11 @@ test "the count shows when hens went without a nest" {
 test "hens go without a nest, if the ground with the most chick cover has few sites" {
   set_time_limit(120s)
   tab = open_ranch()
-  helpers.click_patches(tab, [(1, 3), (1, 7)])
+  click_patches(tab, [(1, 3), (1, 7)])
   run_to_dawn(tab)
   tab.click("On to year 2")
-  helpers.click_patches(tab, [(3, 3), (1, 5)])
-  expect helpers.cards(tab)[0].starts_with("Yes 3/3,")
+  click_patches(tab, [(3, 3), (1, 5)])
+  expect cards(tab)[0].starts_with("Yes 3/3,")
   run_to_dawn(tab)
   expect report_on(tab, :bluestem)[0]
     == "Last spring, Bluestem Knob had 9 hens and 3 nests, 3 with chick cover."
@@ -157,12 +158,11 @@ test "birdwatchers book at one count and pay at the next" {
   tab.click("Build a blind")
   click_patch(tab, 3, 2)
   run_to_dawn(tab)
-  expect tab.texts(css(".takings")) == [
-    "The ranch lost $9,500, with $27,000 from beef and $0 from birdwatchers. This count has booked 36 seats for next spring, worth $3,600.",
-  ]
+  expect takings_told(tab)
+    == "The ranch lost $9,500, with $27,000 from beef and $0 from birdwatchers. This count has booked 36 seats for next spring, worth $3,600."
 
   tab.click("On to year 2")
-  expect tab.texts(css(".sums dd"))[3] == "+$3,600"
+  expect sums(tab).visitors == "+$3,600"
   tab.click("Build a blind")
   click_patch(tab, 2, 2)
   expect tab.is_visible("That hill already has a blind.")
@@ -209,7 +209,7 @@ test "on a phone, the count's last column is in sight" {
   tab = open_ranch()
   tab.resize(360, 740)
   run_to_dawn(tab)
-  helpers.expect_whole_ledger(tab)
+  expect_whole_ledger(tab)
 }
 
 // The fifth year is dry and books seats, so its takings are the longest.

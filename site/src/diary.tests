@@ -1,8 +1,10 @@
-import test_tabs { css, wait }
+import test_tabs { BrowserTab, css, wait }
 
 import ./helpers { advice, click_patch, open_ranch, open_save, run_to_dawn, shade_of, standing }
 
 with test_tabs
+
+fn entries(tab: BrowserTab) -> List<Text> { tab.texts(css(".diary dd")) }
 
 test "the year plays out on the map and in the diary, and the result waits for the end" {
   tab = open_ranch()
@@ -11,7 +13,7 @@ test "the year plays out on the map and in the diary, and the result waits for t
   wait(4500ms)
   expect shade_of(tab, 4, 4) == "dark" and shade_of(tab, 0, 4) == "gold"
   wait(5500ms)
-  expect tab.texts(css(".diary dd")) == [
+  expect entries(tab) == [
     "Burned 9 patches.",
     "8 nests in the tall grass hatched 80 chicks.",
     "The rain was ordinary. 90 steers gained about 300 pounds each.",
@@ -27,7 +29,7 @@ test "an idle year has a diary too, and five of them leave nothing for the land 
   tab = open_save(`{"seed":1,"plans":[{},{},{}]}`)
   tab.click("Run the year")
   wait(3s)
-  expect tab.texts(css(".diary dd")) == [
+  expect entries(tab) == [
     "No fires this year.",
     "Not a nest on the place.",
     "It was wet, and the grass grew more. No steers to eat the grass.",

@@ -1,7 +1,8 @@
 import test_tabs { BrowserTab, css, wait }
 
 import ./helpers {
-  Turn, click_patch, figures, good_game, ledger, open_ranch, open_save, run_to_dawn, standing,
+  Turn, click_patch, expect_whole_ledger, figures, good_game, good_save, ledger, open_ranch,
+  open_save, run_to_dawn, standing, three_blinds_save,
 }
 import ./rules/grid { Place, column_of, row_of }
 
@@ -55,13 +56,13 @@ test "ten good years win, and both books add up from first to last" {
     tab.resize(width, 740)
     for book in ["Birds", "Money"] {
       tab.click(book)
-      helpers.expect_whole_ledger(tab)
+      expect_whole_ledger(tab)
     }
   }
 }
 
 fn open_last_year() -> BrowserTab {
-  tab = open_save(helpers.three_blinds_save(9))
+  tab = open_save(three_blinds_save(9))
   expect standing(tab) == ["10", "$148,100", "54"]
   tab
 }
@@ -108,7 +109,7 @@ test "an idle rancher is foreclosed on, and can play again" {
 
 test "Play again asks first, and declining changes nothing" {
   set_time_limit(120s)
-  won = helpers.good_save(10)
+  won = good_save(10)
   tab = open_save(won)
   tab.click("Play again")
   expect tab.stored(:local, "ranch") == won
@@ -127,7 +128,7 @@ test "Play again asks first, and declining changes nothing" {
 }
 
 test "the question goes if another tab starts a game meanwhile" {
-  tab = open_save(helpers.good_save(10))
+  tab = open_save(good_save(10))
   tab.click("Play again")
   expect tab.is_visible("Start a new ranch")
   tab.store(:local, "ranch", `{"seed":2,"plans":[{}]}`)

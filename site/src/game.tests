@@ -1,7 +1,10 @@
 import json
 import test_tabs { BrowserTab, css, wait }
 
-import ./helpers { click_patch, open_ranch, open_save, run_to_dawn, standing, sums }
+import ./helpers {
+  clear_stands, click_patch, has_dialog, open_ranch, open_save, run_to_dawn, standing, sums,
+  takings_told,
+}
 
 with test_tabs
 
@@ -27,7 +30,7 @@ test "a save is written as exactly this text" {
   click_patch(tab, 2, 4)
   tab.click("Build a blind")
   click_patch(tab, 2, 2)
-  helpers.clear_stands(tab, [(8, 3), (9, 4)])
+  clear_stands(tab, [(8, 3), (9, 4)])
   run_to_dawn(tab)
   tab.click("On to year 2")
   tab.click("Small burn")
@@ -75,7 +78,7 @@ test "two tabs play the same ranch, even if one moves while the other is watchin
   expect standing(second)[0] == "2"
   second.type("Steers", "40")
   wait(12s)
-  expect first.is_visible("40 head") and first.count(css("dialog")) == 0
+  expect first.is_visible("40 head") and not has_dialog(first)
   expect standing(first) == ["2", "$55,500", "25"]
 }
 
@@ -110,7 +113,7 @@ test "no move replaces a game that its tab hasn't seen, and the tab catches up" 
   stored = tab.stored(:local, "ranch") else panic("the save is gone")
   expect json.decode<Saved>(stored) == json.decode<Saved>(elsewhere)
   expect standing(tab) == ["4", "$24,000", "0"] and tab.is_visible("40 head")
-  expect tab.count(css("dialog")) == 0 and tab.is_disabled("Undo")
+  expect not has_dialog(tab) and tab.is_disabled("Undo")
 }
 
 test "the game plays on when the browser has no room to save it" {
@@ -210,7 +213,7 @@ test "a saved job that isn't allowed is called off, and the others are kept" {
     `{"draft":{"jobs":[{"work":"long_burn","place":24},{"work":"short_burn","place":45}]}}`,
   )
   tab.reload()
-  expect not tab.is_disabled("Run the year") and tab.texts(css(".sums dd"))[0] == "−$1,000"
+  expect not tab.is_disabled("Run the year") and sums(tab).work == "−$1,000"
   click_patch(tab, 2, 2)
   expect not tab.is_disabled("Run the year")
 }
@@ -229,7 +232,7 @@ const two_blinds = `{"jobs":[{"work":"blind","place":24},{"work":"blind","place"
 
 test "a blind that a saved draft lists twice is paid for once" {
   tab = open_save(`{"seed":1,"draft":` + two_blinds + "}")
-  expect tab.texts(css(".sums dd"))[0] == "−$5,000"
+  expect sums(tab).work == "−$5,000"
   run_to_dawn(tab)
   expect standing(tab)[1] == "$43,000"
 }
@@ -247,7 +250,7 @@ test "a ranch keeps its own weather through planning, running and taking a year 
   tab.type("Steers", "10")
   for _ in 0..2 {
     run_to_dawn(tab)
-    expect tab.has_text(css(".takings"), "It was dry")
+    expect takings_told(tab).contains("It was dry")
     tab.click("Take the year back")
   }
 }

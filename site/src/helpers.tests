@@ -21,6 +21,13 @@ pub fn on_screen(tab: BrowserTab, spot: Point) -> Point {
   spot * (tab.bounding_box(css("#map")).width / layout.width)
 }
 
+// The red, green and blue of the map at a spot in its own units.
+pub fn color_at(tab: BrowserTab, spot: Point) -> (Int, Int, Int) {
+  pixel = on_screen(tab, spot)
+  color = tab.color_at(css("#map"), pixel.x, pixel.y)
+  (color.r, color.g, color.b)
+}
+
 // Names the color of a patch, from the average of a few of its pixels.
 pub fn shade_of(tab: BrowserTab, column: Int, row: Int) -> Text {
   middle = on_screen(tab, layout.center(at(column, row)) - point(0.0, 8.0))
@@ -85,20 +92,26 @@ pub fn sums(tab: BrowserTab) -> Sums {
 // The advice, or else why the plan is refused.
 pub fn advice(tab: BrowserTab) -> Text { tab.texts(css(".advice"))[0] }
 
+pub fn tool_hint(tab: BrowserTab) -> Text { tab.texts(css(".tools + .hint"))[0] }
+
+// Opens Help, and leaves it open.
+pub fn fine_print(tab: BrowserTab) -> Text {
+  tab.click("Help")
+  tab.click(css("summary"))
+  tab.texts(css(".fine-print"))[0]
+}
+
+pub fn has_dialog(tab: BrowserTab) -> Bool { tab.count(css("dialog")) > 0 }
+
 // What the count says of the year's money.
 pub fn takings_told(tab: BrowserTab) -> Text { tab.texts(css(".takings"))[0] }
-
-// The forecast's line for burns, clearing and blinds.
-pub fn work_forecast(tab: BrowserTab) -> Text { tab.texts(css(".sums dd"))[0] }
 
 // Whether the yellow arrow is over each of the stands at (8, 3), (9, 4) and (6, 5).
 pub fn arrows(tab: BrowserTab) -> List<Bool> {
   wait(300ms)
-  [at(8, 3), at(9, 4), at(6, 5)].map(place => {
-    spot = on_screen(tab, layout.center(place) - point(0.0, 18.0))
-    color = tab.color_at(css("#map"), spot.x, spot.y)
-    (color.r, color.g, color.b) == (255, 225, 26)
-  })
+  [at(8, 3), at(9, 4), at(6, 5)].map(
+    place => color_at(tab, layout.center(place) - point(0.0, 18.0)) == (255, 225, 26)
+  )
 }
 
 // Each card as "Yes 5/4, No 0/0": a dancing ground, its nest sites and those by chick cover, for
@@ -113,6 +126,7 @@ pub fn cards(tab: BrowserTab) -> List<Text> {
 pub fn bird_counts(tab: BrowserTab) -> List<Text> { tab.texts(css(".hills .count")) }
 
 pub fn birds_expected(tab: BrowserTab) -> List<Text> { tab.texts(css(".hills .count b")) }
+pub fn hills_at_risk(tab: BrowserTab) -> List<Text> { tab.texts(css(".at-risk h2")) }
 pub fn chosen(tab: BrowserTab) -> List<Text> { tab.texts(css(`.choices [aria-pressed="true"]`)) }
 
 // The year, the cash and the birds.

@@ -1,7 +1,10 @@
 import json
 import test_tabs { BrowserTab, css, wait }
 
-import ./helpers { birds_expected, cards, click_patch, open_ranch, plan_the_opening }
+import ./helpers {
+  advice, bird_counts, birds_expected, cards, click_patch, hills_at_risk, open_ranch,
+  plan_the_opening,
+}
 import ./rules/draft { Draft }
 import ./rules/grid { at }
 import ./rules/plan { Plan, job_at }
@@ -12,17 +15,17 @@ with test_tabs
 
 test "the cards warn of a lost dancing ground until a burn saves it" {
   tab = open_ranch()
-  expect tab.texts(css(".hills .count")) == ["10 → 0", "0 → 0", "6 → 0", "0 → 0"]
-  expect tab.texts(css(".at-risk h2")) == ["Bluestem Knob", "Coyote Mound"]
+  expect bird_counts(tab) == ["10 → 0", "0 → 0", "6 → 0", "0 → 0"]
+  expect hills_at_risk(tab) == ["Bluestem Knob", "Coyote Mound"]
   expect cards(tab)[0] == "Yes 9/6, No 0/0"
   click_patch(tab, 7, 6)
-  expect tab.has_text(css(".advice"), "Bluestem Knob will lose its dancing ground.")
+  expect advice(tab).contains("Bluestem Knob will lose its dancing ground.")
 
   // At Bluestem Knob, 17 chicks join 10 birds, winter takes 11, and 2 move in.
   click_patch(tab, 2, 4)
-  expect tab.texts(css(".hills .count"))[0] == "10 → 18"
+  expect bird_counts(tab)[0] == "10 → 18"
   expect cards(tab)[..2] == ["Yes 5/4, Yes 7/3", "No 0/0, No 0/0"]
-  expect tab.count(css(".at-risk")) == 0
+  expect hills_at_risk(tab).is_empty()
 }
 
 test "each card gives both springs in the chosen rain, whichever map is showing" {
@@ -72,7 +75,7 @@ fn open_understocked(seed: u32) -> BrowserTab {
 test "the cards don't give away a dry summer's count" {
   tab = open_understocked(2)
   tab.click("Run the year")
-  expect tab.texts(css(".hills .count"))[0] == "18 → 0"
+  expect bird_counts(tab)[0] == "18 → 0"
   tab.click("Skip to dawn")
   expect tab.is_visible("Bluestem Knob: 21")
 }

@@ -1,7 +1,7 @@
 import json
 import test_tabs { BrowserTab, css, wait }
 
-import ./helpers { nests_seen, open_ranch, point_at_patch, shade_of }
+import ./helpers { color_at, nests_seen, on_screen, open_ranch, point_at_patch, shade_of, sums }
 import ./rules/habitat { Hill }
 import ./rules/plan { Job }
 import ./rules/saved { Saved }
@@ -75,7 +75,7 @@ fn Pointer.aim(self, tab: BrowserTab) {
     :mouse => for column in [7, 6] { point_at_patch(tab, column, 4) }
     :keys => for key in ["left", "right"] { tab.press_in(css("#ranch"), key) }
     :finger => {
-      spot = helpers.on_screen(tab, layout.center(grid.at(6, 4)))
+      spot = on_screen(tab, layout.center(grid.at(6, 4)))
       tab.finger_down(css("#map"), spot.x, spot.y)
       tab.finger_up()
       tab.press("ctrl+z")
@@ -97,8 +97,7 @@ test "only the latest way of pointing decides whether a fire is shown" {
 test "in a west wind, the arrow's head is at its east end" {
   tab = open_ranch()
   wait(1s)
-  spots = [37.0, 51.0].map(x => helpers.on_screen(tab, layout.point(x, 40.0)))
-  expect spots.map(spot => tab.color_at(css("#map"), spot.x, spot.y).r < 128) == [false, true]
+  expect [37.0, 51.0].map(x => color_at(tab, layout.point(x, 40.0)).0 < 128) == [false, true]
 }
 
 test "all eight of the first year's nests can be seen, in the plan and in May" {
@@ -115,7 +114,7 @@ fn middle_of_name(hill: Hill) -> layout.Point {
 }
 
 fn click_at(tab: BrowserTab, spot: layout.Point) {
-  pixel = helpers.on_screen(tab, spot)
+  pixel = on_screen(tab, spot)
   tab.point_at(css("#map"), pixel.x, pixel.y)
   tab.pointer_down()
   tab.pointer_up()
@@ -132,19 +131,18 @@ test "a click on a hill's name plans a blind there, and a second calls it off" {
   for hill in Hill.all {
     click_at(tab, middle_of_name(hill))
     expect saved_jobs(tab) == [Job { work: :blind, place: hill.crown }]
-    expect tab.texts(css(".sums dd"))[0] == "−$5,000"
+    expect sums(tab).work == "−$5,000"
     click_at(tab, middle_of_name(hill))
-    expect tab.texts(css(".sums dd"))[0] == "$0"
+    expect sums(tab).work == "$0"
   }
 }
 
 // Spots round the edge of a name, whose ends are found from its pale pixels under the letters.
 fn edge_of_name(tab: BrowserTab, hill: Hill) -> List<layout.Point> {
   middle = middle_of_name(hill)
-  pale = List.filled_by(81, step => 2.0 * F64(step - 40)).filter(across => {
-    pixel = helpers.on_screen(tab, middle + layout.point(across, 6.0))
-    tab.color_at(css("#map"), pixel.x, pixel.y).b > 215
-  })
+  pale = List
+    .filled_by(81, step => 2.0 * F64(step - 40))
+    .filter(across => color_at(tab, middle + layout.point(across, 6.0)).2 > 215)
 
   // A pale pixel by itself is a flower in the grass.
   plate = pale.filter(across => pale.has(across - 4.0) or pale.has(across + 4.0))
@@ -164,7 +162,7 @@ test "all of each name picks its hill, by a mouse or by a finger on a phone" {
     for spot in edges[Int(hill)] {
       tab.press("4")
       if is_phone {
-        pixel = helpers.on_screen(tab, spot)
+        pixel = on_screen(tab, spot)
         tab.finger_down(css("#map"), pixel.x, pixel.y)
         tab.finger_up()
       } else {

@@ -3,7 +3,9 @@ import json
 import test_tabs { BrowserTab, css, wait }
 
 import ./helpers {
-  chosen, click_patch, open_ranch, open_save, plan_the_opening, point_at_patch, shade_of,
+  bird_counts, birds_expected, cards, chosen, click_patch, color_at, figures, good_plans,
+  nests_seen, open_ranch, open_save, plan_the_opening, point_at_patch, run_to_dawn, shade_of,
+  standing, sums,
 }
 import ./rules/draft { Draft }
 import ./rules/grid { at }
@@ -15,19 +17,18 @@ import ./words
 
 with test_tabs
 
+fn caption(tab: BrowserTab) -> Text { tab.texts(css(".caption"))[0] }
 fn label(tab: BrowserTab) -> List<Text> { tab.texts(css(".forecast-label > *")) }
 
 // A job's mark is a pale disc.
 fn has_mark(tab: BrowserTab, column: Int, row: Int) -> Bool {
-  spot = helpers.on_screen(tab, layout.center(at(column, row)) + point(-11.5, -3.0))
-  color = tab.color_at(css("#map"), spot.x, spot.y)
-  (color.r, color.g, color.b) == (255, 246, 226)
+  color_at(tab, layout.center(at(column, row)) + point(-11.5, -3.0)) == (255, 246, 226)
 }
 
 // The grass and the nests of a few patches that the opening changes.
 fn sample(tab: BrowserTab) -> List<Text> {
   wait(1s)
-  [(0, 2), (4, 4), (4, 6), (7, 0)].map(((column, row)) => "{helpers.nests_seen(tab, column, row)}")
+  [(0, 2), (4, 4), (4, 6), (7, 0)].map(((column, row)) => "{nests_seen(tab, column, row)}")
     + [(3, 4), (2, 3), (4, 2)].map(((column, row)) => shade_of(tab, column, row))
 }
 
@@ -42,7 +43,7 @@ test "next spring's map is labeled as a forecast, and is what year 2 opens on" {
   expected: List<Text> = ["1", "0", "1", "0", "pale green", "green", "gold"]
   expect sample(tab) == expected
 
-  helpers.run_to_dawn(tab)
+  run_to_dawn(tab)
   tab.click("On to year 2")
   expect chosen(tab) == ["This spring", "Ordinary"] and label(tab).is_empty()
   expect sample(tab) == expected
@@ -56,7 +57,7 @@ test "next spring's patches are described in the chosen rain, but tools work on 
   for (rain, told) in [("Dry", "Short grass, 2 inches"), ("Ordinary", "Medium grass, 12 inches")] {
     tab.click(rain)
     click_patch(tab, 2, 2)
-    expect tab.texts(css(".caption")) == ["{told}, burned 2 years ago."]
+    expect caption(tab) == "{told}, burned 2 years ago."
     expect tab.is_visible("That won’t burn. Fire needs medium or tall grass.")
     expect tab.is_visible("240 head")
     tab.hover("Help")
@@ -65,10 +66,10 @@ test "next spring's patches are described in the chosen rain, but tools work on 
 
   expect has_mark(tab, 2, 4)
   point_at_patch(tab, 2, 4)
-  expect tab.texts(css(".caption")) == ["Short grass, 2 inches, burned last year."]
+  expect caption(tab) == "Short grass, 2 inches, burned last year."
   click_patch(tab, 2, 4)
   wait(300ms)
-  expect tab.texts(css(".sums dd"))[0] == "−$3,000" and not has_mark(tab, 2, 4)
+  expect sums(tab).work == "−$3,000" and not has_mark(tab, 2, 4)
   tab.click("Undo")
   wait(300ms)
   expect has_mark(tab, 2, 4) and chosen(tab) == ["Next spring", "Ordinary"]
@@ -79,16 +80,16 @@ test "next spring's patches are described in the chosen rain, but tools work on 
 test "cedars that are still saplings can't be cleared from next spring's map, but can be burned" {
   tab = open_save(`{"seed":1,"plans":[{}]}`)
   point_at_patch(tab, 8, 5)
-  expect not tab.has_text(css(".caption"), "can’t reach")
+  expect not caption(tab).contains("can’t reach")
   tab.press("n")
-  expect tab.has_text(css(".caption"), "Cattle can’t reach it from water.")
+  expect caption(tab).contains("Cattle can’t reach it from water.")
   tab.click("Clear cedars")
   click_patch(tab, 7, 6)
-  expect tab.has_text(css(".caption"), "Cedars.")
+  expect caption(tab).contains("Cedars.")
   expect tab.is_visible("There are no grown cedars there. Fire takes care of saplings.")
   tab.click("Small burn")
   click_patch(tab, 7, 6)
-  expect tab.texts(css(".caption")) == ["Short grass, 2 inches, burned last year."]
+  expect caption(tab) == "Short grass, 2 inches, burned last year."
 }
 
 // Opens year 2 with one fire planned, on a ranch where a west wind blows and this rain will fall.
@@ -99,14 +100,14 @@ fn open_before(rain: Rain) -> BrowserTab {
   }
 
   draft = Draft { jobs: [job_at(:long_burn, at(1, 1))], bunches: 4 }
-  open_save(json.encode(Saved { seed, plans: helpers.good_plans[..1], draft }))
+  open_save(json.encode(Saved { seed, plans: good_plans[..1], draft }))
 }
 
 // What's said of the patches of Bluestem Knob, leaving out the saplings that each seed sows.
 fn grass(tab: BrowserTab) -> List<Text> {
   [(1, 1), (2, 2), (1, 3)].map(((column, row)) => {
     point_at_patch(tab, column, row)
-    Text(tab.texts(css(".caption"))[0].cut('.').0)
+    Text(caption(tab).cut('.').0)
   })
 }
 
@@ -116,17 +117,16 @@ test "if the chosen rain falls, the next year opens with the grass, birds and ca
   tab = open_before(rain)
   for choice in ["Next spring", words.rain_name(rain)] { tab.click(choice) }
 
-  (shown, birds) = (grass(tab), helpers.birds_expected(tab))
-  offers =
-    helpers.cards(tab).map(card => Text(card.cut_text(", ").1 else panic("a card has two springs")))
-  profit = tab.texts(css(".sums dd"))[5].replace("−", "-")
-  cash = helpers.figures("{helpers.standing(tab)[1]} {profit}").sum()
-  helpers.run_to_dawn(tab)
+  (shown, birds) = (grass(tab), birds_expected(tab))
+  offers = cards(tab).map(card => Text(card.cut_text(", ").1 else panic("a card has two springs")))
+  profit = sums(tab).profit.replace("−", "-")
+  cash = figures("{standing(tab)[1]} {profit}").sum()
+  run_to_dawn(tab)
   tab.click("On to year 3")
-  expect grass(tab) == shown and helpers.standing(tab)[1] == words.dollars(cash)
-  for at_hill, count in tab.texts(css(".hills .count")) {
+  expect grass(tab) == shown and standing(tab)[1] == words.dollars(cash)
+  for at_hill, count in bird_counts(tab) {
     expect count.starts_with("{birds[at_hill]} →")
-      and helpers.cards(tab)[at_hill].starts_with("{offers[at_hill]},")
+      and cards(tab)[at_hill].starts_with("{offers[at_hill]},")
   }
 }
 

@@ -2,7 +2,9 @@
 // and the figures are those that it showed.
 import test_tabs
 
-import ./helpers { clear_stands, money_book, open_save, run_to_dawn, standing, work_forecast }
+import ./helpers {
+  clear_stands, figures, good_save, money_book, open_save, run_to_dawn, standing, sums,
+}
 
 with test_tabs
 
@@ -39,7 +41,7 @@ test "an old save has the cash, the birds and the books that it had" {
 
 // At today's price, the same moves end with $165,200.
 test "a whole game at the old price ends with the cash that it had" {
-  tab = open_save(helpers.good_save(10, pricing: :flat))
+  tab = open_save(good_save(10, pricing: :flat))
   expect tab.is_visible("56 birds and $162,200, after 10 years")
 }
 
@@ -52,7 +54,7 @@ test "an old game goes on at today's price, and each year keeps its own" {
   set_time_limit(120s)
   tab = open_save(three_good_years)
   clear_stands(tab, [(9, 0), (10, 0)])
-  expect work_forecast(tab) == "−$2,000"
+  expect sums(tab).work == "−$2,000"
   run_to_dawn(tab)
   tab.reload()
   rows = money_book(tab)
@@ -63,7 +65,7 @@ test "an old year that's taken back is run again at today's price" {
   set_time_limit(120s)
   tab = open_save(foreclosed)
   tab.click("Take the year back")
-  expect work_forecast(tab) == "−$3,000" and tab.is_visible("40 head")
+  expect sums(tab).work == "−$3,000" and tab.is_visible("40 head")
   run_to_dawn(tab)
   tab.reload()
   expect standing(tab) == ["6", "$650", "0"]
@@ -72,7 +74,7 @@ test "an old year that's taken back is run again at today's price" {
 test "an old draft gets today's price" {
   jobs = `[{"work":"clearing","place":41},{"work":"clearing","place":53}]`
   tab = open_save(`{"seed":1,"plans":[],"draft":{"jobs":` + jobs + "}}")
-  expect work_forecast(tab) == "−$2,000"
+  expect sums(tab).work == "−$2,000"
 }
 
 // Each year clears two stands. They name no pricing, today's and the old one.
@@ -85,7 +87,7 @@ const three_pricings = `{"seed":1,"plans":[`
 test "a saved year pays the price that it names, or the old one if it names none" {
   tab = open_save(three_pricings)
   expect standing(tab)[..2] == ["4", "$16,000"]
-  expect money_book(tab).map(row => helpers.figures(row)[1]) == [3000, 2000, 3000]
+  expect money_book(tab).map(row => figures(row)[1]) == [3000, 2000, 3000]
 }
 
 test "the next move writes the old price's name into a year that had none" {

@@ -1,6 +1,8 @@
-import test_tabs { css, wait }
+import test_tabs { wait }
 
-import ./helpers { click_patch, open_ranch, shade_of, standing }
+import ./helpers {
+  Sums, advice, click_patch, open_ranch, run_to_dawn, shade_of, standing, sums, takings_told,
+}
 
 with test_tabs
 
@@ -11,8 +13,15 @@ test "a burn is marked on the map, stocked, priced and then run" {
   wait(1s)
   expect [3, 4].map(column => shade_of(tab, column, 4)) == ["dark", "gold"]
   expect tab.is_visible("50 head")
-  expect tab.texts(css(".sums dd"))
-    == ["−$1,000", "−$10,000", "+$15,000", "$0", "−$12,000", "−$8,000"]
+  expect sums(tab) == Sums {
+    work: "−$1,000",
+    steers: "−$10,000",
+    beef: "+$15,000",
+    visitors: "$0",
+    land: "−$12,000",
+    profit: "−$8,000",
+  }
+
   tab.click("Run the year")
   tab.click("Skip to dawn")
   expect standing(tab)[..2] == ["2", "$52,000"]
@@ -45,13 +54,13 @@ test "short grass won't burn, and the page says why" {
   tab = open_ranch()
   click_patch(tab, 2, 2)
   expect tab.is_visible("That won’t burn. Fire needs medium or tall grass.")
-  expect tab.texts(css(".sums dd"))[0] == "$0"
+  expect sums(tab).work == "$0"
 }
 
 test "a plan that costs too much can't be run" {
   tab = open_ranch()
   tab.type("Steers", "310")
-  expect tab.is_disabled("Run the year") and tab.has_text(css(".panel"), "costs more than you have")
+  expect tab.is_disabled("Run the year") and advice(tab).contains("costs more than you have")
   tab.type("Steers", "300")
   expect not tab.is_disabled("Run the year")
 }
@@ -62,10 +71,10 @@ test "the forecast is for ordinary rain, even when the summer will be dry" {
   tab.reload()
   tab.click("Small burn")
   click_patch(tab, 3, 4)
-  expect tab.is_visible("50 head") and tab.texts(css(".sums dd"))[2] == "+$15,000"
+  expect tab.is_visible("50 head") and sums(tab).beef == "+$15,000"
 
   // The burn lasts three months at 75 pounds, and the fourth is on old grass at 40.
-  helpers.run_to_dawn(tab)
-  expect tab.has_text(css(".takings"), "$13,250 from beef")
-  expect tab.has_text(css(".takings"), "It was dry")
+  run_to_dawn(tab)
+  expect takings_told(tab).contains("$13,250 from beef")
+  expect takings_told(tab).contains("It was dry")
 }

@@ -1,8 +1,8 @@
 // A yes erases only the ranch that the player was asked about, whatever happens in other tabs.
 import json
-import test_tabs { BrowserTab, css, wait }
+import test_tabs { BrowserTab, wait }
 
-import ./helpers { open_save, standing }
+import ./helpers { has_dialog, open_save, standing }
 import ./rules/draft { Draft }
 import ./rules/plan { Plan }
 import ./rules/saved { Saved }
@@ -56,7 +56,7 @@ test "no question outlives its ranch, and a yes in a tab that slept erases nothi
   if attention == :hidden { tab.show() }
   if attention == :asleep { tab.click(question.yes) }
 
-  expect tab.count(css("dialog")) == 0 and stored(tab) == newer
+  expect not has_dialog(tab) and stored(tab) == newer
 }
 
 test "the question stays while another tab only plans, and a yes then starts over" {
