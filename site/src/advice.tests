@@ -1,10 +1,7 @@
 // The advice that looks ahead, as the player meets it.
 import test_tabs { BrowserTab }
 
-import ./helpers {
-  advice, arrows, bird_counts, birds_expected, cards, click_patch, click_patches, hills_at_risk,
-  open_ranch, open_save, plan_the_opening, run_to_dawn, standing, sums, three_blinds_save,
-}
+import ./helpers { advice, arrows, bird_counts, birds_expected, cards, click_patch, click_patches, hills_at_risk, open_ranch, open_save, plan_the_opening, run_to_dawn, standing, sums, three_blinds_save }
 
 with test_tabs
 

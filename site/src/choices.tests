@@ -1,7 +1,8 @@
 import test_tabs { wait }
 
 import ./helpers {
-  Sums, advice, birds_expected, chosen, click_patch, open_ranch, plan_the_opening, standing, sums,
+  Sums, advice, birds_expected, chosen, click_patch, open_ranch, plan_the_opening, save_elsewhere,
+  standing, stored_text, sums,
 }
 
 with test_tabs
@@ -20,13 +21,13 @@ test "a dry summer changes the forecast, but not the plan, the advice, the save 
   }
 
   expect sums(tab) == ordinary
-  (advised, save) = (advice(tab), tab.stored(:local, "ranch"))
+  (advised, save) = (advice(tab), stored_text(tab))
 
   tab.click("Dry")
   expect tab.is_visible("in a dry summer") and tab.is_visible("240 head")
   expect sums(tab) == Sums { ..ordinary, beef: "+$66,600", profit: "+$2,100" }
   expect birds_expected(tab) == ["16", "0", "5", "0"]
-  expect advice(tab) == advised and tab.stored(:local, "ranch") == save
+  expect advice(tab) == advised and stored_text(tab) == save
 
   tab.click("Run the year")
   expect chosen(tab) == ["This spring", "Ordinary"] and tab.is_disabled("Dry")
@@ -61,7 +62,7 @@ test "a new spring opens on the usual choices, however it comes" {
     }
     :start_over => for button in ["Books", "Start over", "Give it up"] { tab.click(button) }
     :reload => tab.reload()
-    :year_in_another_tab => tab.store(:local, "ranch", `{"seed":1,"plans":[{}]}`)
+    :year_in_another_tab => save_elsewhere(tab, `{"seed":1,"plans":[{}]}`)
   }
 
   expect chosen(tab) == ["This spring", "Ordinary"]

@@ -1,10 +1,7 @@
 // What cedars cost to clear, as the player meets it.
 import test_tabs { BrowserTab, css }
 
-import ./helpers {
-  Sums, advice, arrows, clear_stands, click_patch, fine_print, money_book, open_ranch,
-  plan_the_opening, run_to_dawn, standing, sums, tool_hint,
-}
+import ./helpers { Sums, advice, arrows, clear_stands, click_patch, fine_print, money_book, open_ranch, plan_the_opening, run_to_dawn, standing, sums, tool_hint }
 
 with test_tabs
 

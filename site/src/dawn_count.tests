@@ -2,7 +2,7 @@ import test_tabs { BrowserTab, css, wait }
 
 import ./helpers {
   cards, clear_stands, click_patch, click_patches, expect_whole_ledger, figures, good_save, ledger,
-  open_ranch, open_save, run_to_dawn, standing, sums, takings_told,
+  open_ranch, open_save, run_to_dawn, save_elsewhere, standing, sums, takings_told,
 }
 import ./rules/grid { at }
 import ./rules/helpers as rule_helpers { prairie }
@@ -105,7 +105,7 @@ test "through a whole game, what's said of each hill explains its row's chicks" 
   set_time_limit(240s)
   tab = open_save(good_save(0))
   for years in 0..10 {
-    tab.store(:local, "ranch", good_save(years))
+    save_elsewhere(tab, good_save(years))
     run_to_dawn(tab)
     for hill in Hill.all {
       [before, hatched, chicks_lost, ..] =
@@ -130,7 +130,7 @@ test "a bird that only changes hills is in their rows, but not in the ranch's or
   expect figures(ledger(tab)[0])[5] == 1 and figures(ledger(tab)[1])[4] == 3
   expect tab.is_visible("The whole ranch’s row leaves out moves between hills.")
 
-  tab.store(:local, "ranch", good_save(3))
+  save_elsewhere(tab, good_save(3))
   run_to_dawn(tab)
   expect ledger(tab)[4] == "Whole ranch 44 160 132 30 6 2 46" and figures(ledger(tab)[3])[5] == 4
   for button in ["On to year 5", "Books", "Birds"] { tab.click(button) }
@@ -194,8 +194,7 @@ test "the count waits until Help is closed" {
 test "no other dawn is open during a count, so only the chosen hill is heard" {
   set_time_limit(120s)
   (is_last_year, opens_help) = (each(true, false), each(false, true))
-  tab = open_ranch()
-  if is_last_year { tab.store(:local, "ranch", `{"plans":[{},{},{},{},{}]}`) }
+  tab = if is_last_year { open_save(`{"plans":[{},{},{},{},{}]}`) } else { open_ranch() }
   tab.click("Run the year")
   if opens_help { tab.click("Help") }
   wait(9s)

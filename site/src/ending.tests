@@ -2,7 +2,7 @@ import test_tabs { BrowserTab, css, wait }
 
 import ./helpers {
   Turn, click_patch, expect_whole_ledger, figures, good_game, good_save, ledger, open_ranch,
-  open_save, run_to_dawn, standing, three_blinds_save,
+  open_save, run_to_dawn, save_elsewhere, standing, stored_text, three_blinds_save,
 }
 import ./rules/grid { Place, column_of, row_of }
 
@@ -112,14 +112,14 @@ test "Play again asks first, and declining changes nothing" {
   won = good_save(10)
   tab = open_save(won)
   tab.click("Play again")
-  expect tab.stored(:local, "ranch") == won
+  expect stored_text(tab) == won
   tab.press("escape")
   tab.click("Play again")
   tab.click("Keep this one")
   for _ in 0..2 {
     expect tab.is_visible("56 birds and $165,200, after 10 years")
     for button in ["Books", "Birds"] { tab.click(button) }
-    expect ledger(tab).size == 10 and tab.stored(:local, "ranch") == won
+    expect ledger(tab).size == 10 and stored_text(tab) == won
     tab.reload()
   }
 
@@ -131,7 +131,7 @@ test "the question goes if another tab starts a game meanwhile" {
   tab = open_save(good_save(10))
   tab.click("Play again")
   expect tab.is_visible("Start a new ranch")
-  tab.store(:local, "ranch", `{"seed":2,"plans":[{}]}`)
+  save_elsewhere(tab, `{"seed":2,"plans":[{}]}`)
   wait(1s)
   expect standing(tab)[0] == "2" and not tab.is_visible("Start a new ranch")
 }

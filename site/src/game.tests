@@ -2,8 +2,8 @@ import json
 import test_tabs { BrowserTab, css, wait }
 
 import ./helpers {
-  clear_stands, click_patch, has_dialog, open_ranch, open_save, run_to_dawn, standing, sums,
-  takings_told,
+  clear_stands, click_patch, has_dialog, open_ranch, open_save, run_to_dawn, save_elsewhere,
+  standing, stored_save, stored_text, sums, takings_told,
 }
 
 with test_tabs
@@ -36,7 +36,7 @@ test "a save is written as exactly this text" {
   tab.click("Small burn")
   click_patch(tab, 6, 4)
   tab.type("Steers", "30")
-  expect tab.stored(:local, "ranch") == second_spring
+  expect stored_text(tab) == second_spring
 }
 
 test "a browser that's given that text opens the same game" {
@@ -84,7 +84,7 @@ test "two tabs play the same ranch, even if one moves while the other is watchin
 
 test "a tab that slept through three years in another doesn't erase them" {
   tab = open_ranch()
-  tab.store(:local, "ranch", `{"seed":1,"plans":[{},{},{}]}`, is_heard: false)
+  save_elsewhere(tab, `{"seed":1,"plans":[{},{},{}]}`, is_heard: false)
   click_patch(tab, 2, 4)
   tab.reload()
   expect standing(tab) == ["4", "$24,000", "0"]
@@ -100,7 +100,7 @@ test "no move replaces a game that its tab hasn't seen, and the tab catches up" 
   if move == :take_it_back { run_to_dawn(tab) }
 
   elsewhere = `{"seed":2,"plans":[{},{},{}],"draft":{"bunches":4}}`
-  tab.store(:local, "ranch", elsewhere, is_heard: false)
+  save_elsewhere(tab, elsewhere, is_heard: false)
   match move {
     :use_a_tool => click_patch(tab, 7, 6)
     :undo => tab.click("Undo")
@@ -110,8 +110,7 @@ test "no move replaces a game that its tab hasn't seen, and the tab catches up" 
     :start_over => for button in ["Books", "Start over", "Give it up"] { tab.click(button) }
   }
 
-  stored = tab.stored(:local, "ranch") else panic("the save is gone")
-  expect json.decode<Saved>(stored) == json.decode<Saved>(elsewhere)
+  expect stored_save(tab) == json.decode<Saved>(elsewhere)
   expect standing(tab) == ["4", "$24,000", "0"] and tab.is_visible("40 head")
   expect not has_dialog(tab) and tab.is_disabled("Undo")
 }
@@ -127,9 +126,7 @@ test "the game plays on when the browser has no room to save it" {
 }
 
 test "a save that can't be read gives a new ranch" {
-  tab = open_ranch()
-  tab.store(:local, "ranch", `{"plans":[{"jobs":[{"work":"long_burn","place":500}]}]}`)
-  tab.reload()
+  tab = open_save(`{"plans":[{"jobs":[{"work":"long_burn","place":500}]}]}`)
   expect standing(tab) == ["1", "$60,000", "16"]
 }
 
@@ -146,7 +143,7 @@ test "the page says that a save couldn't be read until that's dismissed, and lea
   expect standing(tab) == ["1", "$60,000", "16"] and notices(tab) == [unreadable]
   tab.click("Dismiss")
   wait(1s)
-  expect notices(tab).is_empty() and tab.stored(:local, "ranch") == "not a save"
+  expect notices(tab).is_empty() and stored_text(tab) == "not a save"
 }
 
 test "a first visit has no notice" { expect notices(open_ranch()).is_empty() }
@@ -154,7 +151,7 @@ test "a first visit has no notice" { expect notices(open_ranch()).is_empty() }
 test "a save with a plan that isn't allowed plays on from the year before it, and says so" {
   text = `{"seed":1,"plans":[{},{"bunches":40},{}]}`
   tab = open_save(text)
-  expect standing(tab) == ["2", "$48,000", "0"] and tab.stored(:local, "ranch") == text
+  expect standing(tab) == ["2", "$48,000", "0"] and stored_text(tab) == text
   expect notices(tab) == ["The save’s plan for year 2 isn’t allowed, so 1 of 3 years was kept."]
   run_to_dawn(tab)
   tab.reload()
@@ -195,24 +192,20 @@ test "however a damaged save reaches a tab, the player is told once, and it's le
   ((text, told), arrival) = (each(damaged), each(Arrival.all))
   tab = if arrival == :on_opening { open_save(text) } else { open_ranch() }
   if arrival != :on_opening {
-    tab.store(:local, "ranch", text, is_heard: arrival != :while_asleep)
+    save_elsewhere(tab, text, is_heard: arrival != :while_asleep)
   }
 
   if arrival == :while_asleep { tab.click("Match the herd to the burns") }
   wait(1s)
   expect notices(tab).map(notice => notice.contains(told)) == [true]
-  expect tab.stored(:local, "ranch") == text
+  expect stored_text(tab) == text
 }
 
 // Place 24 is the short grass on the crown of Bluestem Knob, which won't burn.
 test "a saved job that isn't allowed is called off, and the others are kept" {
-  tab = open_ranch()
-  tab.store(
-    :local,
-    "ranch",
-    `{"draft":{"jobs":[{"work":"long_burn","place":24},{"work":"short_burn","place":45}]}}`,
+  tab = open_save(
+    `{"draft":{"jobs":[{"work":"long_burn","place":24},{"work":"short_burn","place":45}]}}`
   )
-  tab.reload()
   expect not tab.is_disabled("Run the year") and sums(tab).work == "−$1,000"
   click_patch(tab, 2, 2)
   expect not tab.is_disabled("Run the year")
@@ -220,9 +213,7 @@ test "a saved job that isn't allowed is called off, and the others are kept" {
 
 // Place 25 is on the slope of Bluestem Knob, and a blind belongs on the crown.
 test "a saved blind on a hill's slope doesn't hold up the year" {
-  tab = open_ranch()
-  tab.store(:local, "ranch", `{"seed":1,"draft":{"jobs":[{"work":"blind","place":25}]}}`)
-  tab.reload()
+  tab = open_save(`{"seed":1,"draft":{"jobs":[{"work":"blind","place":25}]}}`)
   tab.click("Build a blind")
   click_patch(tab, 3, 2)
   expect not tab.is_disabled("Run the year")
@@ -244,9 +235,7 @@ test "a year that paid twice for a blind replays as it was played" {
 
 // Seed 2's second summer is dry, and the default seed's is ordinary.
 test "a ranch keeps its own weather through planning, running and taking a year back" {
-  tab = open_ranch()
-  tab.store(:local, "ranch", `{"seed":2,"plans":[{}]}`)
-  tab.reload()
+  tab = open_save(`{"seed":2,"plans":[{}]}`)
   tab.type("Steers", "10")
   for _ in 0..2 {
     run_to_dawn(tab)
@@ -258,6 +247,5 @@ test "a ranch keeps its own weather through planning, running and taking a year 
 test "starting over brings different weather" {
   tab = open_ranch()
   for button in ["Books", "Start over", "Give it up"] { tab.click(button) }
-  stored = tab.stored(:local, "ranch") else panic("nothing was saved")
-  expect json.decode<Saved>(stored).seed != Saved {}.seed
+  expect stored_save(tab).seed != Saved {}.seed
 }

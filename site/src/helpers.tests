@@ -9,13 +9,37 @@ import ./rules/plan { Plan, Pricing, job_at, todays_pricing }
 import ./rules/saved { Saved }
 import ./scene/layout { Point, point }
 
-pub fn open_ranch() -> BrowserTab {
+fn open_slow_tab() -> BrowserTab {
   tab = open_blank_tab()
   tab.set_frame_rate(4)
+  tab
+}
+
+pub fn open_ranch() -> BrowserTab {
+  tab = open_slow_tab()
   tab.visit("/")
   tab.click("To the ranch")
   tab
 }
+
+// Opens the page in a browser that already has this save.
+pub fn open_save(text: Str) -> BrowserTab {
+  tab = open_slow_tab()
+  save_elsewhere(tab, text)
+  tab.visit("/")
+  tab
+}
+
+// Replaces the save, as another tab would. A tab that's asleep doesn't hear of it.
+pub fn save_elsewhere(tab: BrowserTab, text: Str, is_heard: Bool = true) {
+  tab.store(:local, "ranch", text, is_heard: is_heard)
+}
+
+pub fn stored_text(tab: BrowserTab) -> Text {
+  tab.stored(:local, "ranch") else panic("nothing is saved")
+}
+
+pub fn stored_save(tab: BrowserTab) -> Saved { json.decode<Saved>(stored_text(tab)) }
 
 pub fn on_screen(tab: BrowserTab, spot: Point) -> Point {
   spot * (tab.bounding_box(css("#map")).width / layout.width)
@@ -160,15 +184,6 @@ pub fn expect_whole_ledger(tab: BrowserTab) {
   frame = tab.bounding_box(css(".ledger"))
   last_column = tab.bounding_box(css(".ledger thead th:last-child"))
   expect last_column.x + last_column.width <= frame.x + frame.width
-}
-
-// Opens the page in a browser that already has this save.
-pub fn open_save(text: Str) -> BrowserTab {
-  tab = open_blank_tab()
-  tab.set_frame_rate(4)
-  tab.store(:local, "ranch", text)
-  tab.visit("/")
-  tab
 }
 
 pub data Turn {

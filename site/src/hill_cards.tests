@@ -2,7 +2,7 @@ import json
 import test_tabs { BrowserTab, css, wait }
 
 import ./helpers {
-  advice, bird_counts, birds_expected, cards, click_patch, hills_at_risk, open_ranch,
+  advice, bird_counts, birds_expected, cards, click_patch, hills_at_risk, open_ranch, open_save,
   plan_the_opening,
 }
 import ./rules/draft { Draft }
@@ -59,16 +59,13 @@ test "the keyboard can find out what a card's two figures mean" {
 
 // Opens year 2 with so few steers on Bluestem Knob's burn that the rain decides if it stays short.
 fn open_understocked(seed: u32) -> BrowserTab {
-  tab = open_ranch()
   saved = Saved {
     seed,
     plans: [Plan { jobs: [job_at(:long_burn, at(2, 4))], bunches: 9 }],
     draft: Draft { jobs: [job_at(:long_burn, at(3, 2))], bunches: 2 },
   }
 
-  tab.store(:local, "ranch", json.encode(saved))
-  tab.reload()
-  tab
+  open_save(json.encode(saved))
 }
 
 // Seed 2's second summer is dry.

@@ -1,10 +1,10 @@
-import json
 import test_tabs { BrowserTab, css, wait }
 
-import ./helpers { color_at, nests_seen, on_screen, open_ranch, point_at_patch, shade_of, sums }
+import ./helpers {
+  color_at, nests_seen, on_screen, open_ranch, point_at_patch, shade_of, stored_save, sums,
+}
 import ./rules/habitat { Hill }
 import ./rules/plan { Job }
-import ./rules/saved { Saved }
 
 with test_tabs
 
@@ -120,17 +120,13 @@ fn click_at(tab: BrowserTab, spot: layout.Point) {
   tab.pointer_up()
 }
 
-fn saved_jobs(tab: BrowserTab) -> List<Job> {
-  json.decode<Saved>(tab.stored(:local, "ranch") else "\{}").draft.jobs
-}
-
 test "a click on a hill's name plans a blind there, and a second calls it off" {
   set_time_limit(120s)
   tab = open_ranch()
   tab.click("Build a blind")
   for hill in Hill.all {
     click_at(tab, middle_of_name(hill))
-    expect saved_jobs(tab) == [Job { work: :blind, place: hill.crown }]
+    expect stored_save(tab).draft.jobs == [Job { work: :blind, place: hill.crown }]
     expect sums(tab).work == "−$5,000"
     click_at(tab, middle_of_name(hill))
     expect sums(tab).work == "$0"
@@ -169,7 +165,7 @@ test "all of each name picks its hill, by a mouse or by a finger on a phone" {
         click_at(tab, spot)
       }
 
-      expect saved_jobs(tab) == [Job { work: :blind, place: hill.crown }]
+      expect stored_save(tab).draft.jobs == [Job { work: :blind, place: hill.crown }]
       tab.press("ctrl+z")
     }
   }
@@ -181,5 +177,5 @@ test "all of each name picks its hill, by a mouse or by a finger on a phone" {
 test "a burn is lit in the patch under a name" {
   tab = open_ranch()
   click_at(tab, middle_of_name(:bluestem))
-  expect saved_jobs(tab) == [Job { work: :long_burn, place: grid.at(2, 4) }]
+  expect stored_save(tab).draft.jobs == [Job { work: :long_burn, place: grid.at(2, 4) }]
 }

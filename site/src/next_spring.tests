@@ -5,7 +5,7 @@ import test_tabs { BrowserTab, css, wait }
 import ./helpers {
   bird_counts, birds_expected, cards, chosen, click_patch, color_at, figures, good_plans,
   nests_seen, open_ranch, open_save, plan_the_opening, point_at_patch, run_to_dawn, shade_of,
-  standing, sums,
+  standing, stored_text, sums,
 }
 import ./rules/draft { Draft }
 import ./rules/grid { at }
@@ -135,14 +135,14 @@ test "two ranches that differ in the rain to come look alike under every choice,
   var seen = List<List<Text>>()
   for to_come in [Rain.dry, Rain.wet] {
     tab = open_before(to_come)
-    save = tab.stored(:local, "ranch")
+    save = stored_text(tab)
     var screens = List<Text>()
     for choice in ["Next spring", "Dry", "Wet", "This spring", "Ordinary"] {
       tab.click(choice)
       screens.push(tab.screen())
     }
 
-    expect tab.stored(:local, "ranch") == save and tab.is_disabled("Undo")
+    expect stored_text(tab) == save and tab.is_disabled("Undo")
     seen.push(screens)
     tab.close()
   }

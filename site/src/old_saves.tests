@@ -3,7 +3,7 @@
 import test_tabs
 
 import ./helpers {
-  clear_stands, figures, good_save, money_book, open_save, run_to_dawn, standing, sums,
+  clear_stands, figures, good_save, money_book, open_save, run_to_dawn, standing, stored_text, sums,
 }
 
 with test_tabs
@@ -36,7 +36,7 @@ test "an old save has the cash, the birds and the books that it had" {
   tab = open_save(three_good_years)
   expect standing(tab) == ["4", "$70,900", "44"]
   expect money_book(tab) == three_rows
-  expect tab.stored(:local, "ranch") == three_good_years
+  expect stored_text(tab) == three_good_years
 }
 
 // At today's price, the same moves end with $165,200.
@@ -93,6 +93,6 @@ test "a saved year pays the price that it names, or the old one if it names none
 test "the next move writes the old price's name into a year that had none" {
   tab = open_save(`{"seed":1,"plans":[{}]}`)
   tab.type("Steers", "10")
-  expect tab.stored(:local, "ranch")
+  expect stored_text(tab)
     == `{"seed":1,"plans":[{"jobs":[],"bunches":0,"pricing":"flat"}],"draft":{"jobs":[],"bunches":1}}`
 }

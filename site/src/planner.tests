@@ -1,7 +1,8 @@
 import test_tabs { wait }
 
 import ./helpers {
-  Sums, advice, click_patch, open_ranch, run_to_dawn, shade_of, standing, sums, takings_told,
+  Sums, advice, click_patch, open_ranch, open_save, run_to_dawn, shade_of, standing, sums,
+  takings_told,
 }
 
 with test_tabs
@@ -66,9 +67,7 @@ test "a plan that costs too much can't be run" {
 }
 
 test "the forecast is for ordinary rain, even when the summer will be dry" {
-  tab = open_ranch()
-  tab.store(:local, "ranch", `{"seed":1,"plans":[{},{},{},{}]}`)
-  tab.reload()
+  tab = open_save(`{"seed":1,"plans":[{},{},{},{}]}`)
   tab.click("Small burn")
   click_patch(tab, 3, 4)
   expect tab.is_visible("50 head") and sums(tab).beef == "+$15,000"

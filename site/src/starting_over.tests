@@ -2,7 +2,7 @@
 import json
 import test_tabs { BrowserTab, wait }
 
-import ./helpers { has_dialog, open_save, standing }
+import ./helpers { has_dialog, open_save, save_elsewhere, standing, stored_save }
 import ./rules/draft { Draft }
 import ./rules/plan { Plan }
 import ./rules/saved { Saved }
@@ -27,10 +27,6 @@ fn ask(question: Question) -> BrowserTab {
   tab
 }
 
-fn stored(tab: BrowserTab) -> Saved {
-  json.decode<Saved>(tab.stored(:local, "ranch") else panic("the save is gone"))
-}
-
 // A tab that was frozen hears only how several moves ended, which may look like the game it had.
 type Elsewhere = begun | begun_and_played_as_far | run | taken_back | taken_back_and_run
 
@@ -52,11 +48,11 @@ test "no question outlives its ranch, and a yes in a tab that slept erases nothi
   tab = ask(question)
   newer = save_after(moves, question.years)
   if attention == :hidden { tab.hide() }
-  tab.store(:local, "ranch", json.encode(newer), is_heard: attention != :asleep)
+  save_elsewhere(tab, json.encode(newer), is_heard: attention != :asleep)
   if attention == :hidden { tab.show() }
   if attention == :asleep { tab.click(question.yes) }
 
-  expect not has_dialog(tab) and stored(tab) == newer
+  expect not has_dialog(tab) and stored_save(tab) == newer
 }
 
 test "the question stays while another tab only plans, and a yes then starts over" {
@@ -64,8 +60,8 @@ test "the question stays while another tab only plans, and a yes then starts ove
   question = each(Question.all)
   tab = ask(question)
   planned = Saved { ..idle_save(question.years), draft: Draft { bunches: 4 } }
-  tab.store(:local, "ranch", json.encode(planned))
+  save_elsewhere(tab, json.encode(planned))
   wait(1s)
   tab.click(question.yes)
-  expect standing(tab) == ["1", "$60,000", "16"] and stored(tab).plans.is_empty()
+  expect standing(tab) == ["1", "$60,000", "16"] and stored_save(tab).plans.is_empty()
 }
