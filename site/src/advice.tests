@@ -1,7 +1,12 @@
 // The advice that looks ahead, as the player meets it.
 import test_tabs { BrowserTab }
 
-import ./helpers { advice, arrows, bird_counts, birds_expected, cards, click_patch, click_patches, hills_at_risk, open_ranch, open_save, plan_the_opening, run_to_dawn, standing, sums, three_blinds_save }
+import ./helpers {
+  advice, arrows, bird_counts, birds_expected, cards, click_patch, click_patches, hills_at_risk,
+  open_ranch, open_save, open_with_a_blind, plan_the_opening, plan_work, run_on_to,
+  run_to_the_ending, standing, sums,
+}
+import ./rules/games { Patches, three_blinds_save }
 
 with test_tabs
 
@@ -21,14 +26,9 @@ test "too few steers would lose a dancing ground in a wet summer" {
 
 test "a plan that leaves next spring's hens no nest site is warned against" {
   set_time_limit(120s)
-  tab = open_ranch()
-  plan_the_opening(tab)
-  tab.click("Build a blind")
-  click_patch(tab, 2, 2)
-  run_to_dawn(tab)
-  tab.click("On to year 2")
-  for (column, row) in [(3, 1), (2, 7), (3, 7)] { click_patch(tab, column, row) }
-
+  tab = open_with_a_blind()
+  run_on_to(tab, 2)
+  click_patches(tab, [(3, 1), (2, 7), (3, 7)])
   expect tab.is_visible("180 head") and birds_expected(tab)[2] == "7"
   expect cards(tab)[2] == "Yes 4/0, Yes 0/0"
 
@@ -41,16 +41,12 @@ test "a debt that only a dry summer would bring is warned of, and comes" {
   set_time_limit(120s)
   tab = open_save(`{"seed":1,"plans":[{},{},{},{}]}`)
   expect advice(tab).starts_with("Start with a burn.")
-  tab.click("Small burn")
-  click_patch(tab, 2, 4)
-  tab.click("Clear cedars")
-  for (column, row) in [(8, 3), (9, 4)] { click_patch(tab, column, row) }
-
+  plan_work(tab, "Small burn", [(2, 4)])
+  plan_work(tab, "Clear cedars", [(8, 3), (9, 4)])
   tab.click("Dry")
   expect sums(tab).work == "−$3,000" and tab.is_visible("40 head")
   expect sums(tab).profit == "−$11,350" and not advice(tab).contains("debt")
-  for (column, row) in [(6, 5), (9, 7)] { click_patch(tab, column, row) }
-
+  click_patches(tab, [(6, 5), (9, 7)])
   expect sums(tab).work == "−$4,000" and tab.is_visible("40 head")
   for (rain, loss) in [("Dry", "−$12,350"), ("Ordinary", "−$12,000"), ("Wet", "−$12,000")] {
     tab.click(rain)
@@ -58,8 +54,7 @@ test "a debt that only a dry summer would bring is warned of, and comes" {
     expect advice(tab).starts_with("This plan would end the year in debt in a dry summer,")
   }
 
-  run_to_dawn(tab)
-  tab.click("See how you did")
+  run_to_the_ending(tab)
   expect tab.is_visible("The bank takes the ranch") and standing(tab)[1] == "−$350"
 }
 
@@ -69,15 +64,13 @@ test "the stand that would add the most nest sites is pointed out, on either map
   tab.click(each("This spring", "Next spring"))
   plan_the_opening(tab)
   expect arrows(tab) == [false, false, false]
-  tab.click("Build a blind")
-  click_patch(tab, 2, 2)
+  plan_work(tab, "Build a blind", [(2, 2)])
   expect advice(tab).contains("would add 3 nest sites") and arrows(tab) == [true, false, false]
   tab.click("Dry")
   expect advice(tab).contains("would add 3 nest sites") and arrows(tab) == [true, false, false]
 
-  for button in ["Ordinary", "Clear cedars"] { tab.click(button) }
-
-  click_patch(tab, 8, 3)
+  tab.click("Ordinary")
+  plan_work(tab, "Clear cedars", [(8, 3)])
   expect cards(tab)[1].ends_with(", Yes 6/3") and birds_expected(tab)[1] == "2"
   expect advice(tab).contains("would add 2 nest sites") and arrows(tab) == [false, true, false]
   click_patch(tab, 9, 4)
@@ -87,8 +80,7 @@ test "the stand that would add the most nest sites is pointed out, on either map
 test "a blind in year 9 or 10 is warned against on the page, until it's called off" {
   set_time_limit(120s)
   tab = open_save(three_blinds_save(each(8, 9)))
-  tab.click("Build a blind")
-  click_patch(tab, 8, 6)
+  plan_work(tab, "Build a blind", [(8, 6)])
   expect advice(tab).starts_with("There aren’t enough springs left for a new blind’s visitors")
   click_patch(tab, 8, 6)
   expect not advice(tab).contains("blind")
@@ -163,11 +155,10 @@ test "another burn is asked for with $5,000 left, but not with $4,500" {
   expect sums(tab).work == "−$3,000" and sums(tab).steers == "−$16,000" and advice(tab) == burn_more
 }
 
-fn second_year_after(burns: [(Int, Int)]) -> BrowserTab {
+fn second_year_after(burns: Patches) -> BrowserTab {
   tab = open_ranch()
   click_patches(tab, burns)
-  run_to_dawn(tab)
-  tab.click("On to year 2")
+  run_on_to(tab, 2)
   tab
 }
 

@@ -1,6 +1,9 @@
 import test_tabs { css, open_tab, wait }
 
-import ./helpers { advice, click_patch, fine_print, open_ranch, plan_the_opening, point_at_patch, run_to_dawn, standing, sums, takings_told, tool_hint }
+import ./helpers {
+  advice, click_patch, fine_print, open_ranch, plan_the_opening, point_at_patch, run_to_dawn,
+  standing, sums, takings_told, tool_hint,
+}
 
 with test_tabs
 

@@ -1,6 +1,6 @@
 import test_tabs { css, wait }
 
-import ./helpers { click_patch, ledger, open_ranch, run_to_dawn, standing }
+import ./helpers { click_patch, ledger, open_ranch, plan_work, run_on_to, standing }
 
 with test_tabs
 
@@ -12,14 +12,9 @@ test "the books record each year's grass, birds and money" {
   tab.click("Close")
 
   click_patch(tab, 2, 4)
-  tab.click("Clear cedars")
-  click_patch(tab, 8, 3)
-  tab.click("Build a blind")
-  click_patch(tab, 2, 2)
-  for year in 2..=3 {
-    run_to_dawn(tab)
-    tab.click("On to year {year}")
-  }
+  plan_work(tab, "Clear cedars", [(8, 3)])
+  plan_work(tab, "Build a blind", [(2, 2)])
+  for year in 2..=3 { run_on_to(tab, year) }
 
   tab.click("Books")
   expect tab.texts(css(".quilt small")) == ["25 birds · $49,000", "0 birds · $40,600"]
@@ -33,8 +28,7 @@ test "the books record each year's grass, birds and money" {
 
 test "starting over asks first" {
   tab = open_ranch()
-  run_to_dawn(tab)
-  tab.click("On to year 2")
+  run_on_to(tab, 2)
   tab.click("Books")
   tab.click("Start over")
   tab.click("Keep playing")
@@ -52,10 +46,7 @@ test "the question goes when another tab begins a ranch, and that ranch is kept"
   expect first.is_visible("Give up this ranch?")
 
   for button in ["Books", "Start over", "Give it up"] { second.click(button) }
-  for year in 2..=3 {
-    run_to_dawn(second)
-    second.click("On to year {year}")
-  }
+  for year in 2..=3 { run_on_to(second, year) }
 
   wait(1s)
   expect not first.is_visible("Give up this ranch?")

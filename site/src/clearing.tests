@@ -1,7 +1,10 @@
 // What cedars cost to clear, as the player meets it.
 import test_tabs { BrowserTab, css }
 
-import ./helpers { Sums, advice, arrows, clear_stands, click_patch, fine_print, money_book, open_ranch, plan_the_opening, run_to_dawn, standing, sums, tool_hint }
+import ./helpers {
+  Sums, advice, arrows, click_patch, fine_print, money_book, open_ranch, open_with_a_blind,
+  plan_work, run_on_to, run_to_dawn, standing, sums, tool_hint,
+}
 
 with test_tabs
 
@@ -14,13 +17,13 @@ test "the button shows what one more stand would cost, as stands are picked and 
   set_time_limit(120s)
   tab = open_ranch()
   expect prices(tab) == ["$0", "$1,500"]
-  clear_stands(tab, [(8, 3)])
+  plan_work(tab, "Clear cedars", [(8, 3)])
   expect prices(tab) == ["−$1,500", "$500"]
-  clear_stands(tab, [(9, 4), (6, 5)])
+  plan_work(tab, "Clear cedars", [(9, 4), (6, 5)])
   expect prices(tab) == ["−$2,500", "$500"]
   click_patch(tab, 8, 3)
   expect prices(tab) == ["−$2,000", "$500"]
-  clear_stands(tab, [(9, 4), (6, 5)])
+  plan_work(tab, "Clear cedars", [(9, 4), (6, 5)])
   expect prices(tab) == ["$0", "$1,500"]
   tab.click("Undo")
   expect prices(tab) == ["−$1,500", "$500"]
@@ -29,7 +32,7 @@ test "the button shows what one more stand would cost, as stands are picked and 
 test "other work doesn't bring the crew, and gets no cheaper" {
   tab = open_with_a_blind()
   expect tab.texts(css(".tools small")) == ["$1,500", "$1,000", "$1,500", "$5,000"]
-  clear_stands(tab, [(8, 3)])
+  plan_work(tab, "Clear cedars", [(8, 3)])
   expect tab.texts(css(".tools small")) == ["$1,500", "$1,000", "$500", "$5,000"]
 }
 
@@ -40,18 +43,10 @@ test "the hint and Help give both prices" {
   expect fine_print(tab).contains("a year costs $1,500, and each further one that year $500")
 }
 
-fn open_with_a_blind() -> BrowserTab {
-  tab = open_ranch()
-  plan_the_opening(tab)
-  tab.click("Build a blind")
-  click_patch(tab, 2, 2)
-  tab
-}
-
 test "two stands are forecast, charged and taken back at $2,000" {
   set_time_limit(120s)
   tab = open_with_a_blind()
-  clear_stands(tab, [(8, 3), (9, 4)])
+  plan_work(tab, "Clear cedars", [(8, 3), (9, 4)])
   forecast = Sums {
     work: "−$11,500",
     steers: "−$48,000",
@@ -72,31 +67,28 @@ test "two stands are forecast, charged and taken back at $2,000" {
 test "a year keeps its price through a reload, and the next starts again at $1,500" {
   set_time_limit(120s)
   tab = open_with_a_blind()
-  clear_stands(tab, [(8, 3), (9, 4)])
-  run_to_dawn(tab)
-  tab.click("On to year 2")
+  plan_work(tab, "Clear cedars", [(8, 3), (9, 4)])
+  run_on_to(tab, 2)
   tab.reload()
   expect standing(tab) == ["2", "$60,500", "29"]
   expect money_book(tab) == ["1 $11,500 $48,000 $12,000 $72,000 $0 $60,500"]
   expect prices(tab) == ["$0", "$1,500"]
-  clear_stands(tab, [(6, 5)])
+  plan_work(tab, "Clear cedars", [(6, 5)])
   expect prices(tab) == ["−$1,500", "$500"]
 }
 
 test "eight stands can take the last dollar, but no more" {
   set_time_limit(120s)
   tab = open_ranch()
-  tab.click("Small burn")
-  click_patch(tab, 2, 4)
-  clear_stands(tab, [(9, 0), (10, 0), (10, 1), (8, 3), (9, 4), (6, 5), (9, 7), (0, 8)])
+  plan_work(tab, "Small burn", [(2, 4)])
+  plan_work(tab, "Clear cedars", [(9, 0), (10, 0), (10, 1), (8, 3), (9, 4), (6, 5), (9, 7), (0, 8)])
   tab.type("Steers", "270")
   expect sums(tab).work == "−$6,000" and sums(tab).steers == "−$54,000"
   expect not tab.is_disabled("Run the year")
   run_to_dawn(tab)
   expect standing(tab)[0] == "2"
-  for button in ["Take the year back", "Big burn"] { tab.click(button) }
-
-  click_patch(tab, 2, 4)
+  tab.click("Take the year back")
+  plan_work(tab, "Big burn", [(2, 4)])
   expect tab.is_disabled("Run the year") and advice(tab).contains("costs more than you have")
 }
 
@@ -106,7 +98,7 @@ test "a stand is suggested with $500 to spare, and not with nothing" {
   tab.type("Steers", "230")
   tab.type("Steers", "240")
   expect not tab.is_checked("Match the herd to the burns")
-  clear_stands(tab, [(8, 3), (0, 8)])
+  plan_work(tab, "Clear cedars", [(8, 3), (0, 8)])
   expect sums(tab).work == "−$11,500" and sums(tab).steers == "−$48,000"
   expect advice(tab).contains("would add 2 nest sites")
   expect arrows(tab) == [false, true, false]

@@ -1,9 +1,10 @@
 import test_tabs { BrowserTab, css, wait }
 
 import ./helpers {
-  cards, clear_stands, click_patch, click_patches, expect_whole_ledger, figures, good_save, ledger,
-  open_ranch, open_save, run_to_dawn, save_elsewhere, standing, sums, takings_told,
+  cards, click_patch, click_patches, expect_whole_ledger, figures, ledger, open_ranch, open_save,
+  plan_work, run_on_to, run_to_dawn, save_elsewhere, standing, sums, takings_told,
 }
+import ./rules/games { good_save }
 import ./rules/grid { at }
 import ./rules/helpers as rule_helpers { prairie }
 import ./rules/plan { Plan }
@@ -66,7 +67,7 @@ test "the count blames cedars that keep hens off tall grass, and clearing them g
 
   tab.click("On to year 2")
   expect cards(tab)[3].starts_with("Yes 0/")
-  clear_stands(tab, [(9, 7)])
+  plan_work(tab, "Clear cedars", [(9, 7)])
   expect cards(tab)[3].starts_with("Yes 4/")
 }
 
@@ -91,8 +92,7 @@ test "hens go without a nest, if the ground with the most chick cover has few si
   set_time_limit(120s)
   tab = open_ranch()
   click_patches(tab, [(1, 3), (1, 7)])
-  run_to_dawn(tab)
-  tab.click("On to year 2")
+  run_on_to(tab, 2)
   click_patches(tab, [(3, 3), (1, 5)])
   expect cards(tab)[0].starts_with("Yes 3/3,")
   run_to_dawn(tab)
@@ -155,16 +155,14 @@ test "the picture follows the hill that's chosen" {
 test "birdwatchers book at one count and pay at the next" {
   tab = open_ranch()
   click_patch(tab, 2, 4)
-  tab.click("Build a blind")
-  click_patch(tab, 3, 2)
+  plan_work(tab, "Build a blind", [(3, 2)])
   run_to_dawn(tab)
   expect takings_told(tab)
     == "The ranch lost $9,500, with $27,000 from beef and $0 from birdwatchers. This count has booked 36 seats for next spring, worth $3,600."
 
   tab.click("On to year 2")
   expect sums(tab).visitors == "+$3,600"
-  tab.click("Build a blind")
-  click_patch(tab, 2, 2)
+  plan_work(tab, "Build a blind", [(2, 2)])
   expect tab.is_visible("That hill already has a blind.")
   run_to_dawn(tab)
   tab.press("escape")

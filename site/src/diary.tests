@@ -1,6 +1,6 @@
 import test_tabs { BrowserTab, css, wait }
 
-import ./helpers { advice, click_patch, open_ranch, open_save, run_to_dawn, shade_of, standing }
+import ./helpers { advice, click_patch, open_ranch, open_save, run_on_to, shade_of, standing }
 
 with test_tabs
 
@@ -36,8 +36,7 @@ test "an idle year has a diary too, and five of them leave nothing for the land 
   ]
 
   for button in ["Skip to dawn", "On to year 5"] { tab.click(button) }
-  run_to_dawn(tab)
-  tab.click("On to year 6")
+  run_on_to(tab, 6)
   expect standing(tab)[..2] == ["6", "$0"]
   expect advice(tab)
     == "This plan would end the year in debt in a dry, ordinary or wet summer, and the bank would take the ranch."

@@ -1,24 +1,19 @@
 import test_tabs { BrowserTab, css, wait }
 
 import ./helpers {
-  Turn, click_patch, expect_whole_ledger, figures, good_game, good_save, ledger, open_ranch,
-  open_save, run_to_dawn, save_elsewhere, standing, stored_text, three_blinds_save,
+  expect_whole_ledger, figures, ledger, open_ranch, open_save, plan_work, run_to_dawn,
+  run_to_the_ending, save_elsewhere, standing, stored_text,
 }
-import ./rules/grid { Place, column_of, row_of }
+import ./rules/games { Turn, good_game, good_save, three_blinds_save }
 
 with test_tabs
 
-fn use_tool(tab: BrowserTab, tool: Str, places: [Place]) {
-  if not places.is_empty() { tab.click(tool) }
-  for place in places { click_patch(tab, column_of(place), row_of(place)) }
-}
-
 fn play(tab: BrowserTab, turns: [Turn]) {
   for turn in turns {
-    use_tool(tab, "Big burn", turn.big)
-    use_tool(tab, "Small burn", turn.small)
-    use_tool(tab, "Build a blind", turn.blinds)
-    use_tool(tab, "Clear cedars", turn.cedars)
+    plan_work(tab, "Big burn", turn.big)
+    plan_work(tab, "Small burn", turn.small)
+    plan_work(tab, "Build a blind", turn.blinds)
+    plan_work(tab, "Clear cedars", turn.cedars)
     tab.type("Steers", "{turn.steers}")
     run_to_dawn(tab)
     tab.click(css(".dawn-count .primary"))
@@ -68,8 +63,7 @@ fn open_last_year() -> BrowserTab {
 }
 
 fn expect_ending(tab: BrowserTab, title: Str, result: Str) {
-  run_to_dawn(tab)
-  tab.click("See how you did")
+  run_to_the_ending(tab)
   expect tab.is_visible(title) and tab.is_visible("{result}, after 10 years")
 }
 
@@ -90,10 +84,9 @@ test "a last year with 20 steers meets only the goal for cash" {
 test "a last year with no burns, 400 steers and a blind meets only the goal for birds" {
   set_time_limit(120s)
   tab = open_last_year()
-  use_tool(tab, "Big burn", good_game[9].big)
+  plan_work(tab, "Big burn", good_game[9].big)
   tab.type("Steers", "400")
-  tab.click("Build a blind")
-  click_patch(tab, 8, 6)
+  plan_work(tab, "Build a blind", [(8, 6)])
   expect_ending(tab, "Rich in birds", "71 birds and $137,500")
 }
 

@@ -2,7 +2,7 @@ import json
 import test_tabs { BrowserTab, css, wait }
 
 import ./helpers {
-  clear_stands, click_patch, has_dialog, open_ranch, open_save, run_to_dawn, save_elsewhere,
+  click_patch, has_dialog, open_ranch, open_save, plan_work, run_on_to, run_to_dawn, save_elsewhere,
   standing, stored_save, stored_text, sums, takings_told,
 }
 
@@ -28,13 +28,10 @@ test "a save is written as exactly this text" {
   set_time_limit(120s)
   tab = open_ranch()
   click_patch(tab, 2, 4)
-  tab.click("Build a blind")
-  click_patch(tab, 2, 2)
-  clear_stands(tab, [(8, 3), (9, 4)])
-  run_to_dawn(tab)
-  tab.click("On to year 2")
-  tab.click("Small burn")
-  click_patch(tab, 6, 4)
+  plan_work(tab, "Build a blind", [(2, 2)])
+  plan_work(tab, "Clear cedars", [(8, 3), (9, 4)])
+  run_on_to(tab, 2)
+  plan_work(tab, "Small burn", [(6, 4)])
   tab.type("Steers", "30")
   expect stored_text(tab) == second_spring
 }
@@ -214,8 +211,7 @@ test "a saved job that isn't allowed is called off, and the others are kept" {
 // Place 25 is on the slope of Bluestem Knob, and a blind belongs on the crown.
 test "a saved blind on a hill's slope doesn't hold up the year" {
   tab = open_save(`{"seed":1,"draft":{"jobs":[{"work":"blind","place":25}]}}`)
-  tab.click("Build a blind")
-  click_patch(tab, 3, 2)
+  plan_work(tab, "Build a blind", [(3, 2)])
   expect not tab.is_disabled("Run the year")
 }
 

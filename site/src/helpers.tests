@@ -2,10 +2,8 @@
 import json
 import test_tabs { BrowserTab, css, open_blank_tab, wait }
 
-import ./rules/draft { Draft }
-import ./rules/grid { Place, at }
-import ./rules/herd { steers_in_bunch }
-import ./rules/plan { Plan, Pricing, job_at, todays_pricing }
+import ./rules/games { Patches, opening_burns }
+import ./rules/grid { at }
 import ./rules/saved { Saved }
 import ./scene/layout { Point, point }
 
@@ -41,7 +39,7 @@ pub fn stored_text(tab: BrowserTab) -> Text {
 
 pub fn stored_save(tab: BrowserTab) -> Saved { json.decode<Saved>(stored_text(tab)) }
 
-pub fn on_screen(tab: BrowserTab, spot: Point) -> Point {
+fn on_screen(tab: BrowserTab, spot: Point) -> Point {
   spot * (tab.bounding_box(css("#map")).width / layout.width)
 }
 
@@ -81,27 +79,48 @@ pub fn nests_seen(tab: BrowserTab, column: Int, row: Int) -> Int {
   clutches.size
 }
 
-pub fn point_at_patch(tab: BrowserTab, column: Int, row: Int) {
-  spot = on_screen(tab, layout.center(at(column, row)))
-  tab.point_at(css("#map"), spot.x, spot.y)
+fn point_at_spot(tab: BrowserTab, spot: Point) {
+  pixel = on_screen(tab, spot)
+  tab.point_at(css("#map"), pixel.x, pixel.y)
 }
 
-pub fn click_patch(tab: BrowserTab, column: Int, row: Int) {
-  point_at_patch(tab, column, row)
+pub fn click_spot(tab: BrowserTab, spot: Point) {
+  point_at_spot(tab, spot)
   tab.pointer_down()
   tab.pointer_up()
 }
 
-pub fn click_patches(tab: BrowserTab, patches: [(Int, Int)]) {
+pub fn tap_spot(tab: BrowserTab, spot: Point) {
+  pixel = on_screen(tab, spot)
+  tab.finger_down(css("#map"), pixel.x, pixel.y)
+  tab.finger_up()
+}
+
+pub fn point_at_patch(tab: BrowserTab, column: Int, row: Int) {
+  point_at_spot(tab, layout.center(at(column, row)))
+}
+
+pub fn click_patch(tab: BrowserTab, column: Int, row: Int) {
+  click_spot(tab, layout.center(at(column, row)))
+}
+
+pub fn click_patches(tab: BrowserTab, patches: Patches) {
   for (column, row) in patches { click_patch(tab, column, row) }
 }
 
-// The ticket's opening, which is three big burns and 240 steers.
-pub fn plan_the_opening(tab: BrowserTab) { click_patches(tab, [(2, 4), (7, 6), (7, 0)]) }
+// Picks the tool that has this label, and clicks each patch with it.
+pub fn plan_work(tab: BrowserTab, tool: Str, patches: Patches) {
+  if not patches.is_empty() { tab.click(tool) }
+  click_patches(tab, patches)
+}
 
-pub fn clear_stands(tab: BrowserTab, stands: [(Int, Int)]) {
-  tab.click("Clear cedars")
-  click_patches(tab, stands)
+pub fn plan_the_opening(tab: BrowserTab) { click_patches(tab, opening_burns) }
+
+pub fn open_with_a_blind() -> BrowserTab {
+  tab = open_ranch()
+  plan_the_opening(tab)
+  plan_work(tab, "Build a blind", [(2, 2)])
+  tab
 }
 
 pub data Sums { work: Text, steers: Text, beef: Text, visitors: Text, land: Text, profit: Text }
@@ -161,6 +180,17 @@ pub fn run_to_dawn(tab: BrowserTab) {
   tab.click("Skip to dawn")
 }
 
+// Runs the year, and goes on from its count to plan the next.
+pub fn run_on_to(tab: BrowserTab, year: Int) {
+  run_to_dawn(tab)
+  tab.click("On to year {year}")
+}
+
+pub fn run_to_the_ending(tab: BrowserTab) {
+  run_to_dawn(tab)
+  tab.click("See how you did")
+}
+
 // The rows of the table that's showing.
 pub fn ledger(tab: BrowserTab) -> List<Text> {
   cells = tab.texts(css(".ledger tbody tr > *"))
@@ -184,48 +214,4 @@ pub fn expect_whole_ledger(tab: BrowserTab) {
   frame = tab.bounding_box(css(".ledger"))
   last_column = tab.bounding_box(css(".ledger thead th:last-child"))
   expect last_column.x + last_column.width <= frame.x + frame.width
-}
-
-pub data Turn {
-  big: List<Place>,
-  small: List<Place> = [],
-  blinds: List<Place> = [],
-  cedars: List<Place> = [],
-  steers: Int = 240,
-}
-
-// These are the moves that the steward in rules/verdict.tests makes.
-pub const good_game: List<Turn> = [
-  Turn { big: [46, 73, 7], blinds: [24] },
-  Turn { big: [14, 77, 71], small: [50, 95] },
-  Turn { big: [57, 84, 30], small: [6], blinds: [68], cedars: [41, 53, 61, 86] },
-  Turn { big: [25, 67, 28, 76], steers: 230 },
-  Turn { big: [47, 53, 95, 8], small: [44], blinds: [30], steers: 230 },
-  Turn { big: [3, 39, 66], small: [78] },
-  Turn { big: [46, 52, 85, 19], small: [73], blinds: [74], steers: 230 },
-  Turn { big: [14, 59, 29], small: [62] },
-  Turn { big: [45, 84, 30, 78] },
-  Turn { big: [28, 13, 70] },
-]
-
-fn Turn.plan(self) -> Plan {
-  jobs = @big.map(place => job_at(:long_burn, place))
-    + @small.map(place => job_at(:short_burn, place))
-    + @blinds.map(place => job_at(:blind, place))
-    + @cedars.map(place => job_at(:clearing, place))
-  Plan { jobs, bunches: @steers / steers_in_bunch }
-}
-
-pub const good_plans: List<Plan> = good_game.map(turn => turn.plan())
-
-// A save of the good game after this many years, with the next one planned.
-pub fn good_save(years: Int, pricing: Pricing = todays_pricing) -> Text {
-  next = good_plans.get(years) else Plan {}
-  draft = Draft { jobs: next.jobs, bunches: next.bunches }
-  json.encode(Saved { plans: good_plans[..years].map(played => Plan { ..played, pricing }), draft })
-}
-
-// The good game at the old price of cedars, and without its blind on Meadowlark Rise.
-pub fn three_blinds_save(years: Int) -> Text {
-  good_save(years, pricing: :flat).replace(`,{"work":"blind","place":74}`, "")
 }

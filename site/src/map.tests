@@ -1,7 +1,8 @@
 import test_tabs { BrowserTab, css, wait }
 
 import ./helpers {
-  color_at, nests_seen, on_screen, open_ranch, point_at_patch, shade_of, stored_save, sums,
+  click_spot, color_at, nests_seen, open_ranch, point_at_patch, shade_of, stored_save, sums,
+  tap_spot,
 }
 import ./rules/habitat { Hill }
 import ./rules/plan { Job }
@@ -75,9 +76,7 @@ fn Pointer.aim(self, tab: BrowserTab) {
     :mouse => for column in [7, 6] { point_at_patch(tab, column, 4) }
     :keys => for key in ["left", "right"] { tab.press_in(css("#ranch"), key) }
     :finger => {
-      spot = on_screen(tab, layout.center(grid.at(6, 4)))
-      tab.finger_down(css("#map"), spot.x, spot.y)
-      tab.finger_up()
+      tap_spot(tab, layout.center(grid.at(6, 4)))
       tab.press("ctrl+z")
     }
   }
@@ -113,22 +112,15 @@ fn middle_of_name(hill: Hill) -> layout.Point {
   layout.center(hill.crown) + layout.point(0.0, 85.0)
 }
 
-fn click_at(tab: BrowserTab, spot: layout.Point) {
-  pixel = on_screen(tab, spot)
-  tab.point_at(css("#map"), pixel.x, pixel.y)
-  tab.pointer_down()
-  tab.pointer_up()
-}
-
 test "a click on a hill's name plans a blind there, and a second calls it off" {
   set_time_limit(120s)
   tab = open_ranch()
   tab.click("Build a blind")
   for hill in Hill.all {
-    click_at(tab, middle_of_name(hill))
+    click_spot(tab, middle_of_name(hill))
     expect stored_save(tab).draft.jobs == [Job { work: :blind, place: hill.crown }]
     expect sums(tab).work == "−$5,000"
-    click_at(tab, middle_of_name(hill))
+    click_spot(tab, middle_of_name(hill))
     expect sums(tab).work == "$0"
   }
 }
@@ -157,25 +149,18 @@ test "all of each name picks its hill, by a mouse or by a finger on a phone" {
   for hill in Hill.all {
     for spot in edges[Int(hill)] {
       tab.press("4")
-      if is_phone {
-        pixel = on_screen(tab, spot)
-        tab.finger_down(css("#map"), pixel.x, pixel.y)
-        tab.finger_up()
-      } else {
-        click_at(tab, spot)
-      }
-
+      if is_phone { tap_spot(tab, spot) } else { click_spot(tab, spot) }
       expect stored_save(tab).draft.jobs == [Job { work: :blind, place: hill.crown }]
       tab.press("ctrl+z")
     }
   }
 
-  click_at(tab, middle_of_name(:bluestem) + layout.point(0.0, 15.0))
+  click_spot(tab, middle_of_name(:bluestem) + layout.point(0.0, 15.0))
   expect tab.is_visible("A blind has to go on one of the four named hills.")
 }
 
 test "a burn is lit in the patch under a name" {
   tab = open_ranch()
-  click_at(tab, middle_of_name(:bluestem))
+  click_spot(tab, middle_of_name(:bluestem))
   expect stored_save(tab).draft.jobs == [Job { work: :long_burn, place: grid.at(2, 4) }]
 }

@@ -3,11 +3,12 @@ import json
 import test_tabs { BrowserTab, css, wait }
 
 import ./helpers {
-  bird_counts, birds_expected, cards, chosen, click_patch, color_at, figures, good_plans,
-  nests_seen, open_ranch, open_save, plan_the_opening, point_at_patch, run_to_dawn, shade_of,
-  standing, stored_text, sums,
+  bird_counts, birds_expected, cards, chosen, click_patch, color_at, figures, nests_seen,
+  open_ranch, open_save, plan_the_opening, plan_work, point_at_patch, run_on_to, shade_of, standing,
+  stored_text, sums,
 }
 import ./rules/draft { Draft }
+import ./rules/games { good_plans }
 import ./rules/grid { at }
 import ./rules/plan { job_at }
 import ./rules/saved { Saved }
@@ -43,8 +44,7 @@ test "next spring's map is labeled as a forecast, and is what year 2 opens on" {
   expected: List<Text> = ["1", "0", "1", "0", "pale green", "green", "gold"]
   expect sample(tab) == expected
 
-  run_to_dawn(tab)
-  tab.click("On to year 2")
+  run_on_to(tab, 2)
   expect chosen(tab) == ["This spring", "Ordinary"] and label(tab).is_empty()
   expect sample(tab) == expected
 }
@@ -83,12 +83,10 @@ test "cedars that are still saplings can't be cleared from next spring's map, bu
   expect not caption(tab).contains("can’t reach")
   tab.press("n")
   expect caption(tab).contains("Cattle can’t reach it from water.")
-  tab.click("Clear cedars")
-  click_patch(tab, 7, 6)
+  plan_work(tab, "Clear cedars", [(7, 6)])
   expect caption(tab).contains("Cedars.")
   expect tab.is_visible("There are no grown cedars there. Fire takes care of saplings.")
-  tab.click("Small burn")
-  click_patch(tab, 7, 6)
+  plan_work(tab, "Small burn", [(7, 6)])
   expect caption(tab) == "Short grass, 2 inches, burned last year."
 }
 
@@ -121,8 +119,7 @@ test "if the chosen rain falls, the next year opens with the grass, birds and ca
   offers = cards(tab).map(card => Text(card.cut_text(", ").1 else panic("a card has two springs")))
   profit = sums(tab).profit.replace("−", "-")
   cash = figures("{standing(tab)[1]} {profit}").sum()
-  run_to_dawn(tab)
-  tab.click("On to year 3")
+  run_on_to(tab, 3)
   expect grass(tab) == shown and standing(tab)[1] == words.dollars(cash)
   for at_hill, count in bird_counts(tab) {
     expect count.starts_with("{birds[at_hill]} →")

@@ -3,8 +3,9 @@
 import test_tabs
 
 import ./helpers {
-  clear_stands, figures, good_save, money_book, open_save, run_to_dawn, standing, stored_text, sums,
+  figures, money_book, open_save, plan_work, run_to_dawn, standing, stored_text, sums,
 }
+import ./rules/games { good_save }
 
 with test_tabs
 
@@ -53,7 +54,7 @@ test "a ranch that the bank took stays taken" {
 test "an old game goes on at today's price, and each year keeps its own" {
   set_time_limit(120s)
   tab = open_save(three_good_years)
-  clear_stands(tab, [(9, 0), (10, 0)])
+  plan_work(tab, "Clear cedars", [(9, 0), (10, 0)])
   expect sums(tab).work == "−$2,000"
   run_to_dawn(tab)
   tab.reload()

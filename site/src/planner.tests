@@ -1,16 +1,15 @@
 import test_tabs { wait }
 
 import ./helpers {
-  Sums, advice, click_patch, open_ranch, open_save, run_to_dawn, shade_of, standing, sums,
-  takings_told,
+  Sums, advice, click_patch, open_ranch, open_save, plan_work, run_to_dawn, shade_of, standing,
+  sums, takings_told,
 }
 
 with test_tabs
 
 test "a burn is marked on the map, stocked, priced and then run" {
   tab = open_ranch()
-  tab.click("Small burn")
-  click_patch(tab, 1, 4)
+  plan_work(tab, "Small burn", [(1, 4)])
   wait(1s)
   expect [3, 4].map(column => shade_of(tab, column, 4)) == ["dark", "gold"]
   expect tab.is_visible("50 head")
@@ -23,16 +22,14 @@ test "a burn is marked on the map, stocked, priced and then run" {
     profit: "−$8,000",
   }
 
-  tab.click("Run the year")
-  tab.click("Skip to dawn")
+  run_to_dawn(tab)
   expect standing(tab)[..2] == ["2", "$52,000"]
 }
 
 test "a second click calls a burn off, and Undo brings it back" {
   tab = open_ranch()
   expect tab.is_disabled("Undo")
-  tab.click("Small burn")
-  click_patch(tab, 1, 4)
+  plan_work(tab, "Small burn", [(1, 4)])
   click_patch(tab, 1, 4)
   expect tab.is_visible("0 head")
   tab.click("Undo")
@@ -41,9 +38,7 @@ test "a second click calls a burn off, and Undo brings it back" {
 
 test "a herd that's set by hand stays as it is until it's matched again" {
   tab = open_ranch()
-  tab.click("Small burn")
-  click_patch(tab, 1, 4)
-  click_patch(tab, 6, 2)
+  plan_work(tab, "Small burn", [(1, 4), (6, 2)])
   tab.type("Steers", "30")
   tab.click("Undo")
   expect tab.is_visible("30 head") and tab.is_visible("$200 a head. Your burns will feed 50.")
@@ -68,8 +63,7 @@ test "a plan that costs too much can't be run" {
 
 test "the forecast is for ordinary rain, even when the summer will be dry" {
   tab = open_save(`{"seed":1,"plans":[{},{},{},{}]}`)
-  tab.click("Small burn")
-  click_patch(tab, 3, 4)
+  plan_work(tab, "Small burn", [(3, 4)])
   expect tab.is_visible("50 head") and sums(tab).beef == "+$15,000"
 
   // The burn lasts three months at 75 pounds, and the fourth is on old grass at 40.

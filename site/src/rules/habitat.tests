@@ -1,6 +1,6 @@
 import ./draft { Draft }
+import ./games { Patches, jobs_at }
 import ./helpers { prairie }
-import ./plan { job_at }
 import ./ranch { Ranch, Year }
 
 // Bluestem Knob's crown is short, and everything else is as tall as `grass`.
@@ -80,13 +80,13 @@ test "the birds choose the dancing ground that has the best nesting" {
   expect habitat_on(land, :bluestem).dancing_ground == at(3, 2)
 }
 
-fn year_of_burns(ranch: Ranch, places: [Place]) -> Year {
-  ranch.run_year(Draft { jobs: places.map(place => job_at(:long_burn, place)) }.plan_for(ranch))
+fn year_of_burns(ranch: Ranch, burns: Patches) -> Year {
+  ranch.run_year(Draft { jobs: jobs_at(:long_burn, burns) }.plan_for(ranch))
 }
 
 test "three sites that all have chick cover beat eight, of which two do" {
-  first = year_of_burns(Ranch { seed: 1 }, [at(1, 3), at(1, 7)])
-  spring = year_of_burns(first.after, [at(3, 3), at(1, 5)]).spring
+  first = year_of_burns(Ranch { seed: 1 }, [(1, 3), (1, 7)])
+  spring = year_of_burns(first.after, [(3, 3), (1, 5)]).spring
   chosen = habitat_on(spring, :bluestem)
   expect chosen.dancing_ground == at(2, 3)
   expect (chosen.sites.size, chosen.sites_with_chick_cover()) == (3, 3)

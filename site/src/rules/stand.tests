@@ -1,17 +1,13 @@
 import random
 
 import ./advice { advice }
+import ./games { opening }
 import ./grid { at }
 import ./land
 import ./plan { Work, job_at }
 import ./survey { surveys }
 
-const opening_with_a_blind: List<Job> = [
-  job_at(:long_burn, at(2, 4)),
-  job_at(:long_burn, at(7, 6)),
-  job_at(:long_burn, at(7, 0)),
-  job_at(:blind, at(2, 2)),
-]
+const opening_with_a_blind: List<Job> = opening.jobs + [job_at(:blind, at(2, 2))]
 
 test "of two stands with the same gain, the upper is suggested, until the last year" {
   draft = Draft { jobs: opening_with_a_blind }
@@ -21,7 +17,7 @@ test "of two stands with the same gain, the upper is suggested, until the last y
     plan_with_clearing(Ranch { seed: 1 }, draft, at(6, 5)),
   ) == 19 + 3
 
-  no_blind = Draft { jobs: opening_with_a_blind[..3] }
+  no_blind = Draft { jobs: opening.jobs }
   expect advice(Ranch { seed: 1, year: 9 }, no_blind) is :clear_a_stand(_)
   last = Ranch { seed: 1, year: 10 }
   expect best_stand(last, no_blind) is not none and advice(last, no_blind) == :all_is_well

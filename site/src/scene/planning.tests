@@ -1,4 +1,4 @@
-import ../helpers
+import ../rules/games { good_plans, opening }
 import ../rules/grid { at }
 import ../rules/seasons { Rain }
 import ../rules/plan { Plan, job_at }
@@ -12,11 +12,6 @@ test "the map puts cattle on the burn, birds on short grass and nests in tall gr
     == [(10, :short), (6, :short)]
   expect shown.nests.size == 8 and shown.nests.all(nest => year.spring[nest.place].grass >= 18)
   expect shown.out_of_reach.has(at(0, 0)) and not shown.out_of_reach.has(at(2, 0))
-}
-
-const opening = Plan {
-  jobs: [at(2, 4), at(7, 6), at(7, 0)].map(place => job_at(:long_burn, place)),
-  bunches: 24,
 }
 
 test "next spring has the opening's ten nests and its marks, but no steers or scorched ground" {
@@ -33,7 +28,7 @@ test "next spring has the opening's ten nests and its marks, but no steers or sc
 test "in any year and rain, next spring's map is the one that the next year opens on" {
   set_time_limit(120s)
   var ranch = Ranch { seed: each(1, 2, 3) }
-  for plan in helpers.good_plans[..9] {
+  for plan in good_plans[..9] {
     allowed = Plan { ..plan, jobs: plan.jobs.filter(job => ranch.objection_to(job) is none) }
     for rain in Rain.all {
       year = ranch.project(allowed, rain)
