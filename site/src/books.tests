@@ -1,6 +1,6 @@
-import test_tabs { css, wait }
+import test_tabs { css }
 
-import ./helpers { click_patch, ledger, open_ranch, plan_work, run_on_to, standing }
+import ./helpers { click_patch, ledger, open_ranch, plan_work, run_on_to }
 
 with test_tabs
 
@@ -24,38 +24,4 @@ test "the books record each year's grass, birds and money" {
   tab.click("Money")
   expect ledger(tab)
     == ["1 $8,000 $18,000 $12,000 $27,000 $0 $49,000", "2 $0 $0 $12,000 $0 $3,600 $40,600"]
-}
-
-test "starting over asks first" {
-  tab = open_ranch()
-  run_on_to(tab, 2)
-  tab.click("Books")
-  tab.click("Start over")
-  tab.click("Keep playing")
-  expect standing(tab)[0] == "2"
-  tab.click("Books")
-  tab.click("Start over")
-  tab.click("Give it up")
-  expect standing(tab) == ["1", "$60,000", "16"]
-}
-
-test "the question goes when another tab begins a ranch, and that ranch is kept" {
-  set_time_limit(120s)
-  (first, second) = (open_ranch(), open_ranch())
-  for button in ["Books", "Start over"] { first.click(button) }
-  expect first.is_visible("Give up this ranch?")
-
-  for button in ["Books", "Start over", "Give it up"] { second.click(button) }
-  for year in 2..=3 { run_on_to(second, year) }
-
-  wait(1s)
-  expect not first.is_visible("Give up this ranch?")
-  for tab in [first, second] {
-    expect standing(tab)[..2] == ["3", "$36,000"]
-    tab.reload()
-    expect standing(tab)[..2] == ["3", "$36,000"]
-  }
-
-  for button in ["Books", "Start over", "Give it up"] { first.click(button) }
-  expect standing(first)[..2] == ["1", "$60,000"]
 }

@@ -1,8 +1,8 @@
 import test_tabs { wait }
 
 import ./helpers {
-  Sums, advice, birds_expected, chosen, click_patch, open_ranch, plan_the_opening, save_elsewhere,
-  standing, stored_text, sums,
+  Sums, advice, ask_and_agree, birds_expected, chosen, click_patch, open_ranch, plan_the_opening,
+  run_to_dawn, save_elsewhere, standing, stored_text, sums,
 }
 
 with test_tabs
@@ -57,10 +57,11 @@ test "a new spring opens on the usual choices, however it comes" {
   tab = open_ranch()
   for choice in ["Next spring", "Wet"] { tab.click(choice) }
   match each(Restart.all) {
-    :take_back => for button in ["Run the year", "Skip to dawn", "Take the year back"] {
-      tab.click(button)
+    :take_back => {
+      run_to_dawn(tab)
+      tab.click("Take the year back")
     }
-    :start_over => for button in ["Books", "Start over", "Give it up"] { tab.click(button) }
+    :start_over => ask_and_agree(tab, :start_over)
     :reload => tab.reload()
     :year_in_another_tab => save_elsewhere(tab, `{"seed":1,"plans":[{}]}`)
   }

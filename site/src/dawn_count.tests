@@ -1,8 +1,8 @@
 import test_tabs { BrowserTab, css, wait }
 
 import ./helpers {
-  cards, click_patch, click_patches, expect_whole_ledger, figures, ledger, open_ranch, open_save,
-  plan_work, run_on_to, run_to_dawn, save_elsewhere, standing, sums, takings_told,
+  cards, click_patch, click_patches, expect_whole_ledger, figures, ledger, open_book, open_ranch,
+  open_save, plan_work, run_on_to, run_to_dawn, save_elsewhere, standing, sums, takings_told,
 }
 import ./rules/games { good_save }
 import ./rules/grid { at }
@@ -133,7 +133,8 @@ test "a bird that only changes hills is in their rows, but not in the ranch's or
   save_elsewhere(tab, good_save(3))
   run_to_dawn(tab)
   expect ledger(tab)[4] == "Whole ranch 44 160 132 30 6 2 46" and figures(ledger(tab)[3])[5] == 4
-  for button in ["On to year 5", "Books", "Birds"] { tab.click(button) }
+  tab.click("On to year 5")
+  open_book(tab, "Birds")
   expect ledger(tab)[1] == "2 25 90 66 20 6 0 35" and ledger(tab)[3] == "4 44 160 132 30 6 2 46"
 }
 

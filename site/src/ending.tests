@@ -1,10 +1,10 @@
-import test_tabs { BrowserTab, css, wait }
+import test_tabs { BrowserTab, css }
 
 import ./helpers {
-  expect_whole_ledger, figures, ledger, open_ranch, open_save, plan_work, run_to_dawn,
-  run_to_the_ending, save_elsewhere, standing, stored_text,
+  ask_and_agree, expect_whole_ledger, figures, ledger, open_book, open_ranch, open_save, plan_work,
+  run_to_dawn, run_to_the_ending, standing,
 }
-import ./rules/games { Turn, good_game, good_save, three_blinds_save }
+import ./rules/games { Turn, good_game, three_blinds_save }
 
 with test_tabs
 
@@ -27,8 +27,7 @@ test "ten good years win, and both books add up from first to last" {
   expect tab.is_visible("The hills are booming")
   expect tab.is_visible("56 birds and $165,200, after 10 years")
 
-  tab.click("Books")
-  tab.click("Birds")
+  open_book(tab, "Birds")
   var birds = 16, cash = 60_000
   for row in ledger(tab) {
     [_, before, hatched, chicks, winter, came, went, counted] =
@@ -95,36 +94,6 @@ test "an idle rancher is foreclosed on, and can play again" {
   tab = open_ranch()
   play(tab, List.filled(6, Turn { big: [], steers: 0 }))
   expect tab.is_visible("The bank takes the ranch") and standing(tab) == ["6", "−$12,000", "0"]
-  tab.click("Play again")
-  tab.click("Start a new ranch")
+  ask_and_agree(tab, :play_again)
   expect standing(tab) == ["1", "$60,000", "16"] and not tab.is_disabled("Run the year")
-}
-
-test "Play again asks first, and declining changes nothing" {
-  set_time_limit(120s)
-  won = good_save(10)
-  tab = open_save(won)
-  tab.click("Play again")
-  expect stored_text(tab) == won
-  tab.press("escape")
-  tab.click("Play again")
-  tab.click("Keep this one")
-  for _ in 0..2 {
-    expect tab.is_visible("56 birds and $165,200, after 10 years")
-    for button in ["Books", "Birds"] { tab.click(button) }
-    expect ledger(tab).size == 10 and stored_text(tab) == won
-    tab.reload()
-  }
-
-  for button in ["Play again", "Start a new ranch"] { tab.click(button) }
-  expect standing(tab) == ["1", "$60,000", "16"]
-}
-
-test "the question goes if another tab starts a game meanwhile" {
-  tab = open_save(good_save(10))
-  tab.click("Play again")
-  expect tab.is_visible("Start a new ranch")
-  save_elsewhere(tab, `{"seed":2,"plans":[{}]}`)
-  wait(1s)
-  expect standing(tab)[0] == "2" and not tab.is_visible("Start a new ranch")
 }

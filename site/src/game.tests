@@ -2,8 +2,8 @@ import json
 import test_tabs { BrowserTab, css, wait }
 
 import ./helpers {
-  click_patch, has_dialog, open_ranch, open_save, plan_work, run_on_to, run_to_dawn, save_elsewhere,
-  standing, stored_save, stored_text, sums, takings_told,
+  ask_and_agree, click_patch, has_dialog, open_ranch, open_save, plan_work, run_on_to, run_to_dawn,
+  save_elsewhere, standing, stored_save, stored_text, sums, takings_told,
 }
 
 with test_tabs
@@ -104,7 +104,7 @@ test "no move replaces a game that its tab hasn't seen, and the tab catches up" 
     :set_the_herd => tab.click("Match the herd to the burns")
     :run_the_year => tab.click("Run the year")
     :take_it_back => tab.click("Take the year back")
-    :start_over => for button in ["Books", "Start over", "Give it up"] { tab.click(button) }
+    :start_over => ask_and_agree(tab, :start_over)
   }
 
   expect stored_save(tab) == json.decode<Saved>(elsewhere)
@@ -238,10 +238,4 @@ test "a ranch keeps its own weather through planning, running and taking a year 
     expect takings_told(tab).contains("It was dry")
     tab.click("Take the year back")
   }
-}
-
-test "starting over brings different weather" {
-  tab = open_ranch()
-  for button in ["Books", "Start over", "Give it up"] { tab.click(button) }
-  expect stored_save(tab).seed != Saved {}.seed
 }

@@ -191,6 +191,27 @@ pub fn run_to_the_ending(tab: BrowserTab) {
   tab.click("See how you did")
 }
 
+// The two ways to erase a game, with the buttons that bring up each question and agree to it.
+pub table Question | buttons: List<Text>     | yes: Str {
+  start_over       | ["Books", "Start over"] | "Give it up"
+  play_again       | ["Play again"]          | "Start a new ranch"
+}
+
+pub fn ask(tab: BrowserTab, question: Question) {
+  for button in question.buttons { tab.click(button) }
+  expect tab.is_visible(question.yes)
+}
+
+pub fn ask_and_agree(tab: BrowserTab, question: Question) {
+  ask(tab, question)
+  tab.click(question.yes)
+}
+
+pub fn open_book(tab: BrowserTab, book: Str) {
+  tab.click("Books")
+  tab.click(book)
+}
+
 // The rows of the table that's showing.
 pub fn ledger(tab: BrowserTab) -> List<Text> {
   cells = tab.texts(css(".ledger tbody tr > *"))
@@ -198,7 +219,7 @@ pub fn ledger(tab: BrowserTab) -> List<Text> {
 }
 
 pub fn money_book(tab: BrowserTab) -> List<Text> {
-  for button in ["Books", "Money"] { tab.click(button) }
+  open_book(tab, "Money")
   rows = ledger(tab)
   tab.click("Close")
   rows

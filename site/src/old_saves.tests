@@ -42,6 +42,7 @@ test "an old save has the cash, the birds and the books that it had" {
 
 // At today's price, the same moves end with $165,200.
 test "a whole game at the old price ends with the cash that it had" {
+  set_time_limit(120s)
   tab = open_save(good_save(10, pricing: :flat))
   expect tab.is_visible("56 birds and $162,200, after 10 years")
 }

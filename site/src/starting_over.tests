@@ -1,18 +1,87 @@
-// A yes erases only the ranch that the player was asked about, whatever happens in other tabs.
+// Start over and Play again ask first, and a yes erases only the ranch that was asked about.
 import json
 import test_tabs { BrowserTab, wait }
 
-import ./helpers { has_dialog, open_save, save_elsewhere, standing, stored_save }
+import ./helpers {
+  Question, ask, ask_and_agree, has_dialog, ledger, open_book, open_ranch, open_save, run_on_to,
+  save_elsewhere, standing, stored_save, stored_text,
+}
 import ./rules/draft { Draft }
+import ./rules/games { good_save }
 import ./rules/plan { Plan }
 import ./rules/saved { Saved }
 
 with test_tabs
 
+test "starting over asks first" {
+  tab = open_ranch()
+  run_on_to(tab, 2)
+  ask(tab, :start_over)
+  tab.click("Keep playing")
+  expect standing(tab)[0] == "2"
+  ask_and_agree(tab, :start_over)
+  expect standing(tab) == ["1", "$60,000", "16"]
+}
+
+test "the question goes when another tab begins a ranch, and that ranch is kept" {
+  set_time_limit(120s)
+  (first, second) = (open_ranch(), open_ranch())
+  ask(first, :start_over)
+  expect first.is_visible("Give up this ranch?")
+
+  ask_and_agree(second, :start_over)
+  for year in 2..=3 { run_on_to(second, year) }
+
+  wait(1s)
+  expect not first.is_visible("Give up this ranch?")
+  for tab in [first, second] {
+    expect standing(tab)[..2] == ["3", "$36,000"]
+    tab.reload()
+    expect standing(tab)[..2] == ["3", "$36,000"]
+  }
+
+  ask_and_agree(first, :start_over)
+  expect standing(first)[..2] == ["1", "$60,000"]
+}
+
+test "Play again asks first, and declining changes nothing" {
+  set_time_limit(120s)
+  won = good_save(10)
+  tab = open_save(won)
+  ask(tab, :play_again)
+  expect stored_text(tab) == won
+  tab.press("escape")
+  ask(tab, :play_again)
+  tab.click("Keep this one")
+  for _ in 0..2 {
+    expect tab.is_visible("56 birds and $165,200, after 10 years")
+    open_book(tab, "Birds")
+    expect ledger(tab).size == 10 and stored_text(tab) == won
+    tab.reload()
+  }
+
+  ask_and_agree(tab, :play_again)
+  expect standing(tab) == ["1", "$60,000", "16"]
+}
+
+test "the question goes if another tab starts a game meanwhile" {
+  tab = open_save(good_save(10))
+  ask(tab, :play_again)
+  save_elsewhere(tab, `{"seed":2,"plans":[{}]}`)
+  wait(1s)
+  expect standing(tab)[0] == "2" and not tab.is_visible("Start a new ranch")
+}
+
+test "starting over brings different weather" {
+  tab = open_ranch()
+  ask_and_agree(tab, :start_over)
+  expect stored_save(tab).seed != Saved {}.seed
+}
+
 // Six years with no work lose the ranch, which brings up Play again.
-table Question | years: Int | buttons: List<Text>     | yes: Str {
-  start_over   | 2          | ["Books", "Start over"] | "Give it up"
-  play_again   | 6          | ["Play again"]          | "Start a new ranch"
+table years_before(question: Question) -> Int {
+  :start_over => 2
+  :play_again => 6
 }
 
 // These years have the old price, so one that's taken back and run again differs only in that.
@@ -20,10 +89,9 @@ fn idle_save(years: Int, seed: u32 = 1) -> Saved {
   Saved { seed, plans: List.filled(years, Plan { pricing: :flat }) }
 }
 
-fn ask(question: Question) -> BrowserTab {
-  tab = open_save(json.encode(idle_save(question.years)))
-  for button in question.buttons { tab.click(button) }
-  expect tab.is_visible(question.yes)
+fn open_asking(question: Question) -> BrowserTab {
+  tab = open_save(json.encode(idle_save(years_before(question))))
+  ask(tab, question)
   tab
 }
 
@@ -45,8 +113,8 @@ type Attention = watching | hidden | asleep
 test "no question outlives its ranch, and a yes in a tab that slept erases nothing" {
   set_time_limit(240s)
   (question, moves, attention) = (each(Question.all), each(Elsewhere.all), each(Attention.all))
-  tab = ask(question)
-  newer = save_after(moves, question.years)
+  tab = open_asking(question)
+  newer = save_after(moves, years_before(question))
   if attention == :hidden { tab.hide() }
   save_elsewhere(tab, json.encode(newer), is_heard: attention != :asleep)
   if attention == :hidden { tab.show() }
@@ -58,8 +126,8 @@ test "no question outlives its ranch, and a yes in a tab that slept erases nothi
 test "the question stays while another tab only plans, and a yes then starts over" {
   set_time_limit(120s)
   question = each(Question.all)
-  tab = ask(question)
-  planned = Saved { ..idle_save(question.years), draft: Draft { bunches: 4 } }
+  tab = open_asking(question)
+  planned = Saved { ..idle_save(years_before(question)), draft: Draft { bunches: 4 } }
   save_elsewhere(tab, json.encode(planned))
   wait(1s)
   tab.click(question.yes)
