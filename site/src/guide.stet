@@ -62,6 +62,21 @@ view Cycle() {
 // Each pound that a steer gains sells for a dollar.
 fn earnings(forage: Forage) -> Text { dollars(forage.pounds * months_on_grass) }
 
+const on_cattle =
+  "A steer costs {dollars(cost_of_a_steer)} for the summer. It earns {earnings(:fresh)} on this "
+    + "spring’s burn, {earnings(:last_years)} on last year’s and {earnings(:rank)} on older grass. "
+    + "A struck-out drop marks grass that it can’t walk to from water."
+
+const on_cedars =
+  "Saplings sprout where there’s been no fire for four years, and are trees in three more. "
+    + "Hawks perch in those, so birds won’t dance or nest beside them. The first stand that you clear in a "
+    + "year costs {first_stand_price}, and each further one that year {further_stand_price}, wherever it is."
+
+const on_money =
+  "Beef pays the same fall. A blind books two {dollars(price_of_a_seat)} seats for each bird counted "
+    + "on its hill, up to {seats_in_a_blind} seats, and they’re paid for a year later. "
+    + "End a year in debt, and the bank takes the ranch."
+
 view FinePrint() {
   <dl class="fine-print">
     <dt>"The map"</dt>
@@ -97,11 +112,7 @@ view FinePrint() {
     <dt>"Fire"</dt>
     <dd>"It runs with the wind, and stops at short grass, water, rock and cedars."</dd>
     <dt>"Cattle"</dt>
-    <dd>
-      "A steer costs {dollars(cost_of_a_steer)} for the summer. It earns {earnings(:fresh)} on this "
-      "spring’s burn, {earnings(:last_years)} on last year’s and {earnings(:rank)} on older grass. "
-      "A struck-out drop marks grass that it can’t walk to from water."
-    </dd>
+    <dd>{on_cattle}</dd>
     <dt>"Birds"</dt>
     <dd>
       "Half are hens, and no two from the same hill will nest in one patch. Of ten chicks, four live if "
@@ -109,16 +120,8 @@ view FinePrint() {
       "hill that has nowhere to dance, and two newcomers join one that has all three heights."
     </dd>
     <dt>"Cedars"</dt>
-    <dd>
-      "Saplings sprout where there’s been no fire for four years, and are trees in three more. "
-      "Hawks perch in those, so birds won’t dance or nest beside them. The first stand that you clear in a "
-      "year costs {first_stand_price}, and each further one that year {further_stand_price}, wherever it is."
-    </dd>
+    <dd>{on_cedars}</dd>
     <dt>"Money"</dt>
-    <dd>
-      "Beef pays the same fall. A blind books two {dollars(price_of_a_seat)} seats for each bird counted "
-      "on its hill, up to {seats_in_a_blind} seats, and they’re paid for a year later. "
-      "End a year in debt, and the bank takes the ranch."
-    </dd>
+    <dd>{on_money}</dd>
   </dl>
 }
