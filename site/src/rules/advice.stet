@@ -9,6 +9,7 @@ import ./shortfall { Shortfall, can_mend, is_shortfall, shortfall_of }
 import ./stand { Stand, best_stand, has_no_good_stand, is_best_stand }
 import ./survey { Survey, surveys }
 
+// These are listed as `advice` tries them.
 pub type Advice =
   | blind_too_late
   | debt(List<Rain>)
@@ -55,6 +56,7 @@ pub fn advice(ranch: Ranch, drafted: Draft) -> Advice {
   }
 
   for home in homes {
+    // A ground that ordinary rain would take has been warned of above.
     prove ranch.birds[Int(home.hill)] > 0 and has_dancing_ground(year.after.land, home.hill)
     risky = Rain.all.filter(rain => not has_dancing_ground(prospects.after(rain).land, home.hill))
     if not risky.is_empty() { return :dancing_ground_at_risk(home.hill, risky) }
@@ -106,6 +108,7 @@ fn is_worth_a_blind(hill: Survey) -> Bool {
 type Prospects { dry: Year, ordinary: Year, wet: Year }
 
 fn Prospects.new(ranch: Ranch, plan: Plan) -> Prospects {
+  // The proof of `advice` needs these as steps.
   claim result.ordinary == ranch.project(plan, :ordinary)
   claim every rain: Rain { result.after(rain) == ranch.project(plan, rain).after }
 
