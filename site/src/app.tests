@@ -17,7 +17,7 @@ test "the guide greets a new player, but not one who has begun" {
   expect tab.is_visible("To the ranch")
 }
 
-test "a new player's first year, from the three opening burns to year 2" {
+test "a first year goes as README.md shows" {
   tab = open_ranch()
   plan_the_opening(tab)
   expect tab.is_visible("240 head")

@@ -72,10 +72,9 @@ const on_cedars =
     + "Hawks perch in those, so birds won’t dance or nest beside them. The first stand that you clear in a "
     + "year costs {first_stand_price}, and each further one that year {further_stand_price}, wherever it is."
 
-const on_money =
-  "Beef pays the same fall. A blind books two {dollars(price_of_a_seat)} seats for each bird counted "
-    + "on its hill, up to {seats_in_a_blind} seats, and they’re paid for a year later. "
-    + "End a year in debt, and the bank takes the ranch."
+const on_money = "Beef pays the same fall. A blind books two {dollars(price_of_a_seat)} seats for each bird counted "
+  + "on its hill, up to {seats_in_a_blind} seats, and they’re paid for a year later. "
+  + "End a year in debt, and the bank takes the ranch."
 
 view FinePrint() {
   <dl class="fine-print">
